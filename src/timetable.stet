@@ -1,0 +1,117 @@
+// When the blower runs. A timetable repeats every day, so its last run may cross midnight.
+import ./plant { Blower, Minute, Minutes, Prices, at_minute, minutes_per_day }
+
+pub data Run { start: Minute, minutes: Minutes }
+
+pub fn Run.end(self) -> Int { @start + @minutes }
+
+// The runs are in the order of their starts.
+pub data Timetable { runs: List<Run> }
+
+pub fn never_on() -> Timetable { Timetable { runs: [] } }
+
+pub fn always_on() -> Timetable {
+  Timetable { runs: [Run { start: 0, minutes: minutes_per_day }] }
+}
+
+// Returns `count` equal runs that are spread as evenly as whole minutes allow.
+pub fn evenly_spaced(count: Minutes, first: Run) -> Timetable {
+  require first.start < minutes_per_day.ceil_div(count)
+
+  Timetable {
+    runs: List.filled_by(count, i => Run {
+      ..first,
+      start: first.start + i * minutes_per_day / count,
+    }),
+  }
+}
+
+pub fn Timetable.is_always_on(self) -> Bool {
+  @runs.size == 1 and @runs[0].minutes == minutes_per_day
+}
+
+// Returns the minutes from the end of a run to the start of the next, which may be tomorrow's
+// first.
+pub fn Timetable.rest_after(self, index: Size) -> Int {
+  require index < @runs.size
+
+  next = if index + 1 < @runs.size {
+    @runs[index + 1].start
+  } else {
+    @runs[0].start + minutes_per_day
+  }
+
+  next - @runs[index].end()
+}
+
+// Runs that overlap or are out of order have a negative rest, so they fail this too.
+pub fn Timetable.keeps_minimums(self, blower: Blower) -> Bool {
+  if @is_always_on() { return true }
+  for index, run in @runs {
+    if run.minutes < blower.min_run_minutes { return false }
+    if @rest_after(index) < blower.min_rest_minutes { return false }
+  }
+
+  true
+}
+
+pub fn Timetable.is_on(self, minute: Minute) -> Bool {
+  @runs.any(run => run.start <= minute < run.end() or minute + minutes_per_day < run.end())
+}
+
+pub fn Timetable.minutes_on(self) -> Int { @runs.sum(run => run.minutes) }
+
+// The running total of each minute's price from midnight, for two days, so that a run's cost is one
+// subtraction even if it crosses midnight.
+pub type Tariff { totals: List<Int> }
+
+// A cost is the sum of the prices of the minutes when the blower runs, in millionths. That's exact,
+// and in proportion to the bill.
+pub type Cost = Int
+
+pub fn Tariff.new(prices: Prices) -> Tariff {
+  var totals: List<Int> = [0]
+  for minute in 0..2 * minutes_per_day {
+    totals.push(totals[minute] + at_minute(prices, minute % minutes_per_day).units)
+  }
+
+  Tariff { totals }
+}
+
+pub fn Tariff.cost(self, timetable: Timetable) -> Cost {
+  timetable.runs.sum(run => @totals[run.end()] - @totals[run.start])
+}
+
+// Returns what a day costs, in the currency of the prices.
+pub fn bill(cost: Cost, blower: Blower) -> F64 { F64(cost) / 1e6 * blower.kilowatts / 60.0 }
+
+// The rest of this file says what `keeps_minimums` means for the blower, minute by minute.
+
+// Time is counted from today's midnight, and may be in yesterday or tomorrow.
+spec fn covers(run: Run, time: Int) -> Bool { (time - run.start).floor_mod(1440) < run.minutes }
+
+pub spec fn is_blowing(timetable: Timetable, time: Int) -> Bool {
+  any run in timetable.runs { covers(run, time) }
+}
+
+pub proof fn is_on_means_blowing(timetable: Timetable, minute: Minute) {
+  claim timetable.is_on(minute) == is_blowing(timetable, minute)
+}
+
+// Once the blower has started, it keeps running for its minimum.
+pub proof fn never_stops_early(timetable: Timetable, blower: Blower, minute: Minute, later: Int) {
+  require timetable.keeps_minimums(blower)
+  require not is_blowing(timetable, minute - 1), is_blowing(timetable, minute)
+  require minute <= later < minute + blower.min_run_minutes
+
+  claim is_blowing(timetable, later)
+}
+
+// Once the blower has stopped, it rests for its minimum.
+pub proof fn never_starts_early(timetable: Timetable, blower: Blower, minute: Minute, later: Int) {
+  require timetable.keeps_minimums(blower)
+  require is_blowing(timetable, minute - 1), not is_blowing(timetable, minute)
+  require minute <= later < minute + blower.min_rest_minutes
+
+  claim not is_blowing(timetable, later)
+}
