@@ -1,0 +1,45 @@
+// How finely a plant has to be integrated, and for how long.
+import ./plant { Plant, Reaction, Series }
+
+pub data Pace {
+  steps_per_minute: Int,
+  residence_days: F64,  // how long dry weather's water stays in the plant, on average
+} where steps_per_minute >= 1
+
+pub fn Pace.new(works: Plant) -> Pace {
+  var flow = highest(works.dry.flow_m3_per_hour)
+  for storm in works.storms { flow = max(flow, highest(storm.inflow.flow_m3_per_hour)) }
+  smallest = works.tanks.map(tank => tank.volume_m3).min() else panic("a plant has a tank")
+
+  // This is the fastest that anything can leave a tank, as a share of what's there. A step takes at
+  // most a third, which keeps it accurate and can never leave less than nothing.
+  loss_per_hour = (flow + works.recycle_m3_per_hour) / smallest
+    + max(steepest(works.nitrification), steepest(works.denitrification))
+  steps = (3.0 * loss_per_hour / 60.0).ceil().to_int() else panic("a plant's numbers have ranges")
+
+  dry_flow = works.dry.flow_m3_per_hour
+  m3_per_day = 24.0 * dry_flow.sum() / F64(dry_flow.size)
+  Pace {
+    steps_per_minute: steps,
+    residence_days: works.tanks.sum(tank => tank.volume_m3) / m3_per_day,
+  }
+}
+
+fn highest(series: Series) -> F64 { series.max() else panic("a series isn't empty") }
+
+fn steepest(reaction: Reaction) -> F64 {
+  reaction.mg_per_l_per_hour / reaction.half_saturation_mg_per_l
+}
+
+pub fn Pace.step_hours(self) -> F64 { 1.0 / 60.0 / F64(@steps_per_minute) }
+
+// Says whether a concentration is where it was a day ago. A plant that holds its water for longer
+// has more days of drift ahead of it, so it has to be moving more slowly.
+pub fn Pace.repeats(self, yesterday: F64, today: F64) -> Bool {
+  (today - yesterday).abs() * (1.0 + @residence_days) <= 1e-4 * (1.0 + today)
+}
+
+// After this many residence times, nothing is left of the start, and only rounding can still move.
+pub fn Pace.is_overdue(self, days: Int) -> Bool { F64(days) > 100.0 * (1.0 + @residence_days) }
+
+pub data NeverRepeats {}

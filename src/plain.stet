@@ -1,0 +1,146 @@
+// The plain run: one timetable at a time, in 64-bit floats. It defines the model, and it confirms
+// every recommendation, so it shares none of the lanes' arithmetic.
+import ./limits { Level, Outflow }
+import ./pace { NeverRepeats, Pace }
+import ./plant { Inflow, Minute, Plant, Reaction, at_minute, minutes_per_day }
+import ./timetable { Timetable }
+
+type Concentration = F64 where it >= 0.0
+
+data Water { ammonia: Concentration = 0.0, nitrate: Concentration = 0.0 }
+
+// What the plant is given during one minute.
+data Conditions { flow: F64, inflow: Water, has_air: Bool }
+
+// Returns the outflow on a dry day, and then in each storm.
+pub fn run(works: Plant, timetable: Timetable) -> List<Outflow> {
+  claim if succeeds { result.size == 1 + works.storms.size }
+
+  pace = Pace(works)
+  var dry_cycle = List.filled(works.tanks.size, Water {})
+  (dry_day, _) = settle(works, pace, timetable, edit dry_cycle)
+
+  var outflows: List<Outflow> = [dry_day]
+  for storm in works.storms {
+    var tanks = copy dry_cycle, worst = Outflow {}
+    for _ in 0..storm.days {
+      worst = worst.worst(run_day(works, pace, timetable, storm.inflow, edit tanks))
+    }
+
+    // What a storm washes in may only reach the outflow after it's over.
+    (_, aftermath) = settle(works, pace, timetable, edit tanks)
+    outflows.push(worst.worst(aftermath))
+  }
+
+  outflows
+}
+
+// Runs dry days until one repeats, and returns that day's outflow and the worst of all of them.
+fn settle(
+  works: Plant,
+  pace: Pace,
+  timetable: Timetable,
+  edit tanks: List<Water>,
+) -> (Outflow, Outflow) {
+  var worst = Outflow {}, days = 0
+  while not pace.is_overdue(days) {
+    before = copy tanks
+    today = run_day(works, pace, timetable, works.dry, edit tanks)
+    worst = worst.worst(today)
+    if is_repeat(pace, before, tanks) { return (today, worst) }
+    days += 1
+  }
+
+  fail NeverRepeats {}
+}
+
+fn is_repeat(pace: Pace, before: [Water], after: [Water]) -> Bool {
+  for i, water in after {
+    if not pace.repeats(before[i].ammonia, water.ammonia) { return false }
+    if not pace.repeats(before[i].nitrate, water.nitrate) { return false }
+  }
+
+  true
+}
+
+fn run_day(
+  works: Plant,
+  pace: Pace,
+  timetable: Timetable,
+  inflow: Inflow,
+  edit tanks: List<Water>,
+) -> Outflow {
+  var ammonia = Level {}, nitrate = Level {}, total = Level {}, weight = 0.0
+  for minute in 0..minutes_per_day {
+    now = conditions(inflow, timetable, minute)
+    for _ in 0..pace.steps_per_minute {
+      before = tanks[tanks.size - 1]
+      step(works, now, pace.step_hours(), edit tanks)
+      after = tanks[tanks.size - 1]
+
+      record(edit ammonia, now.flow, before.ammonia, after.ammonia)
+      record(edit nitrate, now.flow, before.nitrate, after.nitrate)
+      record(edit total, now.flow, before.ammonia + before.nitrate, after.ammonia + after.nitrate)
+      weight += now.flow
+    }
+  }
+
+  Outflow {
+    ammonia: Level { ..ammonia, mean: ammonia.mean / weight },
+    nitrate: Level { ..nitrate, mean: nitrate.mean / weight },
+    total_nitrogen: Level { ..total, mean: total.mean / weight },
+  }
+}
+
+// Until the day ends, `mean` holds a sum that's weighted by flow.
+fn record(edit level: Level, flow: F64, before: F64, after: F64) {
+  level.peak = max(level.peak, after)
+  level.mean += flow * (before + after) / 2.0
+}
+
+fn conditions(inflow: Inflow, timetable: Timetable, minute: Minute) -> Conditions {
+  Conditions {
+    flow: at_minute(inflow.flow_m3_per_hour, minute),
+    inflow: Water {
+      ammonia: at_minute(inflow.ammonia_mg_per_l, minute),
+      nitrate: at_minute(inflow.nitrate_mg_per_l, minute),
+    },
+    has_air: timetable.is_on(minute),
+  }
+}
+
+// Heun's method: the average of where the tanks are and where two Euler steps would take them.
+fn step(works: Plant, now: Conditions, hours: F64, edit tanks: List<Water>) {
+  ahead = euler_step(works, now, hours, euler_step(works, now, hours, tanks))
+  for i, water in ahead { tanks[i] = blend(tanks[i], water, 0.5) }
+}
+
+fn euler_step(works: Plant, now: Conditions, hours: F64, tanks: [Water]) -> List<Water> {
+  flow = now.flow + works.recycle_m3_per_hour
+  fresh_share = if flow > 0.0 { now.flow / flow } else { 0.0 }
+  head = blend(tanks[tanks.size - 1], now.inflow, fresh_share)
+  List.filled_by(tanks.size, i => {
+    tank = works.tanks[i]
+    water = tanks[i]
+    mixed = blend(water, if i == 0 { head } else { tanks[i - 1] }, hours * flow / tank.volume_m3)
+    if now.has_air and tank.aerated {
+      converted = hours * rate(works.nitrification, water.ammonia)
+      Water { ammonia: mixed.ammonia - converted, nitrate: mixed.nitrate + converted }
+    } else {
+      Water { ..mixed, nitrate: mixed.nitrate - hours * rate(works.denitrification, water.nitrate) }
+    }
+  })
+}
+
+// Replaces a share of the water with other water.
+fn blend(water: Water, other: Water, share: F64) -> Water {
+  Water {
+    ammonia: (1.0 - share) * water.ammonia + share * other.ammonia,
+    nitrate: (1.0 - share) * water.nitrate + share * other.nitrate,
+  }
+}
+
+// Monod's law, in mg/L an hour.
+fn rate(reaction: Reaction, mg_per_l: Concentration) -> F64 {
+  reaction.mg_per_l_per_hour * (mg_per_l / (reaction.half_saturation_mg_per_l + mg_per_l))
+}
