@@ -1,5 +1,5 @@
 // Plants for the other tests.
-import ./plant { Blower, Ceilings, Inflow, Permit, Plant, Reaction, Tank }
+import ./plant { Blower, Ceilings, Inflow, Permit, Plant, Reaction, Storm, Tank }
 
 const town_file: [u8] = embed "../examples/town.json"
 
@@ -25,5 +25,56 @@ pub fn village() -> Plant {
     prices_per_kwh: [0.1, 0.3],
     dry: steady(100.0, 21.0, 0.0),
     limits_mg_per_l: Permit { ammonia: Ceilings { peak: none, mean: 10.0 } },
+  }
+}
+
+// Generated plants. Each part is drawn from a few values, from nothing at all to the violent.
+pub table Strength | times: F64 {
+  nothing          | 0.0
+  faint            | 0.001
+  low              | 0.4
+  usual            | 1.0
+  high             | 2.5
+}
+
+pub data Weather { flow: [Strength; 3], ammonia: [Strength; 4], nitrate: [Strength; 2] }
+
+pub type TankCount = Int where 1 <= it <= 5
+
+pub data Recipe {
+  tank_count: TankCount,
+  aerated: [Bool; 5],
+  recycle: Strength,
+  nitrification: Strength,
+  denitrification: Strength,
+  is_steep: Bool,
+  dry: Weather,
+  storm: Weather?,
+}
+
+fn Weather.inflow(self) -> Inflow {
+  Inflow {
+    flow_m3_per_hour: [150.0] + @flow.map(flow => 200.0 * flow.times),
+    ammonia_mg_per_l: @ammonia.map(level => 40.0 * level.times),
+    nitrate_mg_per_l: @nitrate.map(level => 5.0 * level.times),
+  }
+}
+
+pub fn Recipe.plant(self) -> Plant {
+  Plant {
+    ..village(),
+    tanks: List.filled_by(@tank_count, i => Tank {
+      volume_m3: 300.0 - 60.0 * F64(i),
+      aerated: @aerated[i],
+    }),
+    recycle_m3_per_hour: 400.0 * @recycle.times,
+    nitrification: reaction(12.0 * @nitrification.times, if @is_steep { 0.5 } else { 2.0 }),
+    denitrification: reaction(6.0 * @denitrification.times, if @is_steep { 0.3 } else { 1.0 }),
+    dry: @dry.inflow(),
+    storms: if @storm is some(storm) {
+      [Storm { name: "storm", days: 2, inflow: storm.inflow() }]
+    } else {
+      []
+    },
   }
 }

@@ -1,0 +1,66 @@
+import ./plain
+import ./plant { Minute }
+import ./samples { Recipe, reaction, steady, town, village }
+import ./timetable { Run, always_on, evenly_spaced, never_on }
+
+type Lane = Int where 0 <= it < lane_count
+
+// Returns a different timetable for each lane.
+fn assortment(shift: Minute) -> List<Timetable> {
+  [never_on(), always_on()] + List.filled_by(lane_count - 2, k => {
+    period = minutes_per_day / (k + 1)
+    evenly_spaced(k + 1, Run {
+      start: shift * 7 % period,
+      minutes: 1 + (shift + 600 * k) % (period - 1),
+    })
+  })
+}
+
+fn agrees(works: Plant, timetable: Timetable, outflows: [Outflow]) -> Bool {
+  expected = plain.run(works, timetable)
+  outflows.size == expected.size
+    and List
+      .filled_by(outflows.size, i => outflows[i].agrees_with(expected[i]))
+      .all(is_near => is_near)
+}
+
+test "every lane agrees with a plain run of the example" {
+  set_time_limit(120s)
+  timetables = assortment(500)
+  for k, outflows in Simulator(town()).run(timetables) {
+    expect agrees(town(), timetables[k], outflows)
+  }
+}
+
+test "a lane agrees with a plain run of any plant" (recipe: Recipe, shift: Minute, k: Lane) {
+  set_time_limit(120s)
+  timetables = assortment(shift)
+  expect agrees(recipe.plant(), timetables[k], Simulator(recipe.plant()).run(timetables)[k])
+}
+
+test "a lane agrees when its steps are too small for 32 bits to add up plainly" {
+  set_time_limit(120s)
+  works = Plant { ..village(), nitrification: reaction(20.0, 0.05), dry: steady(2.0, 1000.0, 0.0) }
+  expect agrees(works, never_on(), Simulator(works).run([never_on()])[0])
+}
+
+test "a lane's result doesn't depend on the other lanes" {
+  set_time_limit(120s)
+  simulator = Simulator(town())
+  timetables = assortment(77)
+  together = simulator.run(timetables)
+  for k in [0, 1, 9] { expect simulator.run([timetables[k]]) == [together[k]] }
+}
+
+test "a lane has air in just the minutes when its blower is on" (shift: Minute) {
+  timetables = assortment(shift)
+  timetables_at_midnight = [
+    Run { start: 1410, minutes: 30 },
+    Run { start: shift, minutes: 1440 },
+  ].map(run => Timetable { runs: [run] })
+  for batch in [timetables, timetables_at_midnight] {
+    for minute, mask in air_masks(batch) {
+      for k, timetable in batch { expect (((mask >> k) & 1) == 1) == timetable.is_on(minute) }
+    }
+  }
+}
