@@ -1,0 +1,65 @@
+// Tries timetables in the lanes, and ranks them.
+import ./lanes { Simulator }
+import ./limits { Limit }
+import ./plant { Blower, Plant }
+import ./timetable { Cost, Tariff, Timetable }
+
+// `excess` is how far the timetable is over the limits, as `limits.excess` measures it.
+pub data Trial { timetable: Timetable, cost: Cost, excess: F64 }
+
+pub fn Trial.passes(self) -> Bool { @excess == 0.0 }
+
+// Of two that pass, the cheaper wins, and then the one that starts the blower less often. Of two
+// that fail, the nearer miss wins.
+pub fn Trial.beats(self, other: Trial) -> Bool {
+  if @passes() != other.passes() { return @passes() }
+  if not @passes() { return @excess < other.excess }
+  (@cost, @timetable.runs.size) < (other.cost, other.timetable.runs.size)
+}
+
+// The best of the timetables that have been tried, and how many those are.
+pub data Standing { best: Trial, tried: Int = 1 }
+
+pub fn best_of(standings: [Standing]) -> Standing {
+  require standings.size > 0
+
+  // The winner is one of the entrants, and no entrant that passes is cheaper.
+  claim any entrant in standings { identical(entrant.best, result.best) }
+  claim every entrant in standings {
+    if entrant.best.passes() {
+      result.best.passes() and result.best.cost <= entrant.best.cost
+    }
+  }
+
+  var winner = 0
+  for i, entrant in standings {
+    if entrant.best.beats(standings[winner].best) { winner = i }
+  }
+
+  Standing { best: standings[winner].best, tried: standings.sum(entrant => entrant.tried) }
+}
+
+pub fn standing_of(trials: [Trial]) -> Standing { best_of(trials.map(best => Standing { best })) }
+
+pub data Judge { simulator: Simulator, tariff: Tariff, limits: List<Limit>, blower: Blower }
+
+pub fn Judge.new(works: Plant) -> Judge {
+  Judge {
+    simulator: Simulator(works),
+    tariff: Tariff(works.prices_per_kwh),
+    limits: limits.supplied(works.limits_mg_per_l),
+    blower: works.blower,
+  }
+}
+
+// Takes as many timetables as there are lanes, or fewer.
+pub fn Judge.try_batch(self, timetables: [Timetable]) -> List<Trial> {
+  require timetables.all(timetable => timetable.keeps_minimums(@blower))
+
+  outflows = @simulator.run(timetables)
+  List.filled_by(timetables.size, k => Trial {
+    timetable: timetables[k],
+    cost: @tariff.cost(timetables[k]),
+    excess: limits.excess(@limits, outflows[k]),
+  })
+}
