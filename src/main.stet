@@ -1,16 +1,24 @@
-// blower PLANT.json
+// blower [--grid MINUTES] PLANT.json
 import cli
 import io
 import system
-import ./plant { Plant }
+import ./pace { NeverRepeats }
+import ./plant { Minutes, Plant }
+import ./report
+import ./search { Effort, Unconfirmed }
 
 // Finds the cheapest blower timetable that keeps a sewage plant's outflow within its limits.
-data Options { file: cli.File }
+data Options {
+  file: cli.File,
+  grid: Minutes = 10,  // the step between the starts and lengths of evenly spaced runs
+}
 
-Options is cli.Cli { file as "PLANT.json" }
+Options is cli.Cli { file as "PLANT", grid as "--grid MINUTES" }
 
+const none_passed: u8 = 1
 const bad_input: u8 = 2
 const lost_output: u8 = 3
+const unreliable: u8 = 4
 
 fn read_plant(file: cli.File) -> Plant { plant.parse(io.read(file.path())) }
 
@@ -21,9 +29,16 @@ fn complain(exit_code: u8, message: Str) -> u8 {
 fn main() -> u8 {
   options = cli.read<Options>("blower") catch e { return cli.report(e) }
   works = read_plant(options.file) catch e { return complain(bad_input, "{e}") }
-  io.write_stdout("{works.tanks.size} tanks\n") catch e {
+  finding = search.search(works, Effort { grid: options.grid }) catch e {
+    return match e {
+      NeverRepeats(_) => complain(unreliable, "the tanks never settled into a daily cycle")
+      Unconfirmed(_) => complain(unreliable, "a plain run didn't confirm the best timetable")
+    }
+  }
+
+  io.write_stdout(report.report(works, finding)) catch e {
     return complain(lost_output, "the output is incomplete: {e}")
   }
 
-  0
+  if finding.verdict is :recommended(_) { 0 } else { none_passed }
 }

@@ -5,10 +5,46 @@ const town: [u8] = embed "../examples/town.json"
 
 fn with_tool(scene: fn()) { scenarios.run(main, autostart: false, scene) }
 
-test "a plant's file is read" with scenarios {
+// With these minimums, the only timetables are never on, always on and one run of 12 hours.
+const pond = """
+  \{
+    "tanks": [\{ "volume_m3": 400, "aerated": true }],
+    "nitrification": \{ "mg_per_l_per_hour": 10, "half_saturation_mg_per_l": 1 },
+    "denitrification": \{ "mg_per_l_per_hour": 5, "half_saturation_mg_per_l": 1 },
+    "blower": \{ "kilowatts": 10, "min_run_minutes": 720, "min_rest_minutes": 720 },
+    "prices_per_kwh": [0.1, 0.3, 0.3, 0.1],
+    "dry": \{ "flow_m3_per_hour": [100], "ammonia_mg_per_l": [21] },
+    "limits_mg_per_l": \{ "ammonia": \{ "peak": 20.5 } }
+  }
+  """
+
+test "the cheapest passing timetable is printed" with scenarios {
   with_tool(() => {
-    write_file("town.json", town)
-    expect run_command("town.json") == CommandResult { stdout: "3 tanks\n" }
+    write_file("pond.json", pond)
+
+    // Ammonia rises from 1 toward 21 for three residence times, so it peaks at 21 - 20 / e³.
+    expect run_command("pond.json --grid 120") == CommandResult {
+      stdout: """
+        The cheapest passing timetable, of 14 tried:
+
+        on     off        run     rest
+        18:00  06:00  720 min  720 min
+
+        Each day: 720 min of air, 120.0 kWh, costing 12.00 (nonstop would cost 48.00).
+
+        mg/L             dry   limit   used
+        ammonia peak  20.004  20.500  97.6%
+
+        """,
+    }
+  })
+}
+
+test "it exits with 1 if nothing passes" with scenarios {
+  with_tool(() => {
+    write_file("pond.json", pond.replace("20.5", "0.5"))
+    result = run_command("pond.json --grid 120")
+    expect result.exit_code == 1 and result.stdout.starts_with("No timetable passed")
   })
 }
 

@@ -1,0 +1,70 @@
+// What the operator reads.
+import unicode { Align }
+import ./limits { Limit, Outflow }
+import ./plant { Plant, minutes_per_day }
+import ./search { Finding }
+import ./timetable { Tariff, Timetable, always_on, bill }
+
+pub fn report(works: Plant, finding: Finding) -> Text {
+  tried = finding.tried.with_commas()
+  sections: List<Text> = match finding.verdict {
+    :recommended(choice) => [
+      "The cheapest passing timetable, of {tried} tried:\n",
+      runs_table(choice.timetable),
+      summary(works, choice.timetable),
+      limits_table(works, choice.outflows),
+    ]
+    :none_passed(nearest) => [
+      "No timetable passed, of {tried} tried. This is the outflow of the nearest miss:\n",
+      limits_table(works, nearest),
+    ]
+  }
+
+  sections.join("\n")
+}
+
+fn runs_table(timetable: Timetable) -> Text {
+  if timetable.runs.is_empty() { return "Leave the blower off all day.\n" }
+  if timetable.is_always_on() { return "Run the blower all day.\n" }
+
+  var rows: List<List<Text>> = [["on", "off", "run", "rest"]]
+  for i, run in timetable.runs {
+    rows.push([
+      clock(run.start),
+      clock(run.end()),
+      "{run.minutes} min",
+      "{timetable.rest_after(i)} min",
+    ])
+  }
+
+  unicode.format_table(rows, [:left, :left, :right, :right])
+}
+
+fn clock(minute: Int) -> Text {
+  "{(minute % minutes_per_day / 60).zero_pad(2)}:{(minute % 60).zero_pad(2)}"
+}
+
+fn summary(works: Plant, timetable: Timetable) -> Text {
+  tariff = Tariff(works.prices_per_kwh)
+  minutes = timetable.minutes_on()
+  energy = (works.blower.kilowatts * F64(minutes) / 60.0).to_fixed(1)
+  cost = bill(tariff.cost(timetable), works.blower).to_fixed(2)
+  nonstop = bill(tariff.cost(always_on()), works.blower).to_fixed(2)
+  "Each day: {minutes} min of air, {energy} kWh, costing {cost} (nonstop would cost {nonstop}).\n"
+}
+
+fn limits_table(works: Plant, outflows: [Outflow]) -> Text {
+  var heading: List<Text> = ["mg/L", "dry"]
+  heading += works.storms.map(storm => storm.name) + ["limit", "used"]
+  rows = [heading] + limits.supplied(works.limits_mg_per_l).map(limit => limit_row(limit, outflows))
+  unicode.format_table(rows, [Align.left] + List.filled(heading.size - 1, Align.right))
+}
+
+fn limit_row(limit: Limit, outflows: [Outflow]) -> List<Text> {
+  highest = limit.highest(outflows)
+  var row: List<Text> = ["{limit.pollutant.title} {limit.measure.name}"]
+  row += outflows.map(outflow => outflow.level(limit.pollutant, limit.measure).to_fixed(3))
+  row += [limit.mg_per_l.to_fixed(3), "{(100.0 * highest / limit.mg_per_l).to_fixed(1)}%"]
+  if highest > limit.mg_per_l { row.push("over") }
+  row
+}

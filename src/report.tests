@@ -1,0 +1,51 @@
+import ./limits { Level }
+import ./samples { town, village }
+import ./search { Recommendation }
+import ./timetable { Run, never_on }
+
+fn outflow(mg_per_l: F64) -> Outflow {
+  Outflow {
+    ammonia: Level { peak: mg_per_l, mean: mg_per_l / 2.0 },
+    nitrate: Level { peak: 6.0, mean: 4.0 },
+    total_nitrogen: Level { peak: 9.0, mean: 4.0 + mg_per_l / 2.0 },
+  }
+}
+
+test "a recommendation shows its runs, its cost and how close each limit is" {
+  timetable = Timetable {
+    runs: [Run { start: 425, minutes: 55 }, Run { start: 1380, minutes: 125 }],
+  }
+
+  choice = Recommendation { timetable, outflows: [outflow(2.0), outflow(4.0), outflow(3.0)] }
+  expect report(town(), Finding { verdict: :recommended(choice), tried: 1234 }) == """
+    The cheapest passing timetable, of 1,234 tried:
+
+    on     off        run     rest
+    07:05  08:00   55 min  900 min
+    23:00  01:05  125 min  360 min
+
+    Each day: 180 min of air, 330.0 kWh, costing 47.39 (nonstop would cost 495.00).
+
+    mg/L                   dry  cloudburst  wet spell  limit   used
+    ammonia peak         2.000       4.000      3.000  5.000  80.0%
+    ammonia mean         1.000       2.000      1.500  3.000  66.7%
+    nitrate peak         6.000       6.000      6.000  8.000  75.0%
+    total nitrogen mean  5.000       6.000      5.500  7.000  85.7%
+
+    """
+}
+
+test "a miss shows which limit is broken, and no timetable" {
+  expect report(village(), Finding { verdict: :none_passed([outflow(25.0)]), tried: 2 }) == """
+    No timetable passed, of 2 tried. This is the outflow of the nearest miss:
+
+    mg/L             dry   limit    used
+    ammonia mean  12.500  10.000  125.0%  over
+
+    """
+}
+
+test runs_table {
+  never_on()  => "Leave the blower off all day.\n"
+  always_on() => "Run the blower all day.\n"
+}
