@@ -1,4 +1,4 @@
-// blower [--grid MINUTES] PLANT.json
+// blower [--grid MINUTES] [--rounds N] PLANT.json
 import cli
 import io
 import system
@@ -10,10 +10,13 @@ import ./search { Effort, Unconfirmed }
 // Finds the cheapest blower timetable that keeps a sewage plant's outflow within its limits.
 data Options {
   file: cli.File,
-  grid: Minutes = 10,  // the step between the starts and lengths of evenly spaced runs
+  grid: Minutes = 10,   // the step between the starts and lengths of evenly spaced runs
+  rounds: Size = 1000,  // how long to vary the best of those; with 0, runs stay evenly spaced
 }
 
-Options is cli.Cli { file as "PLANT", grid as "--grid MINUTES" }
+Options is cli.Cli {
+  file as "PLANT", grid as "--grid MINUTES", rounds as "--rounds N"
+}
 
 const none_passed: u8 = 1
 const bad_input: u8 = 2
@@ -29,7 +32,7 @@ fn complain(exit_code: u8, message: Str) -> u8 {
 fn main() -> u8 {
   options = cli.read<Options>("blower") catch e { return cli.report(e) }
   works = read_plant(options.file) catch e { return complain(bad_input, "{e}") }
-  finding = search.search(works, Effort { grid: options.grid }) catch e {
+  finding = search.search(works, Effort { grid: options.grid, rounds: options.rounds }) catch e {
     return match e {
       NeverRepeats(_) => complain(unreliable, "the tanks never settled into a daily cycle")
       Unconfirmed(_) => complain(unreliable, "a plain run didn't confirm the best timetable")

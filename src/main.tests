@@ -23,7 +23,7 @@ test "the cheapest passing timetable is printed" with scenarios {
     write_file("pond.json", pond)
 
     // Ammonia rises from 1 toward 21 for three residence times, so it peaks at 21 - 20 / e³.
-    expect run_command("pond.json --grid 120") == CommandResult {
+    expect run_command("pond.json --grid 120 --rounds 0") == CommandResult {
       stdout: """
         The cheapest passing timetable, of 14 tried:
 
@@ -43,7 +43,7 @@ test "the cheapest passing timetable is printed" with scenarios {
 test "it exits with 1 if nothing passes" with scenarios {
   with_tool(() => {
     write_file("pond.json", pond.replace("20.5", "0.5"))
-    result = run_command("pond.json --grid 120")
+    result = run_command("pond.json --grid 120 --rounds 0")
     expect result.exit_code == 1 and result.stdout.starts_with("No timetable passed")
   })
 }

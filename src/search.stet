@@ -1,12 +1,13 @@
 // The lanes propose a timetable, and a plain run decides whether it's recommended.
-import ./judge { Judge, best_of }
+import ./anneal
+import ./judge { Judge }
 import ./limits { Outflow }
 import ./plain
 import ./plant { Minutes, Plant }
 import ./sweep
 import ./timetable { Timetable }
 
-pub data Effort { grid: Minutes }
+pub data Effort { grid: Minutes, rounds: Size }
 
 // A timetable that's fit to recommend. `outflows` has a dry day's, and then each storm's.
 pub data Recommendation { timetable: Timetable, outflows: List<Outflow> }
@@ -26,7 +27,7 @@ pub fn search(works: Plant, effort: Effort) -> Finding {
   }
 
   judge = Judge(works)
-  standing = best_of(sweep.sweep(judge, effort.grid))
+  standing = anneal.anneal(judge, sweep.sweep(judge, effort.grid), effort.rounds)
   timetable = standing.best.timetable
   outflows = confirm(works, timetable, judge.simulator.run([timetable])[0])
   Finding {

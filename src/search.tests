@@ -2,7 +2,7 @@ import ./plant { Ceilings, Permit, Storm }
 import ./samples { steady, village }
 import ./timetable { Run, always_on, never_on }
 
-const quick = Effort { grid: 120 }
+const quick = Effort { grid: 120, rounds: 0 }
 
 fn recommended(works: Plant) -> Timetable? {
   if search(works, quick).verdict is :recommended(choice) { choice.timetable } else { none }

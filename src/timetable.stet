@@ -82,6 +82,13 @@ pub fn Tariff.cost(self, timetable: Timetable) -> Cost {
   timetable.runs.sum(run => @totals[run.end()] - @totals[run.start])
 }
 
+// Returns the gap between the cheapest day and the dearest that the prices allow.
+pub fn Tariff.stakes(self) -> Cost {
+  var gap = 0
+  for minute in 0..minutes_per_day { gap += (@totals[minute + 1] - @totals[minute]).abs() }
+  gap
+}
+
 // Returns what a day costs, in the currency of the prices.
 pub fn bill(cost: Cost, blower: Blower) -> F64 { F64(cost) / 1e6 * blower.kilowatts / 60.0 }
 

@@ -39,6 +39,10 @@ test "an hour at 0.10 and half an hour at 0.30 cost 30 with 120 kW" {
   expect bill(cost, blower) == 30.0
 }
 
+test "a negative price adds to what's at stake" {
+  expect Tariff([0.10, -0.30]).stakes() == 720 * 400_000
+}
+
 test "a cost is the sum of each running minute's price" (
   prices: [Price; 6],
   start: Minute,
