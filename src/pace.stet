@@ -12,10 +12,10 @@ pub fn Pace.new(works: Plant) -> Pace {
   smallest = works.tanks.map(tank => tank.volume_m3).min() else panic("a plant has a tank")
 
   // This is the fastest that anything can leave a tank, as a share of what's there. A step takes at
-  // most a third, which keeps it accurate and can never leave less than nothing.
+  // most a sixth, which keeps it accurate and can never leave less than nothing.
   loss_per_hour = (flow + works.recycle_m3_per_hour) / smallest
     + max(steepest(works.nitrification), steepest(works.denitrification))
-  steps = (3.0 * loss_per_hour / 60.0).ceil().to_int() else panic("a plant's numbers have ranges")
+  steps = (6.0 * loss_per_hour / 60.0).ceil().to_int() else panic("a plant's numbers have ranges")
 
   dry_flow = works.dry.flow_m3_per_hour
   m3_per_day = 24.0 * dry_flow.sum() / F64(dry_flow.size)

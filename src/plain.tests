@@ -88,6 +88,12 @@ test "a slow plant isn't taken to have settled while it still drifts" {
 
 test "a violent reaction takes smaller steps, and doesn't overshoot zero" {
   works = Plant { ..village(), nitrification: reaction(100.0, 0.1) }
-  expect Pace(works).steps_per_minute == 51
+  expect Pace(works).steps_per_minute == 101
   expect is_close(run(works, always_on())[0].ammonia.peak, 0.00554)
+}
+
+test "nitrate that dies away to nothing stays at zero or above" {
+  dry = Inflow { ..steady(100.0, 0.0, 0.0), nitrate_mg_per_l: [5.0, 0.0, 0.0, 0.0] }
+  works = Plant { ..village(), denitrification: reaction(100.0, each(0.7, 1.9)), dry }
+  expect run(works, never_on())[0].nitrate.mean >= 0.0
 }
