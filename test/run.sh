@@ -23,3 +23,35 @@ expect_text err 'no such file or folder'
 
 expect_exit 0 "$PROGRAM" --help
 expect_text out usage
+
+town=$(dirname "$0")/../examples/town.json
+
+# The answer doesn't depend on the number of cores.
+expect_exit 0 env STET_CORES=1 "$PROGRAM" "$town" --grid 50 --rounds 2
+mv out one-core
+expect_exit 0 env STET_CORES=4 "$PROGRAM" "$town" --grid 50 --rounds 2
+diff one-core out
+
+sed 's/"peak": 5/"peak": 0.01/' "$town" > strict.json
+expect_exit 1 "$PROGRAM" strict.json --grid 240 --rounds 1
+expect_text out 'No timetable passed'
+expect_text out over
+
+# A large plant: 12 tanks, 4 storms, a value for every minute, and up to 240 runs a day.
+series() { seq -s, "$1" $(($1 + 1439)); }
+repeat() { yes "$2" | head -n "$1" | paste -sd,; }
+inflow="{\"flow_m3_per_hour\": [$(series 1000)], \"ammonia_mg_per_l\": [30]}"
+cat > large.json <<END
+{
+  "tanks": [$(repeat 12 '{"volume_m3": 500, "aerated": true}')],
+  "nitrification": {"mg_per_l_per_hour": 16, "half_saturation_mg_per_l": 3},
+  "denitrification": {"mg_per_l_per_hour": 8, "half_saturation_mg_per_l": 2},
+  "blower": {"kilowatts": 500, "min_run_minutes": 1, "min_rest_minutes": 5},
+  "prices_per_kwh": [$(series -100)],
+  "dry": $inflow,
+  "storms": [$(repeat 4 "{\"name\": \"rain\", \"inflow\": $inflow}")],
+  "limits_mg_per_l": {"ammonia": {"mean": 20}}
+}
+END
+expect_exit 0 "$PROGRAM" large.json --grid 1440 --rounds 1
+expect_text out 'ammonia mean'

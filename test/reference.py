@@ -1,0 +1,129 @@
+#!/usr/bin/env python3
+"""Checks what the built program prints against a separate solution of the equations in README.md.
+
+This shares nothing with the program. It reads the printed timetable back, and integrates it by
+Runge-Kutta in finer steps, for a fixed number of days that's far more than the plants need.
+With --full it tries whole searches, which take minutes unless the program is an optimized build.
+"""
+import itertools
+import json
+import os
+import pathlib
+import re
+import subprocess
+import sys
+
+DRY_DAYS = 15
+
+
+def at(series, minute):
+    return series[minute * len(series) // 1440]
+
+
+def monod(reaction, level):
+    return reaction["mg_per_l_per_hour"] * level / (reaction["half_saturation_mg_per_l"] + level)
+
+
+def slope(plant, inflow, minute, has_air, state):
+    """`state` has each tank's ammonia and then its nitrate, and the result is in mg/L an hour."""
+    fresh, recycle = at(inflow["flow_m3_per_hour"], minute), plant.get("recycle_m3_per_hour", 0)
+    flow = fresh + recycle
+    ammonia_in = fresh * at(inflow["ammonia_mg_per_l"], minute) + recycle * state[-2]
+    nitrate_in = fresh * at(inflow.get("nitrate_mg_per_l", [0]), minute) + recycle * state[-1]
+    rates = []
+    for tank, ammonia, nitrate in zip(plant["tanks"], state[::2], state[1::2]):
+        is_aerobic = has_air and tank["aerated"]
+        made = monod(plant["nitrification"], ammonia) if is_aerobic else 0
+        removed = 0 if is_aerobic else monod(plant["denitrification"], nitrate)
+        rates.append((ammonia_in - flow * ammonia) / tank["volume_m3"] - made)
+        rates.append((nitrate_in - flow * nitrate) / tank["volume_m3"] + made - removed)
+        ammonia_in, nitrate_in = flow * ammonia, flow * nitrate
+    return rates
+
+
+def run_day(plant, inflow, air, state, steps=2):
+    hours, samples = 1 / 60 / steps, []
+    for minute in sorted(list(range(1440)) * steps):
+        def slope_after(time, rates):
+            moved = [level + time * rate for level, rate in zip(state, rates)]
+            return slope(plant, inflow, minute, air[minute], moved)
+
+        a = slope_after(0, state)
+        b = slope_after(hours / 2, a)
+        c = slope_after(hours / 2, b)
+        d = slope_after(hours, c)
+        after = [s + hours * (p + 2 * q + 2 * r + t) / 6 for s, p, q, r, t in zip(state, a, b, c, d)]
+        samples.append((at(inflow["flow_m3_per_hour"], minute), state[-2:], after[-2:]))
+        state = after
+
+    levels, volume = {}, sum(flow for flow, _, _ in samples)
+    for name, pick in [("ammonia", lambda w: w[0]), ("nitrate", lambda w: w[1]), ("total nitrogen", sum)]:
+        levels[f"{name} peak"] = max(pick(end) for _, _, end in samples)
+        levels[f"{name} mean"] = sum(f * (pick(s) + pick(e)) / 2 for f, s, e in samples) / volume
+    return state, levels
+
+
+def run_days(plant, inflows, air, state):
+    days = []
+    for inflow in inflows:
+        state, levels = run_day(plant, inflow, air, state)
+        days.append(levels)
+    return state, days
+
+
+def read_air(report):
+    air = [False] * 1440
+    for times in re.findall(r"^(\d\d):(\d\d)  (\d\d):(\d\d)", report, re.M):
+        on_hour, on_minute, off_hour, off_minute = map(int, times)
+        on, off = 60 * on_hour + on_minute, 60 * off_hour + off_minute
+        for minute in range(on, on + (off - on) % 1440):
+            air[minute % 1440] = True
+    return air
+
+
+def check(plant, *options):
+    """Returns the daily cost of the program's timetable, once it has passed every check."""
+    pathlib.Path("plant.json").write_text(json.dumps(plant))
+    report = subprocess.check_output([os.environ["PROGRAM"], "plant.json", *options], text=True)
+    print(report)
+    air, blower = read_air(report), plant["blower"]
+
+    spells = [(is_on, len(list(spell))) for is_on, spell in itertools.groupby(air * 3)][1:-1]
+    assert spells
+    for is_on, minutes in spells:
+        assert minutes >= blower["min_run_minutes" if is_on else "min_rest_minutes"]
+
+    prices = [at(plant["prices_per_kwh"], minute) for minute in range(1440) if air[minute]]
+    cost = float(re.search(r"costing (\S+)", report)[1])
+    assert abs(cost - sum(prices) * blower["kilowatts"] / 60) < 0.0051
+
+    dry = [plant["dry"]] * DRY_DAYS
+    cycle, days = run_days(plant, dry, air, [10.0] * 2 * len(plant["tanks"]))
+    weathers = [days[-1:]]
+    for storm in plant["storms"]:
+        weathers.append(run_days(plant, [storm["inflow"]] * storm.get("days", 1) + dry, air, cycle)[1])
+
+    for pollutant, ceilings in plant["limits_mg_per_l"].items():
+        for measure, limit in ceilings.items():
+            name = f"{pollutant.replace('_', ' ')} {measure}"
+            printed = re.search(f"^{name}(.*)", report, re.M)[1].split()
+            for days, shown in zip(weathers, printed):
+                level = max(day[name] for day in days)
+                assert level <= limit, (name, level)
+                assert abs(level - float(shown)) <= 0.001 + 0.001 * level, (name, level, shown)
+    return cost
+
+
+town = json.loads((pathlib.Path(__file__).parent / "../examples/town.json").read_text())
+
+if sys.argv[1:] == ["--full"]:
+    # The best evenly spaced timetable costs 213.47, and longer searches get no lower than 179.3.
+    assert check(town) < 181
+    assert check(town, "--grid", "1", "--rounds", "0") <= 213.47
+
+    # With long runs and these limits, no evenly spaced timetable passes.
+    town["blower"].update(min_run_minutes=60, min_rest_minutes=45)
+    town["limits_mg_per_l"] = {"ammonia": {"peak": 3}, "nitrate": {"peak": 13}}
+    assert check(town) < 223
+else:
+    assert check(town, "--grid", "50", "--rounds", "12") < 213.47
