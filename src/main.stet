@@ -2,7 +2,7 @@
 import cli
 import io
 import system
-import ./pace { NeverRepeats }
+import ./pace { NeverRepeats, Pace }
 import ./plant { Minutes, Plant }
 import ./report
 import ./search { Effort, Unconfirmed }
@@ -32,6 +32,10 @@ fn complain(exit_code: u8, message: Str) -> u8 {
 fn main() -> u8 {
   options = cli.read<Options>("blower") catch e { return cli.report(e) }
   works = read_plant(options.file) catch e { return complain(bad_input, "{e}") }
+  if Pace(works).warning() is some(reason) {
+    io.print_error("blower: this will be slow, as {reason}")
+  }
+
   finding = search.search(works, Effort { grid: options.grid, rounds: options.rounds }) catch e {
     return match e {
       NeverRepeats(_) => complain(unreliable, "the tanks never settled into a daily cycle")

@@ -48,6 +48,21 @@ test "it exits with 1 if nothing passes" with scenarios {
   })
 }
 
+test "a plant that's slow to simulate gets a warning, and then its answer" with scenarios {
+  set_time_limit(120s)
+  with_tool(() => {
+    rigid = pond.replace("720", "1440").replace("20.5", "25")
+    write_file("tiny.json", rigid.replace("400", "0.4"))
+    tiny = run_command("tiny.json --rounds 0")
+    expect tiny.exit_code == 0 and tiny.stderr.ends_with("each minute takes 26 steps\n")
+
+    write_file("huge.json", rigid.replace("400", "72000"))
+    huge = run_command("huge.json --rounds 0")
+    expect huge.exit_code == 0
+    expect huge.stderr == "blower: this will be slow, as the tanks hold 30 days of dry inflow\n"
+  })
+}
+
 test "a missing file or a mistake in one exits with 2, and prints no timetable" with scenarios {
   with_tool(() => {
     expect run_command("x")

@@ -42,4 +42,15 @@ pub fn Pace.repeats(self, yesterday: F64, today: F64) -> Bool {
 // After this many residence times, nothing is left of the start, and only rounding can still move.
 pub fn Pace.is_overdue(self, days: Int) -> Bool { F64(days) > 100.0 * (1.0 + @residence_days) }
 
+// Says why the search will be slow, if it will. That often means a number is in the wrong unit.
+pub fn Pace.warning(self) -> Text? {
+  if @steps_per_minute > 20 {
+    "a tank or a reaction is so quick that each minute takes {@steps_per_minute.with_commas()} steps"
+  } else if @residence_days > 20.0 {
+    "the tanks hold {@residence_days.to_fixed(0)} days of dry inflow"
+  } else {
+    none
+  }
+}
+
 pub data NeverRepeats {}
