@@ -18,3 +18,16 @@
 4. Each lane agrees with a plain run of its timetable, within tolerance.
 5. No timetable that was tried and passed is cheaper than the one that I'm given.
 6. If nothing passes, or my file has a mistake, I'm told so and given no timetable.
+
+## Other rules
+- Of two passing timetables that cost the same, the one with fewer starts wins. Starting the blower
+  costs nothing extra.
+- A blower that's always on or never on keeps any minimums. A minimum is from 1 to 1440 minutes.
+- A file is refused if it has an unknown or repeated name, no limit, or a day with no flow at all.
+- A quantity is from 0.000001 to 1,000,000,000, so that the lanes' floats can hold it. A flow, a
+  concentration or a reaction's rate may also be 0. A price is within 1,000,000,000 of 0.
+- A peak is taken from the last tank all day, even during hours when nothing flows out.
+- The nearest miss is the timetable whose overshoots, each as a share of its limit, add up to least.
+  It may show no limit as `over`, if it only missed by the tolerance.
+- A plant that needs over 20 steps a minute, or holds over 20 days of inflow, gets a warning on
+  standard error that the search will be slow. It's still simulated, however long that takes.
