@@ -32,8 +32,8 @@ test "the cheapest passing timetable is printed" with scenarios {
 
         Each day: 720 min of air, 120.0 kWh, costing 12.00 (nonstop would cost 48.00).
 
-        mg/L             dry   limit   used
-        ammonia peak  20.004  20.500  97.6%
+        mg/L             dry  limit   used
+        ammonia peak  20.004   20.5  97.6%
 
         """,
     }

@@ -64,7 +64,7 @@ fn limit_row(limit: Limit, outflows: [Outflow]) -> List<Text> {
   highest = limit.highest(outflows)
   var row: List<Text> = ["{limit.pollutant.title} {limit.measure.name}"]
   row += outflows.map(outflow => outflow.level(limit.pollutant, limit.measure).to_fixed(3))
-  row += [limit.mg_per_l.to_fixed(3), "{(100.0 * highest / limit.mg_per_l).to_fixed(1)}%"]
+  row += [limit.mg_per_l.without_exponent(), "{(100.0 * highest / limit.mg_per_l).to_fixed(1)}%"]
   if highest > limit.mg_per_l { row.push("over") }
   row
 }

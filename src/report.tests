@@ -27,10 +27,10 @@ test "a recommendation shows its runs, its cost and how close each limit is" {
     Each day: 180 min of air, 330.0 kWh, costing 47.39 (nonstop would cost 495.00).
 
     mg/L                   dry  cloudburst  wet spell  limit   used
-    ammonia peak         2.000       4.000      3.000  5.000  80.0%
-    ammonia mean         1.000       2.000      1.500  3.000  66.7%
-    nitrate peak         6.000       6.000      6.000  8.000  75.0%
-    total nitrogen mean  5.000       6.000      5.500  7.000  85.7%
+    ammonia peak         2.000       4.000      3.000      5  80.0%
+    ammonia mean         1.000       2.000      1.500      3  66.7%
+    nitrate peak         6.000       6.000      6.000      8  75.0%
+    total nitrogen mean  5.000       6.000      5.500      7  85.7%
 
     """
 }
@@ -39,8 +39,8 @@ test "a miss shows which limit is broken, and no timetable" {
   expect report(village(), Finding { verdict: :none_passed([outflow(25.0)]), tried: 2 }) == """
     No timetable passed, of 2 tried. This is the outflow of the nearest miss:
 
-    mg/L             dry   limit    used
-    ammonia mean  12.500  10.000  125.0%  over
+    mg/L             dry  limit    used
+    ammonia mean  12.500     10  125.0%  over
 
     """
 }
