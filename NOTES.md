@@ -29,5 +29,7 @@
 - A peak is taken from the last tank all day, even during hours when nothing flows out.
 - The nearest miss is the timetable whose overshoots, each as a share of its limit, add up to least.
   It may show no limit as `over`, if it only missed by the tolerance.
+- No timetable can clear a limit of 0.001 mg/L or less, as that's within the tolerance of zero.
+- The count of timetables tried includes any that were tried more than once.
 - A plant that needs over 20 steps a minute, or holds over 20 days of inflow, gets a warning on
   standard error that the search will be slow. It's still simulated, however long that takes.

@@ -1,6 +1,5 @@
 // The second part of the search: simulated annealing, which fits the runs to the day's load and
-// prices. In each round, a chain tries a variation of its timetable in every lane, and moves to
-// one.
+// prices. In each round, a chain tries a variation in every lane, and may move to one of them.
 import parallel
 import random { Rng }
 import ./judge { Judge, Standing, Trial, best_of, standing_of }
@@ -21,8 +20,7 @@ const coldest = 5e-5
 
 // A chain may cross a limit on its way to a cheaper timetable, for a penalty. That rises while it's
 // over and falls while it's under, which holds it near the limits, where the cheapest timetables
-// are.
-// It starts high, so that even a short search stays among timetables that pass.
+// are. It starts high, so that even a short search stays among timetables that pass.
 data Chain { current: Trial, best: Trial, penalty: F64 = 5.0 }
 
 const penalty_growth = 1.03
