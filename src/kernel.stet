@@ -1,16 +1,29 @@
 // The vector code, which takes every lane through one day. Nearly all of the time is spent here.
+// Each lane has its own timetable, weather and water, and doesn't depend on what's in the others.
 import cpu/simd512
 import ./limits { Level, Outflow }
-import ./pace { Pace }
-import ./plant { Inflow, Plant, Reaction, at_minute, minutes_per_day }
+import ./machine { Kinetics, Machine, Vessel, Weather }
+import ./plant { minutes_per_day }
+import ./timetable { Timetable }
 
 // A row is one AVX-512 vector, or two of AVX2's. Longer rows spill registers, and were slower.
 pub const lane_count = 16
 
+pub type Lane = Int where 0 <= it < lane_count
+
+// What one tank holds, in one lane. A carry is what rounding has dropped so far. A slow plant
+// changes by so little in a step that 32 bits would otherwise stall short of its cycle.
+pub data Contents {
+  ammonia: F32 = 0.0,
+  nitrate: F32 = 0.0,
+  ammonia_carry: F32 = 0.0,
+  nitrate_carry: F32 = 0.0,
+}
+
 type Row = [F32; lane_count]
 
 // The concentrations in one tank, or changes to them, in every lane.
-pub data Water { ammonia: Row, nitrate: Row }
+data Water { ammonia: Row, nitrate: Row }
 
 const zeros: Row = [0.0; lane_count]
 const clean = Water { ammonia: zeros, nitrate: zeros }
@@ -19,183 +32,303 @@ const clean = Water { ammonia: zeros, nitrate: zeros }
 // dies away from becoming a subnormal number, which many processors are very slow at.
 const seepage = Water { ammonia: [1e-20; lane_count], nitrate: [1e-20; lane_count] }
 
-pub data TankLanes {
-  water: Water,
-  // What rounding has dropped so far. A slow plant changes by so little in a step that 32 bits
-  // would otherwise stall short of its cycle.
-  carry: Water,
-  guess: Water,  // the change that the first half of a step predicts
-}
-
-pub fn TankLanes.copy_lane(edit self, from: TankLanes, k: Size) {
-  @water.ammonia[k] = from.water.ammonia[k]
-  @water.nitrate[k] = from.water.nitrate[k]
-  @carry.ammonia[k] = from.carry.ammonia[k]
-  @carry.nitrate[k] = from.carry.nitrate[k]
-}
-
-// What enters the first tank during one minute. Its level is `feed + recycled × the last tank's`.
-// `weight` is the minute's share of the day's outflow.
-data Intake { flow: F32, recycled: F32, ammonia_feed: F32, nitrate_feed: F32, weight: F32 }
-
-pub type Day { intakes: List<Intake> }
-
-pub fn Day.new(inflow: Inflow, recycle: F64) -> Day {
-  flows = inflow.flow_m3_per_hour
-  mean_flow = flows.sum() / F64(flows.size)
-  Day {
-    intakes: List.filled_by(minutes_per_day, minute => {
-      fresh = at_minute(flows, minute)
-      fresh_share = if fresh > 0.0 { fresh / (fresh + recycle) } else { 0.0 }
-      Intake {
-        flow: F32(fresh + recycle),
-        recycled: F32(1.0 - fresh_share),
-        ammonia_feed: F32(fresh_share * at_minute(inflow.ammonia_mg_per_l, minute)),
-        nitrate_feed: F32(fresh_share * at_minute(inflow.nitrate_mg_per_l, minute)),
-        weight: F32(fresh / mean_flow / F64(minutes_per_day)),
-      }
-    }),
-  }
-}
-
-// `turnover` is the share of the tank that one step replaces, for each m3 an hour of flow.
-data Vessel { turnover: F32, air_mask: u32 }
-
-// A reaction's full rate here is for one step.
-data Kinetics { rate: F32, half_saturation: F32 }
-
-pub type Machine {
-  vessels: List<Vessel>,
-  nitrification: Kinetics,
-  denitrification: Kinetics,
-  steps_per_minute: Int,
-}
-
-pub fn Machine.new(works: Plant, pace: Pace) -> Machine {
-  hours = pace.step_hours()
-  Machine {
-    vessels: works.tanks.map(tank => Vessel {
-      turnover: F32(hours / tank.volume_m3),
-      air_mask: if tank.aerated { u32.max_value() } else { 0 },
-    }),
-    nitrification: kinetics(works.nitrification, hours),
-    denitrification: kinetics(works.denitrification, hours),
-    steps_per_minute: pace.steps_per_minute,
-  }
-}
-
-fn kinetics(reaction: Reaction, hours: F64) -> Kinetics {
-  Kinetics {
-    rate: F32(reaction.mg_per_l_per_hour * hours),
-    half_saturation: F32(reaction.half_saturation_mg_per_l),
-  }
-}
-
-pub fn Machine.clean_tanks(self) -> List<TankLanes> {
-  List.filled(@vessels.size, TankLanes { water: clean, carry: clean, guess: clean })
-}
-
 // The outflow over one day.
-pub type Totals { peak: Water, total_peak: Row, mean: Water }
+data Totals { peak: Water = clean, total_peak: Row = zeros, mean: Water = clean }
 
-pub fn Totals.outflow(self, k: Size) -> Outflow {
-  Outflow {
-    ammonia: Level { peak: @peak.ammonia[k], mean: @mean.ammonia[k] },
-    nitrate: Level { peak: @peak.nitrate[k], mean: @mean.nitrate[k] },
-    total_nitrogen: Level { peak: @total_peak[k], mean: @mean.ammonia[k] + @mean.nitrate[k] },
+// The lanes that have one kind of weather, as a bit for each.
+data Region { weather: Weather, lanes: u16 }
+
+// What the lanes are given during the day.
+data Orders {
+  regions: List<Region>,
+  switches: [u16; minutes_per_day],  // a bit for each lane whose blower switches in that minute
+}
+
+// The work for one day: load some lanes, run them, and read their results before the next `clear`.
+pub type Batch {
+  orders: Orders,
+  water: List<Water>,
+  carry: List<Water>,
+  totals: Totals = Totals {},
+  used: Size = 0,
+}
+
+pub fn Batch.new(machine: Machine) -> Batch {
+  Batch {
+    orders: Orders { regions: [], switches: [0; minutes_per_day] },
+    water: List.filled(machine.vessels.size, clean),
+    carry: List.filled(machine.vessels.size, clean),
   }
 }
 
-// `air` has a mask for each minute, with a bit for each lane. Each minute's outflow is added up by
-// itself, so that the sum stays accurate however many steps there are.
-pub simd fn Machine.run_day(self, day: Day, air: [u32], edit tanks: [TankLanes]) -> Totals {
-  require tanks.size == @vessels.size, tanks.size > 0, air.size == day.intakes.size
+pub fn Batch.clear(edit self) {
+  @orders.regions.clear()
+  @orders.switches.fill(0)
+  @used = 0
+}
 
+pub fn Batch.is_empty(self) -> Bool { @used == 0 }
+pub fn Batch.is_full(self) -> Bool { @used == lane_count }
+
+pub fn Batch.load(edit self, timetable: Timetable, weather: Weather, tanks: [Contents]) -> Lane {
+  require not @is_full(), tanks.size == @water.size
+
+  k: Lane = @used
+  bit = u16(1) << k
+  @used += 1
+  for run in timetable.runs {
+    @orders.switches[run.start] ^= bit
+    @orders.switches[run.end() % minutes_per_day] ^= bit
+    if run.end() >= minutes_per_day { @orders.switches[0] ^= bit }
+  }
+
+  if edit @orders.regions.first_where(region => region.weather == weather) is some(region) {
+    region.lanes |= bit
+  } else {
+    @orders.regions.push(Region { weather, lanes: bit })
+  }
+
+  for i, tank in tanks {
+    @water[i].ammonia[k] = tank.ammonia
+    @water[i].nitrate[k] = tank.nitrate
+    @carry[i].ammonia[k] = tank.ammonia_carry
+    @carry[i].nitrate[k] = tank.nitrate_carry
+  }
+
+  k
+}
+
+pub fn Batch.contents(self, k: Lane, tank: Size) -> Contents {
+  Contents {
+    ammonia: @water[tank].ammonia[k],
+    nitrate: @water[tank].nitrate[k],
+    ammonia_carry: @carry[tank].ammonia[k],
+    nitrate_carry: @carry[tank].nitrate[k],
+  }
+}
+
+pub fn Batch.outflow(self, k: Lane) -> Outflow {
+  Totals { peak, total_peak, mean } = @totals
+  Outflow {
+    ammonia: Level { peak: peak.ammonia[k], mean: mean.ammonia[k] },
+    nitrate: Level { peak: peak.nitrate[k], mean: mean.nitrate[k] },
+    total_nitrogen: Level { peak: total_peak[k], mean: mean.ammonia[k] + mean.nitrate[k] },
+  }
+}
+
+// A few tanks can stay in registers, so each of those counts has its own copy of the code.
+pub fn Batch.run_day(edit self, machine: Machine) {
+  match machine.vessels.size {
+    1 => run_few<1>(machine, edit self)
+    2 => run_few<2>(machine, edit self)
+    3 => run_few<3>(machine, edit self)
+    4 => run_few<4>(machine, edit self)
+    5 => run_few<5>(machine, edit self)
+    6 => run_few<6>(machine, edit self)
+    7 => run_few<7>(machine, edit self)
+    8 => run_few<8>(machine, edit self)
+    else => run_any(machine, edit self)
+  }
+}
+
+// Heun's method: guess each tank's change, and then correct it from where the guess leads.
+simd fn run_any(machine: Machine, edit batch: Batch) {
   simd512.enable()
-  last = tanks.size - 1
-  half_step = 0.5 / F32(@steps_per_minute)
-  var peak = clean, total_peak = zeros, mean = clean
-  for minute, intake in day.intakes {
-    var sum = clean
-    for _ in 0..@steps_per_minute {
-      // Heun's method: guess each tank's change, and then correct it from where the guess leads.
-      before = tanks[last].water
-      var upstream = intake.mix(before)
-      for i, vessel in @vessels {
-        water = tanks[i].water
-        tanks[i].guess =
-          @change(air[minute] & vessel.air_mask, vessel.turnover * intake.flow, water, upstream)
-        upstream = water
-      }
-
-      upstream = intake.mix(before.plus(tanks[last].guess))
-      for i, vessel in @vessels {
-        ahead = tanks[i].water.plus(tanks[i].guess)
-        tanks[i].advance(
-          @change(air[minute] & vessel.air_mask, vessel.turnover * intake.flow, ahead, upstream)
-        )
-        upstream = ahead
-      }
-
-      after = tanks[last].water
-      sum = sum.plus(before.plus(after))
-      peak = zip(peak, after, larger)
-      for k in 0..lane_count {
-        total_peak[k] = larger(total_peak[k], after.ammonia[k] + after.nitrate[k])
-      }
+  edit water = batch.water[..]
+  edit carry = batch.carry[..]
+  var guess = List.filled(water.size, clean)
+  last = water.size - 1
+  batch.totals = batch.orders.follow(machine, now => {
+    before = copy water[last]
+    var upstream = now.mix(before)
+    for i, vessel in machine.vessels {
+      guess[i] = now.change(vessel, water[i], upstream)
+      upstream = water[i]
     }
 
-    mean = sum.times_plus(intake.weight * half_step, mean)
-  }
+    upstream = now.mix(before.plus(guess[last]))
+    for i, vessel in machine.vessels {
+      ahead = water[i].plus(guess[i])
+      advance(edit water[i], edit carry[i], now.change(vessel, ahead, upstream).plus(guess[i]))
+      upstream = ahead
+    }
 
-  Totals { peak, total_peak, mean }
-}
-
-inline fn Intake.mix(self, last: Water) -> Water {
-  last.times_plus(@recycled, Water {
-    ammonia: [@ammonia_feed; lane_count],
-    nitrate: [@nitrate_feed; lane_count],
+    (before, water[last])
   })
 }
 
-// Returns how one Euler step changes a tank. Only one reaction runs in a lane at a time, so the two
-// share a division.
-inline fn Machine.change(self, air: u32, share: F32, water: Water, upstream: Water) -> Water {
-  Kinetics { rate: air_rate, half_saturation: air_half } = @nitrification
-  Kinetics { rate: rest_rate, half_saturation: rest_half } = @denitrification
-  Water { ammonia, nitrate } = water
-  var change = upstream.minus(water).times_plus(share, seepage)
-  for k in 0..lane_count {
-    has_air = (air & (u32(1) << k)) != 0
-    food = if has_air { ammonia[k] } else { nitrate[k] }
-    saturation = food / (food + if has_air { air_half } else { rest_half })
-    change.ammonia[k] = saturation.mul_add(if has_air { -air_rate } else { 0.0 }, change.ammonia[k])
-    change.nitrate[k] =
-      saturation.mul_add(if has_air { air_rate } else { -rest_rate }, change.nitrate[k])
+// This is `run_any` on arrays. Sharing its step through slices would put them back in memory.
+simd fn run_few<n>(machine: Machine, edit batch: Batch) {
+  simd512.enable()
+  var water = [clean; n], carry = [clean; n], guess = [clean; n]
+  var turnover = [F32(0); n], is_aerated = [false; n]
+  for i in 0..n {
+    (water[i], carry[i]) = (batch.water[i], batch.carry[i])
+    (turnover[i], is_aerated[i]) = (machine.vessels[i].turnover, machine.vessels[i].is_aerated)
   }
 
-  change
+  batch.totals = batch.orders.follow(machine, now => {
+    before = water[n - 1]
+    var upstream = now.mix(before)
+    for i in 0..n {
+      vessel = Vessel { turnover: turnover[i], is_aerated: is_aerated[i] }
+      guess[i] = now.change(vessel, water[i], upstream)
+      upstream = water[i]
+    }
+
+    upstream = now.mix(before.plus(guess[n - 1]))
+    for i in 0..n {
+      vessel = Vessel { turnover: turnover[i], is_aerated: is_aerated[i] }
+      ahead = water[i].plus(guess[i])
+      advance(edit water[i], edit carry[i], now.change(vessel, ahead, upstream).plus(guess[i]))
+      upstream = ahead
+    }
+
+    (before, water[n - 1])
+  })
+
+  for i in 0..n { (batch.water[i], batch.carry[i]) = (water[i], carry[i]) }
 }
+
+// `step` moves the tanks on, and returns the outflow before and after. Each minute's outflow is
+// added up by itself, so that the sum stays accurate however many steps there are.
+inline fn Orders.follow(self, machine: Machine, step: fn(Conditions) -> (Water, Water)) -> Totals {
+  var totals = Totals {}, air: u16 = 0
+  for period in 0..machine.periods {
+    inlet = @inlet(machine, period)
+    for switches in @switches.chunk(period, minutes_per_day / machine.periods) {
+      air ^= switches
+      now = Conditions(machine, inlet, air)
+      var sum = clean
+      for _ in 0..machine.steps_per_minute {
+        (before, after) = step(now)
+        sum = sum.plus(before.plus(after))
+        totals.note_peaks(after)
+      }
+
+      totals.mean = sum.times_plus(inlet.weight, totals.mean)
+    }
+  }
+
+  totals
+}
+
+// The intake of each lane. `weight` is for the sum of the levels before and after each step.
+data Inlet { flow: Row, recycled: Row, feed: Water, weight: Row }
+
+// A lane that isn't loaded has no flow.
+inline fn Orders.inlet(self, machine: Machine, period: Size) -> Inlet {
+  var flow = zeros, recycled = zeros, ammonia = zeros, nitrate = zeros, weight = zeros
+  for region in @regions {
+    intake = machine.intakes[region.weather][period]
+    flow = choose(region.lanes, splat(intake.flow), flow)
+    recycled = choose(region.lanes, splat(intake.recycled), recycled)
+    ammonia = choose(region.lanes, splat(intake.ammonia_feed), ammonia)
+    nitrate = choose(region.lanes, splat(intake.nitrate_feed), nitrate)
+    weight = choose(region.lanes, splat(intake.weight), weight)
+  }
+
+  half_step = 0.5 / F32(machine.steps_per_minute)
+  Inlet { flow, recycled, feed: Water { ammonia, nitrate }, weight: scaled(weight, half_step) }
+}
+
+// What the lanes are given during one minute. Only one reaction runs in an aerated tank's lane at a
+// time, so the two share a division: `half_saturation` and `rates` are for whichever it is.
+data Conditions {
+  inlet: Inlet,
+  air: u16,
+  half_saturation: Row,
+  rates: Water,
+  rest_half_saturation: Row,
+  rest_rate: Row,
+}
+
+inline fn Conditions.new(machine: Machine, inlet: Inlet, air: u16) -> Conditions {
+  Kinetics { rate: air_rate, half_saturation: air_half } = machine.nitrification
+  Kinetics { rate: rest_rate, half_saturation: rest_half } = machine.denitrification
+  Conditions {
+    inlet,
+    air,
+    half_saturation: choose(air, splat(air_half), splat(rest_half)),
+    rates: Water {
+      ammonia: choose(air, splat(-air_rate), zeros),
+      nitrate: choose(air, splat(air_rate), splat(-rest_rate)),
+    },
+    rest_half_saturation: splat(rest_half),
+    rest_rate: splat(-rest_rate),
+  }
+}
+
+inline fn Conditions.mix(self, last: Water) -> Water {
+  last.times_plus(@inlet.recycled, @inlet.feed)
+}
+
+// Returns how one Euler step changes a tank.
+inline fn Conditions.change(self, vessel: Vessel, water: Water, upstream: Water) -> Water {
+  share = scaled(@inlet.flow, vessel.turnover)
+  var Water { ammonia, nitrate } = upstream.minus(water).times_plus(share, seepage)
+  if vessel.is_aerated {
+    speed = saturation(choose(@air, water.ammonia, water.nitrate), @half_saturation)
+    ammonia = times_plus(speed, @rates.ammonia, ammonia)
+    nitrate = times_plus(speed, @rates.nitrate, nitrate)
+  } else {
+    nitrate = times_plus(saturation(water.nitrate, @rest_half_saturation), @rest_rate, nitrate)
+  }
+
+  Water { ammonia, nitrate }
+}
+
+inline fn saturation(food: Row, half: Row) -> Row { zip(food, half, (x, y) => x / (x + y)) }
 
 // Adds the average of the step's two changes, by Kahan's compensated sum.
-inline fn TankLanes.advance(edit self, second_guess: Water) {
-  change = second_guess.plus(@guess).times_plus(0.5, @carry)
-  next = @water.plus(change)
-  @carry = change.minus(next.minus(@water))
-  @water = next
+inline fn advance(edit water: Water, edit carry: Water, both_guesses: Water) {
+  change = both_guesses.times_plus(splat(0.5), carry)
+  next = water.plus(change)
+  carry = change.minus(next.minus(water))
+  water = next
 }
 
-inline fn Water.plus(self, other: Water) -> Water { zip(self, other, (x, y) => x + y) }
-inline fn Water.minus(self, other: Water) -> Water { zip(self, other, (x, y) => x - y) }
-
-inline fn Water.times_plus(self, factor: F32, other: Water) -> Water {
-  zip(self, other, (x, y) => x.mul_add(factor, y))
+inline fn Totals.note_peaks(edit self, outflow: Water) {
+  @peak = @peak.zip(outflow, larger)
+  @total_peak = zip(@total_peak, zip(outflow.ammonia, outflow.nitrate, (x, y) => x + y), larger)
 }
 
-inline fn zip(a: Water, b: Water, f: fn(F32, F32) -> F32) -> Water {
-  var out = clean
-  for k in 0..lane_count { out.ammonia[k] = f(a.ammonia[k], b.ammonia[k]) }
-  for k in 0..lane_count { out.nitrate[k] = f(a.nitrate[k], b.nitrate[k]) }
+inline fn Water.plus(self, other: Water) -> Water { @zip(other, (x, y) => x + y) }
+inline fn Water.minus(self, other: Water) -> Water { @zip(other, (x, y) => x - y) }
+
+inline fn Water.times_plus(self, factor: Row, other: Water) -> Water {
+  Water {
+    ammonia: times_plus(@ammonia, factor, other.ammonia),
+    nitrate: times_plus(@nitrate, factor, other.nitrate),
+  }
+}
+
+inline fn Water.zip(self, other: Water, f: fn(F32, F32) -> F32) -> Water {
+  Water { ammonia: zip(@ammonia, other.ammonia, f), nitrate: zip(@nitrate, other.nitrate, f) }
+}
+
+inline fn splat(x: F32) -> Row { [x; lane_count] }
+inline fn scaled(row: Row, factor: F32) -> Row { zip(row, splat(factor), (x, y) => x * y) }
+
+inline fn times_plus(a: Row, b: Row, c: Row) -> Row {
+  var out = zeros
+  for k in 0..lane_count { out[k] = a[k].mul_add(b[k], c[k]) }
+  out
+}
+
+// Takes `a` in the lanes whose bits are set, and `b` in the others.
+inline fn choose(lanes: u16, a: Row, b: Row) -> Row {
+  var out = zeros
+  for k in 0..lane_count {
+    out[k] = if (lanes & (u16(1) << k)) != 0 { a[k] } else { b[k] }
+  }
+
+  out
+}
+
+inline fn zip(a: Row, b: Row, f: fn(F32, F32) -> F32) -> Row {
+  var out = zeros
+  for k in 0..lane_count { out[k] = f(a[k], b[k]) }
   out
 }
 

@@ -1,100 +1,108 @@
-// The fast run: a timetable in each SIMD lane, in 32-bit floats. It follows plain.stet's model, and
-// a lane's result doesn't depend on what's in the other lanes.
-import ./kernel { Day, Machine, TankLanes, lane_count }
+// The fast run: a timetable in each SIMD lane, in 32-bit floats. It follows plain.stet's model. A
+// run takes a lane for a day at a time, so no lane waits for a timetable that's slower to settle.
+import ./kernel { Batch, Contents, Lane }
 import ./limits { Outflow }
+import ./machine { Machine, Weather, dry }
 import ./pace { NeverRepeats, Pace }
-import ./plant { Days, Plant, minutes_per_day }
+import ./plant { Plant }
 import ./timetable { Timetable }
 
-// A plant, with everything worked out that doesn't depend on the timetable.
-pub type Simulator { pace: Pace, machine: Machine, dry: Day, storms: List<StormDays> }
-
-data StormDays { day: Day, count: Days }
+// `storm_days` says how long each weather lasts before the dry days come, so its first is 0.
+pub data Simulator { pace: Pace, machine: Machine, storm_days: List<Int> }
 
 pub fn Simulator.new(works: Plant) -> Simulator {
   Simulator {
     pace: Pace(works),
     machine: Machine(works, Pace(works)),
-    dry: Day(works.dry, works.recycle_m3_per_hour),
-    storms: works.storms.map(storm => StormDays {
-      day: Day(storm.inflow, works.recycle_m3_per_hour),
-      count: storm.days,
-    }),
+    storm_days: [0] + works.storms.map(storm => Int(storm.days)),
   }
+}
+
+pub fn Simulator.clean_tanks(self) -> List<Contents> {
+  List.filled(@machine.vessels.size, Contents {})
 }
 
 // Returns each timetable's outflow on a dry day, and then in each storm.
 pub fn Simulator.run(self, timetables: [Timetable]) -> List<List<Outflow>> {
-  require timetables.size <= lane_count
-
-  air = air_masks(timetables)
-  var dry_cycle = @machine.clean_tanks()
-  var outflows =
-    @settle(air, timetables.size, edit dry_cycle).map(lane => List.filled(1, lane.last_day))
-  for storm in @storms {
-    var tanks = copy dry_cycle, worst = [Outflow {}; lane_count]
-    for _ in 0..storm.count {
-      totals = @machine.run_day(storm.day, air, edit tanks)
-      for k in 0..lane_count { worst[k] = worst[k].worst(totals.outflow(k)) }
-    }
-
-    for k, lane in @settle(air, timetables.size, edit tanks) {
-      outflows[k].push(worst[k].worst(lane.worst_day))
-    }
+  var runs = List.filled(timetables.size, FullRun(self)), batch = Batch(@machine)
+  while not runs.all(run => run.is_done()) {
+    batch.clear()
+    for k, edit run in runs { run.load(self, timetables[k], edit batch) }
+    batch.run_day(@machine)
+    for edit run in runs { run.collect(self, batch) }
   }
 
-  outflows
+  runs.map(run => run.outflows)
 }
 
-data Settling {
-  last_day: Outflow = Outflow {},
-  worst_day: Outflow = Outflow {},
-  is_done: Bool = false,
+// A row of days under one timetable: a storm, if its weather has one, and then dry days.
+pub data Leg { weather: Weather, tanks: List<Contents>, days: Int = 0, lane: Lane? = none }
+
+// Takes a lane for the leg's next day, if one is free.
+pub fn Leg.load(edit self, simulator: Simulator, timetable: Timetable, edit batch: Batch) {
+  if batch.is_full() { return }
+  @lane = batch.load(timetable, if @dry_days(simulator) < 0 { @weather } else { dry }, @tanks)
 }
 
-// Runs dry days until each of the first `used` lanes has repeated, and leaves each of those as it
-// was at the end of its own last day.
-fn Simulator.settle(self, air: [u32], used: Size, edit tanks: List<TankLanes>) -> List<Settling> {
-  var lanes = List.filled(used, Settling {}), running = copy tanks, days = 0
-  while not lanes.all(lane => lane.is_done) {
-    if @pace.is_overdue(days) { fail NeverRepeats {} }
-    totals = @machine.run_day(@dry, air, edit running)
-    for k, edit lane in lanes {
-      if lane.is_done { continue }
-      lane.last_day = totals.outflow(k)
-      lane.worst_day = lane.worst_day.worst(lane.last_day)
-      lane.is_done = is_repeat(@pace, tanks, running, k)
-      for i, tank in running { tanks[i].copy_lane(tank, k) }
-    }
-
-    days += 1
-  }
-
-  lanes
+// Takes the tanks back from a lane, and returns the day's outflow.
+pub fn Leg.unload(edit self, batch: Batch, lane: Lane) -> Outflow {
+  for i, edit tank in @tanks { tank = batch.contents(lane, i) }
+  (@days, @lane) = (@days + 1, none)
+  batch.outflow(lane)
 }
 
-fn is_repeat(pace: Pace, before: [TankLanes], after: [TankLanes], k: Size) -> Bool {
-  for i, tank in after {
-    if not pace.repeats(before[i].water.ammonia[k], tank.water.ammonia[k]) { return false }
-    if not pace.repeats(before[i].water.nitrate[k], tank.water.nitrate[k]) { return false }
+// This is negative until the storm is over.
+pub fn Leg.dry_days(self, simulator: Simulator) -> Int { @days - simulator.storm_days[@weather] }
+
+fn Leg.repeats(self, pace: Pace, batch: Batch, lane: Lane) -> Bool {
+  for i, before in @tanks {
+    after = batch.contents(lane, i)
+    if not pace.repeats(before.ammonia, after.ammonia) { return false }
+    if not pace.repeats(before.nitrate, after.nitrate) { return false }
   }
 
   true
 }
 
-// Returns a mask for each minute, whose bit k says whether timetable k's blower is on.
-fn air_masks(timetables: [Timetable]) -> List<u32> {
-  // First mark the minutes when a blower switches, and then carry each switch forward.
-  var masks = List.filled(minutes_per_day, u32(0))
-  for k, timetable in timetables {
-    bit = u32(1) << k
-    for run in timetable.runs {
-      masks[run.start] ^= bit
-      masks[run.end() % minutes_per_day] ^= bit
-      if run.end() >= minutes_per_day { masks[0] ^= bit }
+// One timetable's dry days from clean tanks until they repeat, and then all of its storms at once.
+pub type FullRun {
+  legs: List<Leg>,
+  pub readonly outflows: List<Outflow>,  // the latest dry day's, and each storm's worst so far
+}
+
+pub fn FullRun.new(simulator: Simulator) -> FullRun {
+  FullRun {
+    legs: [Leg { weather: dry, tanks: simulator.clean_tanks() }],
+    outflows: List.filled(simulator.storm_days.size, Outflow {}),
+  }
+}
+
+pub fn FullRun.is_done(self) -> Bool { @legs.is_empty() }
+
+pub fn FullRun.load(edit self, simulator: Simulator, timetable: Timetable, edit batch: Batch) {
+  for edit leg in @legs { leg.load(simulator, timetable, edit batch) }
+}
+
+// Takes in the day that the batch has run.
+pub fn FullRun.collect(edit self, simulator: Simulator, batch: Batch) {
+  for i in reverse 0..@legs.size {
+    edit leg = @legs[i]
+    lane = leg.lane else continue
+    has_settled = leg.dry_days(simulator) >= 0 and leg.repeats(simulator.pace, batch, lane)
+    today = leg.unload(batch, lane)
+    @outflows[leg.weather] = if leg.weather == dry {
+      today
+    } else {
+      @outflows[leg.weather].worst(today)
+    }
+
+    if has_settled {
+      ended = @legs.remove(i)
+      if ended.weather == dry {
+        for weather in 1..@outflows.size { @legs.push(Leg { weather, tanks: ended.tanks }) }
+      }
+    } else if simulator.pace.is_overdue(leg.dry_days(simulator)) {
+      fail NeverRepeats {}
     }
   }
-
-  for minute in 1..minutes_per_day { masks[minute] ^= masks[minute - 1] }
-  masks
 }

@@ -1,9 +1,8 @@
+import ./kernel { lane_count }
 import ./plain
-import ./plant { Minute }
+import ./plant { Minute, minutes_per_day }
 import ./samples { Recipe, reaction, steady, town, village }
 import ./timetable { Run, always_on, evenly_spaced, never_on }
-
-type Lane = Int where 0 <= it < lane_count
 
 // Returns a different timetable for each lane.
 fn assortment(shift: Minute) -> List<Timetable> {
@@ -50,17 +49,4 @@ test "a lane's result doesn't depend on the other lanes" {
   timetables = assortment(77)
   together = simulator.run(timetables)
   for k in [0, 1, 9] { expect simulator.run([timetables[k]]) == [together[k]] }
-}
-
-test "a lane has air in just the minutes when its blower is on" (shift: Minute) {
-  timetables = assortment(shift)
-  timetables_at_midnight = [
-    Run { start: 1410, minutes: 30 },
-    Run { start: shift, minutes: 1440 },
-  ].map(run => Timetable { runs: [run] })
-  for batch in [timetables, timetables_at_midnight] {
-    for minute, mask in air_masks(batch) {
-      for k, timetable in batch { expect (((mask >> k) & 1) == 1) == timetable.is_on(minute) }
-    }
-  }
 }

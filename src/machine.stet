@@ -1,0 +1,78 @@
+// A plant in 32-bit floats, with everything worked out that doesn't depend on the timetable.
+import ./pace { Pace }
+import ./plant { Inflow, Minute, Plant, Reaction, at_minute, minutes_per_day }
+
+// Says which inflow a day has: the dry one, and then each storm's.
+pub type Weather = Size
+
+pub const dry: Weather = 0
+
+// What enters the first tank during one minute. Its level is `feed + recycled × the last tank's`.
+// `weight` is the minute's share of the day's outflow.
+pub data Intake { flow: F32, recycled: F32, ammonia_feed: F32, nitrate_feed: F32, weight: F32 }
+
+// `turnover` is the share of the tank that one step replaces, for each m3 an hour of flow.
+pub data Vessel { turnover: F32, is_aerated: Bool }
+
+// A reaction's full rate here is for one step.
+pub data Kinetics { rate: F32, half_saturation: F32 }
+
+pub data Machine {
+  vessels: List<Vessel>,
+  nitrification: Kinetics,
+  denitrification: Kinetics,
+  steps_per_minute: Int,
+  periods: Size,                // The day has this many equal parts, and no inflow changes in one.
+  intakes: List<List<Intake>>,  // for each weather, and then each period
+}
+
+pub fn Machine.new(works: Plant, pace: Pace) -> Machine {
+  hours = pace.step_hours()
+  inflows = [works.dry] + works.storms.map(storm => storm.inflow)
+  var period_minutes = minutes_per_day
+  for inflow in inflows {
+    for parts in [
+      inflow.flow_m3_per_hour.size,
+      inflow.ammonia_mg_per_l.size,
+      inflow.nitrate_mg_per_l.size,
+    ] {
+      period_minutes = period_minutes.gcd(minutes_per_day / parts)
+    }
+  }
+
+  Machine {
+    vessels: works.tanks.map(tank => Vessel {
+      turnover: F32(hours / tank.volume_m3),
+      is_aerated: tank.aerated,
+    }),
+    nitrification: kinetics(works.nitrification, hours),
+    denitrification: kinetics(works.denitrification, hours),
+    steps_per_minute: pace.steps_per_minute,
+    periods: minutes_per_day / period_minutes,
+    intakes: inflows.map(inflow => intakes(inflow, works.recycle_m3_per_hour, period_minutes)),
+  }
+}
+
+fn kinetics(reaction: Reaction, hours: F64) -> Kinetics {
+  Kinetics {
+    rate: F32(reaction.mg_per_l_per_hour * hours),
+    half_saturation: F32(reaction.half_saturation_mg_per_l),
+  }
+}
+
+fn intakes(inflow: Inflow, recycle: F64, period_minutes: Int) -> List<Intake> {
+  flows = inflow.flow_m3_per_hour
+  mean_flow = flows.sum() / F64(flows.size)
+  List.filled_by(minutes_per_day / period_minutes, period => {
+    minute: Minute = period * period_minutes
+    fresh = at_minute(flows, minute)
+    fresh_share = if fresh > 0.0 { fresh / (fresh + recycle) } else { 0.0 }
+    Intake {
+      flow: F32(fresh + recycle),
+      recycled: F32(1.0 - fresh_share),
+      ammonia_feed: F32(fresh_share * at_minute(inflow.ammonia_mg_per_l, minute)),
+      nitrate_feed: F32(fresh_share * at_minute(inflow.nitrate_mg_per_l, minute)),
+      weight: F32(fresh / mean_flow / F64(minutes_per_day)),
+    }
+  })
+}
