@@ -2,8 +2,7 @@ import random
 import ./machine { Intake }
 import ./pace { Pace }
 import ./plant { Plant, Tank }
-import ./samples { Recipe }
-import ./timetable { Run, always_on, evenly_spaced, never_on }
+import ./samples { Recipe, any_timetable }
 
 // Returns a day's outflow as a lane works it out, a number at a time. A lane has to match it to the
 // last bit, because the search's path depends on every one.
@@ -76,18 +75,6 @@ fn add(edit level: F32, edit carry: F32, both_guesses: F32) {
   change = both_guesses.mul_add(0.5, carry)
   carry = change - ((level + change) - level)
   level += change
-}
-
-fn any_timetable(edit rng: random.Rng) -> Timetable {
-  count = 1 + rng.below(1 << rng.below(9))
-  period = minutes_per_day / count
-  match rng.below(8) {
-    0 => never_on()
-    1 => always_on()
-    2 => Timetable { runs: [Run { start: rng.below(minutes_per_day), minutes: minutes_per_day }] }
-    3 => Timetable { runs: [Run { start: 1410, minutes: 30 }] }
-    else => evenly_spaced(count, Run { start: rng.below(period), minutes: 1 + rng.below(period) })
-  }
 }
 
 // Runs two days with a timetable and a weather drawn for each lane.

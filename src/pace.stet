@@ -25,7 +25,7 @@ pub fn Pace.new(works: Plant) -> Pace {
   }
 }
 
-fn highest(series: Series) -> F64 { series.max() else panic("a series isn't empty") }
+pub fn highest(series: Series) -> F64 { series.max() else panic("a series isn't empty") }
 
 fn steepest(reaction: Reaction) -> F64 {
   reaction.mg_per_l_per_hour / reaction.half_saturation_mg_per_l
@@ -33,10 +33,17 @@ fn steepest(reaction: Reaction) -> F64 {
 
 pub fn Pace.step_hours(self) -> F64 { 1.0 / 60.0 / F64(@steps_per_minute) }
 
+const repeat_share = 1e-4
+
 // Says whether a concentration is where it was a day ago. A plant that holds its water for longer
 // has more days of drift ahead of it, so it has to be moving more slowly.
 pub fn Pace.repeats(self, yesterday: F64, today: F64) -> Bool {
-  (today - yesterday).abs() * (1.0 + @residence_days) <= 1e-4 * (1.0 + today)
+  (today - yesterday).abs() * (1.0 + @residence_days) <= repeat_share * (1.0 + today)
+}
+
+// Returns the most that `repeats` lets a concentration move in a day.
+pub fn Pace.drift_allowed(self, today: F64) -> F64 {
+  repeat_share * (1.0 + today) / (1.0 + @residence_days)
 }
 
 // After this many residence times, nothing is left of the start, and only rounding can still move.

@@ -1,5 +1,7 @@
-// Plants for the other tests.
-import ./plant { Blower, Ceilings, Inflow, Permit, Plant, Reaction, Storm, Tank }
+// Plants and timetables for the other tests.
+import random
+import ./plant { Blower, Ceilings, Inflow, Permit, Plant, Reaction, Storm, Tank, minutes_per_day }
+import ./timetable { Run, Timetable, always_on, evenly_spaced, never_on }
 
 const town_file: [u8] = embed "../examples/town.json"
 
@@ -76,5 +78,17 @@ pub fn Recipe.plant(self) -> Plant {
     } else {
       []
     },
+  }
+}
+
+pub fn any_timetable(edit rng: random.Rng) -> Timetable {
+  count = 1 + rng.below(1 << rng.below(9))
+  period = minutes_per_day / count
+  match rng.below(8) {
+    0 => never_on()
+    1 => always_on()
+    2 => Timetable { runs: [Run { start: rng.below(minutes_per_day), minutes: minutes_per_day }] }
+    3 => Timetable { runs: [Run { start: 1410, minutes: 30 }] }
+    else => evenly_spaced(count, Run { start: rng.below(period), minutes: 1 + rng.below(period) })
   }
 }

@@ -1,0 +1,83 @@
+import random { Rng }
+import ./limits { Measure, Pollutant }
+import ./plant { Inflow, Plant, Storm, Tank }
+import ./samples { Recipe, any_timetable, reaction, steady, town, village }
+import ./timetable { Run, always_on, evenly_spaced, never_on }
+
+// Runs the screens side by side.
+fn screened(works: Plant, jobs: [(Timetable, Hints)]) -> List<Screen> {
+  simulator = Simulator(works)
+  margins = Bounds(works, simulator.machine)
+  var screens = jobs.map(((_, hints)) => Screen(hints)), batch = Batch(simulator.machine)
+  while not screens.all(screen => screen.is_done()) {
+    batch.clear()
+    for k, edit screen in screens { screen.load(simulator, jobs[k].0, edit batch) }
+    batch.run_day(simulator.machine)
+    for edit screen in screens { screen.collect(simulator, margins, batch) }
+  }
+
+  screens
+}
+
+// Returns how far each of a screen's levels is below the full run's.
+fn shortfalls(screen: Screen, outflows: [Outflow]) -> List<F64> {
+  var highest = Outflow {}
+  for outflow in outflows { highest = highest.worst(outflow) }
+  Pollutant.all.flat_map(pollutant => Measure.all.map(measure => {
+    highest.level(pollutant, measure) - screen.levels.level(pollutant, measure)
+  }))
+}
+
+fn any_hints(works: Plant, edit rng: Rng) -> Hints {
+  most = [0.0, 1.0, 30.0, 200.0][rng.below(4)]
+  Hints {
+    tanks: works.tanks.map(_ => Contents {
+      ammonia: F32(most * rng.float()),
+      nitrate: F32(most * rng.float()),
+    }),
+    days: List.filled_by(1 + works.storms.size, _ => 1 + rng.below(1 << rng.below(4))),
+  }
+}
+
+fn check_floors(works: Plant, seed: Int) {
+  var rng = random.new(seed)
+  jobs = List.filled_by(16, _ => (any_timetable(edit rng), any_hints(works, edit rng)))
+  outflows = Simulator(works).run(jobs.map(((timetable, _)) => timetable))
+  for k, screen in screened(works, jobs) {
+    expect shortfalls(screen, outflows[k]).all(shortfall => shortfall >= 0.0)
+  }
+}
+
+test "a screen is never above the full run, whatever its hints" (recipe: Recipe, seed: u32) {
+  set_time_limit(120s)
+  check_floors(recipe.plant(), seed)
+}
+
+test "nor in a plant that holds its water for days, with nothing to damp a difference" {
+  set_time_limit(120s)
+  slug = Inflow { flow_m3_per_hour: [10.0], ammonia_mg_per_l: [0.0, 200.0] }
+  check_floors(
+    Plant {
+      ..village(),
+      tanks: List.filled(3, Tank { volume_m3: 200.0, aerated: true }),
+      nitrification: reaction(each(0.0, 0.3), 1.0),
+      denitrification: reaction(0.0, 1.0),
+      dry: steady(10.0, 21.0, 2.0),
+      storms: [Storm { name: "slug", inflow: slug }],
+    },
+    7,
+  )
+}
+
+test "from a similar timetable's tanks, a screen comes close to the full run" {
+  set_time_limit(120s)
+  first = evenly_spaced(12, Run { start: 10, minutes: 50 })
+  var second = copy first
+  second.runs[4].minutes -= 5
+
+  hints = Hints(Simulator(town()))
+  tanks = screened(town(), [(first, Hints { ..hints, days: [4, 0, 0] })])[0].hints.tanks
+  screen = screened(town(), [(second, Hints { ..hints, tanks })])[0]
+  outflows = Simulator(town()).run([second])[0]
+  expect shortfalls(screen, outflows).all(shortfall => 0.0 <= shortfall < 0.02)
+}
