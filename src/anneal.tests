@@ -1,6 +1,113 @@
+import random
+import ./chain { variations_per_round }
+import ./judge { Trial, standing_of }
 import ./plant { Blower, Ceilings, Permit, Plant }
-import ./samples { village }
-import ./timetable { Run, always_on, never_on }
+import ./samples { Recipe, town, village, with_tight_limits }
+import ./timetable { Run, Timetable, always_on, evenly_spaced, never_on }
+import ./vary { vary }
+
+// The same search, with a full run for every timetable that's drawn.
+fn plain_anneal(judge: Judge, seeds: [Standing], rounds: Size) -> Standing {
+  ranked = seeds.map(seed => seed.best).sorted_by(trial => (trial.excess, trial.cost))
+  var chains = List.filled_by(16, i => {
+    PlainChain { current: ranked[i % ranked.size], best: ranked[i % ranked.size] }
+  })
+
+  var standing = best_of(seeds)
+  for first in 0..rounds by 50 {
+    temperature = 2e-3 * (5e-5 / 2e-3).pow(F64(first) / F64(rounds))
+    stages = List.filled_by(16, i => {
+      plain_stage(judge, chains[i], min(50, rounds - first), temperature, first * 16 + i)
+    })
+
+    standing =
+      best_of([standing] + stages.map(((links, tried)) => Standing { best: links.best, tried }))
+    chains = stages.map(((links, _)) => links).sorted_by(c => (c.best.excess, c.best.cost))
+    for i in 0..4 { chains[15 - i] = chains[i] }
+  }
+
+  standing
+}
+
+data PlainChain { current: Trial, best: Trial, penalty: F64 = 5.0 }
+
+// Returns where the chain has got to, and how many timetables it tried.
+fn plain_stage(
+  judge: Judge,
+  take state: PlainChain,
+  rounds: Size,
+  temperature: F64,
+  seed: Int,
+) -> (PlainChain, Int) {
+  stakes = F64(max(judge.tariff.stakes(), 1))
+  var rng = random.new(seed), tried = 0
+  for _ in 0..rounds {
+    var batch = List<Timetable>()
+    for _ in 0..320 {
+      if vary(state.current.timetable, judge.blower, edit rng) is some(varied) {
+        batch.push_unique(varied)
+      }
+
+      if batch.size == 16 { break }
+    }
+
+    var trials = judge.try_batch(batch)
+    tried += trials.size
+    state.best = standing_of([state.best] + trials).best
+
+    trials.push(state.current)
+    scores = trials.map(trial => {
+      F64(trial.cost) / stakes
+        + state.penalty * trial.excess
+        + temperature * (-(1.0 - rng.float()).ln()).ln()
+    })
+
+    state.current = trials[scores.find_min_by(score => score) else panic("one was just pushed")]
+    growth = if state.current.passes() { 1.0 / 1.03 } else { 1.03 }
+    state.penalty = (state.penalty * growth).clamp(1e-3, 1e3)
+  }
+
+  (state, tried)
+}
+
+// Walks two chains in the same lanes, and compares each with a plain one.
+fn check_walks(works: Plant, start: Timetable, rounds: Size, temperature: F64, seed: Int) {
+  judge = Judge(works)
+  best = judge.try_batch([start])[0]
+  scoring = Scoring { stakes: F64(max(judge.tariff.stakes(), 1)), temperature }
+  begin = Chain { current: Probe.of_known(best, Hints(judge.simulator)), best, penalty: 0.5 }
+  walks = finish(judge, List.filled_by(2, i => Walk(judge, begin, rounds, scoring, seed + i)))
+  for i, walk in walks {
+    plain_begin = PlainChain { current: best, best, penalty: 0.5 }
+    Chain { current, best: found, penalty } = walk.chain
+    expect (PlainChain { current: current.trial, best: found, penalty }, walk.tried)
+      == plain_stage(judge, plain_begin, rounds, temperature, seed + i)
+  }
+}
+
+test "a chain takes the same path as one that gives every timetable a full run" (
+  recipe: Recipe,
+  seed: u32,
+) {
+  set_time_limit(120s)
+  start = evenly_spaced(2, Run { start: 100, minutes: 400 })
+  works = with_tight_limits(recipe.plant(), start, seed)
+  check_walks(works, start, 4, if seed % 2 == 0 { hottest } else { coldest }, seed)
+}
+
+test "so does a chain in the example, from a timetable that passes and one that doesn't" {
+  set_time_limit(120s)
+  check_walks(town(), evenly_spaced(13, Run { start: 0, minutes: each(40, 50) }), 15, 5e-4, 1)
+}
+
+test "the chains are compared between stages as they are in the plain search" {
+  set_time_limit(120s)
+  blower = Blower { kilowatts: 1.0, min_run_minutes: 720, min_rest_minutes: 719 }
+  quick = Plant { ..village(), blower, dry: samples.steady(400.0, 12.0, 0.0) }
+  judge = Judge(quick)
+  first = seeds(judge, [Timetable { runs: [Run { start: 600, minutes: 720 }] }, never_on()])
+  expect anneal(judge, first, 52) == plain_anneal(judge, first, 52)
+}
 
 fn seeds(judge: Judge, timetables: [Timetable]) -> List<Standing> {
   judge.try_batch(timetables).map(best => Standing { best })
@@ -29,7 +136,9 @@ test "annealing never loses its best seed, and counts what it tries" {
   rounds = each(0, 2)
   standing = anneal(judge, seeds(judge, [never_on(), always_on()]), rounds)
   expect standing.best.timetable == always_on()
-  expect 2 + rounds * chain_count <= standing.tried <= 2 + rounds * chain_count * lane_count
+  expect 2 + rounds * chain_count
+    <= standing.tried
+    <= 2 + rounds * chain_count * variations_per_round
 }
 
 test "it copes with free power, and with minimums that leave nothing to vary" {

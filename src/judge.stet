@@ -1,4 +1,5 @@
 // Tries timetables in the lanes, and ranks them.
+import ./bounds { Bounds }
 import ./lanes { Simulator }
 import ./limits { Limit }
 import ./plant { Blower, Plant }
@@ -41,18 +42,26 @@ pub fn best_of(standings: [Standing]) -> Standing {
 
 pub fn standing_of(trials: [Trial]) -> Standing { best_of(trials.map(best => Standing { best })) }
 
-pub data Judge { simulator: Simulator, tariff: Tariff, limits: List<Limit>, blower: Blower }
+pub data Judge {
+  simulator: Simulator,
+  bounds: Bounds,
+  tariff: Tariff,
+  limits: List<Limit>,
+  blower: Blower,
+}
 
 pub fn Judge.new(works: Plant) -> Judge {
+  simulator = Simulator(works)
   Judge {
-    simulator: Simulator(works),
+    bounds: Bounds(works, simulator.machine),
+    simulator,
     tariff: Tariff(works.prices_per_kwh),
     limits: limits.supplied(works.limits_mg_per_l),
     blower: works.blower,
   }
 }
 
-// Takes as many timetables as there are lanes, or fewer.
+// Gives each timetable a full run.
 pub fn Judge.try_batch(self, timetables: [Timetable]) -> List<Trial> {
   require timetables.all(timetable => timetable.keeps_minimums(@blower))
 

@@ -38,9 +38,9 @@ pub fn Simulator.run(self, timetables: [Timetable]) -> List<List<Outflow>> {
 // A row of days under one timetable: a storm, if its weather has one, and then dry days.
 pub data Leg { weather: Weather, tanks: List<Contents>, days: Int = 0, lane: Lane? = none }
 
-// Takes a lane for the leg's next day, if one is free.
+// Takes a lane for the leg's next day, if it has none and one is free.
 pub fn Leg.load(edit self, simulator: Simulator, timetable: Timetable, edit batch: Batch) {
-  if batch.is_full() { return }
+  if @lane is not none or batch.is_full() { return }
   @lane = batch.load(timetable, if @dry_days(simulator) < 0 { @weather } else { dry }, @tanks)
 }
 
@@ -66,7 +66,7 @@ fn Leg.repeats(self, pace: Pace, batch: Batch, lane: Lane) -> Bool {
 
 // One timetable's dry days from clean tanks until they repeat, and then all of its storms at once.
 pub type FullRun {
-  legs: List<Leg>,
+  pub readonly legs: List<Leg>,
   pub readonly outflows: List<Outflow>,  // the latest dry day's, and each storm's worst so far
 }
 

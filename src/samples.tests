@@ -1,6 +1,10 @@
 // Plants and timetables for the other tests.
 import random
-import ./plant { Blower, Ceilings, Inflow, Permit, Plant, Reaction, Storm, Tank, minutes_per_day }
+import ./lanes { Simulator }
+import ./limits { Limit, Measure, Pollutant }
+import ./plant {
+  Blower, Ceilings, Inflow, Permit, Plant, Prices, Reaction, Storm, Tank, minutes_per_day,
+}
 import ./timetable { Run, Timetable, always_on, evenly_spaced, never_on }
 
 const town_file: [u8] = embed "../examples/town.json"
@@ -90,5 +94,33 @@ pub fn any_timetable(edit rng: random.Rng) -> Timetable {
     2 => Timetable { runs: [Run { start: rng.below(minutes_per_day), minutes: minutes_per_day }] }
     3 => Timetable { runs: [Run { start: 1410, minutes: 30 }] }
     else => evenly_spaced(count, Run { start: rng.below(period), minutes: 1 + rng.below(period) })
+  }
+}
+
+// Returns the plant with some limits that are close to the timetable's levels, and other prices.
+pub fn with_tight_limits(works: Plant, timetable: Timetable, seed: Int) -> Plant {
+  var rng = random.new(seed)
+  outflows = Simulator(works).run([timetable])[0] catch _ { panic("a sample settles") }
+  ceilings = Pollutant.all.map(pollutant => {
+    near = Measure.all.map(measure => {
+      level = Limit { pollutant, measure, mg_per_l: 1.0 }.highest(outflows)
+      0.002 + level * (0.98 + 0.07 * rng.float())
+    })
+
+    Ceilings {
+      peak: if rng.chance(0.6) { near[0] } else { none },
+      mean: if pollutant == :ammonia or rng.chance(0.6) { near[1] } else { none },
+    }
+  })
+
+  prices: List<Prices> = [[0.1, 0.3], [0.1], [0.2, -0.1, 0.3, 0], [0]]
+  Plant {
+    ..works,
+    prices_per_kwh: prices[rng.below(prices.size)],
+    limits_mg_per_l: Permit {
+      ammonia: ceilings[0],
+      nitrate: ceilings[1],
+      total_nitrogen: ceilings[2],
+    },
   }
 }

@@ -1,0 +1,185 @@
+// One chain of the annealing. In each round it draws variations of its timetable, and moves to the
+// one with the lowest score. A score only rises as its probe learns more, so the round is decided
+// as soon as the lowest is known for certain.
+import random { Rng }
+import ./judge { Judge, Trial }
+import ./kernel { Batch }
+import ./probe { Probe }
+import ./timetable { Timetable }
+import ./vary { vary }
+
+pub const variations_per_round = 16
+
+// A chain may cross a limit on its way to a cheaper timetable, for a penalty. That rises while it's
+// over and falls while it's under, which holds it near the limits, where the cheapest timetables
+// are. It starts high, so that even a short search stays among timetables that pass.
+pub data Chain { current: Probe, best: Trial, penalty: F64 = 5.0 }
+
+const penalty_growth = 1.03
+
+fn next_penalty(penalty: F64, current: Trial) -> F64 {
+  (penalty * if current.passes() { 1.0 / penalty_growth } else { penalty_growth }).clamp(1e-3, 1e3)
+}
+
+// Scores and temperatures are shares of what's at stake in a day, so one minute is about 0.0007.
+pub data Scoring { stakes: F64, temperature: F64 }
+
+// With Gumbel noise on each score, the lowest is a draw from the Boltzmann distribution.
+data Terms { cost: F64, noise: F64 }
+
+fn Terms.new(trial: Trial, scoring: Scoring, edit rng: Rng) -> Terms {
+  Terms {
+    cost: F64(trial.cost) / scoring.stakes,
+    noise: scoring.temperature * (-(1.0 - rng.float()).ln()).ln(),
+  }
+}
+
+fn Terms.score(self, trial: Trial, penalty: F64) -> F64 { @cost + penalty * trial.excess + @noise }
+
+// `terms` has one more than `entrants`. That place stands for staying at the current timetable.
+data Round { entrants: List<Probe>, terms: List<Terms> }
+
+fn Round.new(judge: Judge, current: Trial, scoring: Scoring, edit rng: Rng) -> Round {
+  var entrants = List<Probe>()
+  for timetable in take variations(judge, current.timetable, edit rng) {
+    entrants.push(Probe(judge, timetable))
+  }
+
+  var terms = entrants.map(entrant => Terms(entrant.trial, scoring, edit rng))
+  terms.push(Terms(current, scoring, edit rng))
+  Round { entrants, terms }
+}
+
+// Tight minimums may leave fewer variations than a round has room for, or none.
+fn variations(judge: Judge, timetable: Timetable, edit rng: Rng) -> List<Timetable> {
+  var found = List<Timetable>()
+  for _ in 0..20 * variations_per_round {
+    if vary(timetable, judge.blower, edit rng) is some(varied) { found.push_unique(varied) }
+    if found.size == variations_per_round { break }
+  }
+
+  found
+}
+
+// Returns the places that may still win, from the lowest score up. It ends with the first that has
+// been screened, since that one's score is unlikely to rise much.
+fn Round.hopefuls(self, current: Trial, penalty: F64) -> List<Size> {
+  var scores = List.filled_by(@entrants.size, i => @terms[i].score(@entrants[i].trial, penalty))
+  scores.push(@terms[@entrants.size].score(current, penalty))
+
+  var favorite = @entrants.size
+  for i, entrant in reverse @entrants {
+    if entrant.is_screened() and scores[i] <= scores[favorite] { favorite = i }
+  }
+
+  var places = List<Size>()
+  for i, score in scores {
+    if (score, i) <= (scores[favorite], favorite) { places.push(i) }
+  }
+
+  places.sort_by(i => scores[i])
+  places
+}
+
+// A timetable that lost its round, but may be the best that the chain has tried. Of two that are
+// as good, the best is the one with the earlier `turn`.
+data Contender { probe: Probe, turn: Int }
+
+fn precedes(trial: Trial, turn: Int, other: Trial, other_turn: Int) -> Bool {
+  if turn < other_turn { not other.beats(trial) } else { trial.beats(other) }
+}
+
+// Contenders wait for lanes that no round needs, until there are this many.
+const most_contenders = 24
+
+// A chain on its way through some rounds.
+pub type Walk {
+  pub readonly chain: Chain,
+  pub readonly tried: Int = 0,
+  pub readonly rounds_left: Size,
+  scoring: Scoring,
+  rng: Rng,
+  round: Round,
+  hopefuls: List<Size> = [],
+  contenders: List<Contender> = [],
+  best_turn: Int = -1,
+}
+
+pub fn Walk.new(
+  judge: Judge,
+  take chain: Chain,
+  rounds: Size,
+  scoring: Scoring,
+  seed: Int,
+) -> Walk {
+  var rng = random.new(seed)
+  round = Round(judge, chain.current.trial, scoring, edit rng)
+  var walk = Walk { chain, rounds_left: rounds, scoring, rng, round }
+  walk.review(judge)
+  walk
+}
+
+pub fn Walk.is_done(self) -> Bool { @rounds_left == 0 and @contenders.is_empty() }
+
+// Takes the lanes that it can't go on without.
+pub fn Walk.load_needed(edit self, judge: Judge, edit batch: Batch) {
+  if @contenders.size > most_contenders { @load_contenders(judge, edit batch) }
+  if @rounds_left == 0 { return }
+  for rank, i in @hopefuls {
+    if i < @round.entrants.size and (rank == 0 or rank + 1 < @hopefuls.size) {
+      @round.entrants[i].load(judge, @chain.current.hints, edit batch)
+    }
+  }
+}
+
+// Takes lanes that would otherwise be idle.
+pub fn Walk.load_spare(edit self, judge: Judge, edit batch: Batch) {
+  @load_contenders(judge, edit batch)
+}
+
+fn Walk.load_contenders(edit self, judge: Judge, edit batch: Batch) {
+  for edit contender in @contenders {
+    contender.probe.load(judge, @chain.current.hints, edit batch)
+  }
+}
+
+// Takes in the day that the batch has run.
+pub fn Walk.collect(edit self, judge: Judge, batch: Batch) {
+  for edit entrant in @round.entrants { entrant.collect(judge, batch) }
+  for edit contender in @contenders { contender.probe.collect(judge, batch) }
+  @review(judge)
+}
+
+fn Walk.review(edit self, judge: Judge) {
+  while @rounds_left > 0 {
+    @hopefuls = @round.hopefuls(@chain.current.trial, @chain.penalty)
+    leader = @hopefuls[0]
+    if @round.entrants.get(leader) is some(entrant) and not entrant.is_known() { break }
+    @end_round(leader)
+    if @rounds_left > 0 {
+      @round = Round(judge, @chain.current.trial, @scoring, edit @rng)
+    }
+  }
+
+  for Contender { probe, turn } in @contenders {
+    if probe.is_known() and precedes(probe.trial, turn, @chain.best, @best_turn) {
+      (@chain.best, @best_turn) = (probe.trial, turn)
+    }
+  }
+
+  @contenders.retain(contender => {
+    precedes(contender.probe.trial, contender.turn, @chain.best, @best_turn)
+  })
+
+  @contenders.sort_by(contender => (contender.probe.trial.excess, contender.probe.trial.cost))
+}
+
+fn Walk.end_round(edit self, winner: Size) {
+  if @round.entrants.get(winner) is some(entrant) { @chain.current = entrant }
+  @chain.penalty = next_penalty(@chain.penalty, @chain.current.trial)
+  @rounds_left -= 1
+  for probe in take replace(edit @round.entrants, []) {
+    if probe.trial.beats(@chain.best) { @contenders.push(Contender { probe, turn: @tried }) }
+    @tried += 1
+  }
+}
