@@ -80,9 +80,10 @@ pub data Floor {
   spare: Gap,        // Its storms start from tanks that are at most this far below the day's end.
 }
 
-// `before` is what the lane's tanks held when the day began.
-pub fn Bounds.floor(self, before: [Contents], batch: Batch, lane: Lane) -> Floor {
-  var fall = Gap {}, rise = Gap {}, fullest = 0.0
+// `before` is what the lane's tanks held when the day began. A lane that's in doubt says nothing of
+// how full the tanks really are.
+pub fn Bounds.floor(self, before: [Contents], batch: Batch, lane: Lane, has_doubt: Bool) -> Floor {
+  var fall = Gap {}, rise = Gap {}, fullest = if has_doubt { @strongest } else { 0.0 }
   for i, start in before {
     end = batch.contents(lane, i)
     fall.widen(start, end)

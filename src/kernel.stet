@@ -41,7 +41,16 @@ data Region { weather: Weather, lanes: u16 }
 // What the lanes are given during the day.
 data Orders {
   regions: List<Region>,
-  switches: [u16; minutes_per_day],  // a bit for each lane whose blower switches in that minute
+  switches: [u32; minutes_per_day],  // Bit k flips lane k's air, and bit 16 + k its doubt.
+  has_doubt: Bool = false,
+}
+
+fn Orders.flip(edit self, timetable: Timetable, bit: u32) {
+  for run in timetable.runs {
+    @switches[run.start] ^= bit
+    @switches[run.end() % minutes_per_day] ^= bit
+    if run.end() >= minutes_per_day { @switches[0] ^= bit }
+  }
 }
 
 // The work for one day: load some lanes, run them, and read their results before the next `clear`.
@@ -64,6 +73,7 @@ pub fn Batch.new(machine: Machine) -> Batch {
 pub fn Batch.clear(edit self) {
   @orders.regions.clear()
   @orders.switches.fill(0)
+  @orders.has_doubt = false
   @used = 0
 }
 
@@ -76,12 +86,7 @@ pub fn Batch.load(edit self, timetable: Timetable, weather: Weather, tanks: [Con
   k: Lane = @used
   bit = u16(1) << k
   @used += 1
-  for run in timetable.runs {
-    @orders.switches[run.start] ^= bit
-    @orders.switches[run.end() % minutes_per_day] ^= bit
-    if run.end() >= minutes_per_day { @orders.switches[0] ^= bit }
-  }
-
+  @orders.flip(timetable, bit)
   if edit @orders.regions.first_where(region => region.weather == weather) is some(region) {
     region.lanes |= bit
   } else {
@@ -96,6 +101,15 @@ pub fn Batch.load(edit self, timetable: Timetable, weather: Weather, tanks: [Con
   }
 
   k
+}
+
+// Has the lane stand for every timetable whose air includes `least`'s, which it was loaded with,
+// and is within `most`'s. In the minutes that are in doubt, it loses both ammonia and nitrate and
+// gains no nitrate, so none of those timetables can have cleaner tanks.
+pub fn Batch.add_doubt(edit self, k: Lane, least: Timetable, most: Timetable) {
+  @orders.flip(least, u32(1) << (lane_count + k))
+  @orders.flip(most, u32(1) << (lane_count + k))
+  @orders.has_doubt = true
 }
 
 pub fn Batch.contents(self, k: Lane, tank: Size) -> Contents {
@@ -118,6 +132,7 @@ pub fn Batch.outflow(self, k: Lane) -> Outflow {
 
 // A few tanks can stay in registers, so each of those counts has its own copy of the code.
 pub fn Batch.run_day(edit self, machine: Machine) {
+  if @orders.has_doubt { return run_any(machine, edit self) }
   match machine.vessels.size {
     1 => run_few<1>(machine, edit self)
     2 => run_few<2>(machine, edit self)
@@ -142,14 +157,18 @@ simd fn run_any(machine: Machine, edit batch: Batch) {
     before = copy water[last]
     var upstream = now.mix(before)
     for i, vessel in machine.vessels {
-      guess[i] = now.change(vessel, water[i], upstream)
+      guess[i] = now.least_change(vessel, water[i], upstream)
       upstream = water[i]
     }
 
     upstream = now.mix(before.plus(guess[last]))
     for i, vessel in machine.vessels {
       ahead = water[i].plus(guess[i])
-      advance(edit water[i], edit carry[i], now.change(vessel, ahead, upstream).plus(guess[i]))
+      advance(
+        edit water[i],
+        edit carry[i],
+        now.least_change(vessel, ahead, upstream).plus(guess[i]),
+      )
       upstream = ahead
     }
 
@@ -157,7 +176,8 @@ simd fn run_any(machine: Machine, edit batch: Batch) {
   })
 }
 
-// This is `run_any` on arrays. Sharing its step through slices would put them back in memory.
+// This is `run_any` on arrays, with no doubt. Sharing its step through slices would put them back
+// in memory.
 simd fn run_few<n>(machine: Machine, edit batch: Batch) {
   simd512.enable()
   var water = [clean; n], carry = [clean; n], guess = [clean; n]
@@ -193,12 +213,12 @@ simd fn run_few<n>(machine: Machine, edit batch: Batch) {
 // `step` moves the tanks on, and returns the outflow before and after. Each minute's outflow is
 // added up by itself, so that the sum stays accurate however many steps there are.
 inline fn Orders.follow(self, machine: Machine, step: fn(Conditions) -> (Water, Water)) -> Totals {
-  var totals = Totals {}, air: u16 = 0
+  var totals = Totals {}, bits: u32 = 0
   for period in 0..machine.periods {
     inlet = @inlet(machine, period)
     for switches in @switches.chunk(period, minutes_per_day / machine.periods) {
-      air ^= switches
-      now = Conditions(machine, inlet, air)
+      bits ^= switches
+      now = Conditions(machine, inlet, u16.wrap(bits), u16(bits >> lane_count))
       var sum = clean
       for _ in 0..machine.steps_per_minute {
         (before, after) = step(now)
@@ -237,18 +257,21 @@ inline fn Orders.inlet(self, machine: Machine, period: Size) -> Inlet {
 data Conditions {
   inlet: Inlet,
   air: u16,
+  doubt: u16,
   half_saturation: Row,
   rates: Water,
   rest_half_saturation: Row,
   rest_rate: Row,
+  nitrification: Kinetics,
 }
 
-inline fn Conditions.new(machine: Machine, inlet: Inlet, air: u16) -> Conditions {
+inline fn Conditions.new(machine: Machine, inlet: Inlet, air: u16, doubt: u16) -> Conditions {
   Kinetics { rate: air_rate, half_saturation: air_half } = machine.nitrification
   Kinetics { rate: rest_rate, half_saturation: rest_half } = machine.denitrification
   Conditions {
     inlet,
     air,
+    doubt,
     half_saturation: choose(air, splat(air_half), splat(rest_half)),
     rates: Water {
       ammonia: choose(air, splat(-air_rate), zeros),
@@ -256,6 +279,7 @@ inline fn Conditions.new(machine: Machine, inlet: Inlet, air: u16) -> Conditions
     },
     rest_half_saturation: splat(rest_half),
     rest_rate: splat(-rest_rate),
+    nitrification: machine.nitrification,
   }
 }
 
@@ -273,6 +297,17 @@ inline fn Conditions.change(self, vessel: Vessel, water: Water, upstream: Water)
     nitrate = times_plus(speed, @rates.nitrate, nitrate)
   } else {
     nitrate = times_plus(saturation(water.nitrate, @rest_half_saturation), @rest_rate, nitrate)
+  }
+
+  Water { ammonia, nitrate }
+}
+
+// The same, with the ammonia that air would have taken from the lanes that are in doubt.
+inline fn Conditions.least_change(self, vessel: Vessel, water: Water, upstream: Water) -> Water {
+  var Water { ammonia, nitrate } = @change(vessel, water, upstream)
+  if @doubt != 0 and vessel.is_aerated {
+    speed = saturation(water.ammonia, splat(@nitrification.half_saturation))
+    ammonia = times_plus(speed, choose(@doubt, splat(-@nitrification.rate), zeros), ammonia)
   }
 
   Water { ammonia, nitrate }

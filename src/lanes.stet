@@ -39,9 +39,10 @@ pub fn Simulator.run(self, timetables: [Timetable]) -> List<List<Outflow>> {
 pub data Leg { weather: Weather, tanks: List<Contents>, days: Int = 0, lane: Lane? = none }
 
 // Takes a lane for the leg's next day, if it has none and one is free.
-pub fn Leg.load(edit self, simulator: Simulator, timetable: Timetable, edit batch: Batch) {
-  if @lane is not none or batch.is_full() { return }
+pub fn Leg.load(edit self, simulator: Simulator, timetable: Timetable, edit batch: Batch) -> Lane? {
+  if @lane is not none or batch.is_full() { return none }
   @lane = batch.load(timetable, if @dry_days(simulator) < 0 { @weather } else { dry }, @tanks)
+  @lane
 }
 
 // Takes the tanks back from a lane, and returns the day's outflow.
@@ -80,7 +81,7 @@ pub fn FullRun.new(simulator: Simulator) -> FullRun {
 pub fn FullRun.is_done(self) -> Bool { @legs.is_empty() }
 
 pub fn FullRun.load(edit self, simulator: Simulator, timetable: Timetable, edit batch: Batch) {
-  for edit leg in @legs { leg.load(simulator, timetable, edit batch) }
+  for edit leg in @legs { _ = leg.load(simulator, timetable, edit batch) }
 }
 
 // Takes in the day that the batch has run.

@@ -7,7 +7,7 @@ import ./lanes { FullRun }
 import ./limits { Outflow }
 import ./machine { dry }
 import ./screen { Hints, Screen }
-import ./timetable { Timetable }
+import ./timetable { Cost, Timetable }
 
 // `high_days` has, for each weather and then each limit, the day of its highest level so far.
 type Stage = waiting | screening(Screen) | screened | running(FullRun, high_days: List<Int>) | known
@@ -26,6 +26,20 @@ pub fn Probe.new(judge: Judge, take timetable: Timetable) -> Probe {
   Probe { trial: Trial { cost: judge.tariff.cost(timetable), timetable, excess: 0.0 } }
 }
 
+// Stands for every timetable whose air is from `least`'s up to `most`'s, none of which is cheaper
+// than `cost`. It can only be screened.
+pub fn Probe.of_range(
+  take least: Timetable,
+  take most: Timetable,
+  cost: Cost,
+  take hints: Hints,
+) -> Probe {
+  Probe {
+    trial: Trial { timetable: least, cost, excess: 0.0 },
+    stage: :screening(Screen(hints, most)),
+  }
+}
+
 pub fn Probe.of_known(take trial: Trial, take hints: Hints) -> Probe {
   Probe { trial, hints, stage: :known }
 }
@@ -33,10 +47,15 @@ pub fn Probe.of_known(take trial: Trial, take hints: Hints) -> Probe {
 pub fn Probe.is_screened(self) -> Bool { @stage is not :waiting | :screening(_) }
 pub fn Probe.is_known(self) -> Bool { @stage is :known }
 
+// Gives its screen these hints, unless it has some already.
+pub fn Probe.prepare(edit self, hints: Hints) {
+  if @stage is :waiting { @stage = :screening(Screen(hints)) }
+}
+
 // Takes lanes for its next day, as far as any are free. `hints` are only used for its first.
 pub fn Probe.load(edit self, judge: Judge, hints: Hints, edit batch: Batch) {
   if batch.is_full() { return }
-  if @stage is :waiting { @stage = :screening(Screen(hints)) }
+  @prepare(hints)
   if @stage is :screened {
     high_days = List.filled(@hints.days.size * judge.limits.size, 0)
     @stage = :running(FullRun(judge.simulator), high_days)

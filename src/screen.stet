@@ -24,18 +24,24 @@ pub fn Hints.new(simulator: Simulator) -> Hints {
 
 pub type Screen {
   legs: List<Leg>,
+  most_air: Timetable?,
   pub readonly hints: Hints,  // After the dry days, its tanks are this timetable's own.
   pub readonly levels: Outflow = Outflow {},
 }
 
-pub fn Screen.new(take hints: Hints) -> Screen {
-  Screen { legs: [Leg { weather: dry, tanks: hints.tanks }], hints }
+// With `most_air`, the levels hold for every timetable from the one that's loaded up to that one.
+pub fn Screen.new(take hints: Hints, take most_air: Timetable? = none) -> Screen {
+  Screen { legs: [Leg { weather: dry, tanks: hints.tanks }], most_air, hints }
 }
 
 pub fn Screen.is_done(self) -> Bool { @legs.is_empty() }
 
 pub fn Screen.load(edit self, simulator: Simulator, timetable: Timetable, edit batch: Batch) {
-  for edit leg in @legs { leg.load(simulator, timetable, edit batch) }
+  for edit leg in @legs {
+    if leg.load(simulator, timetable, edit batch) is some(lane) and @most_air is some(most) {
+      batch.add_doubt(lane, timetable, most)
+    }
+  }
 }
 
 // Takes in the day that the batch has run.
@@ -44,7 +50,7 @@ pub fn Screen.collect(edit self, simulator: Simulator, bounds: Bounds, batch: Ba
     edit leg = @legs[i]
     lane = leg.lane else continue
     if leg.weather == dry {
-      floor = bounds.floor(leg.tanks, batch, lane)
+      floor = bounds.floor(leg.tanks, batch, lane, has_doubt: @most_air is not none)
       _ = leg.unload(batch, lane)
       @levels = @levels.worst(floor.dry_day)
       if leg.days >= @hints.days[dry] {

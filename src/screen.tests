@@ -5,10 +5,10 @@ import ./samples { Recipe, any_timetable, reaction, steady, town, village }
 import ./timetable { Run, always_on, evenly_spaced, never_on }
 
 // Runs the screens side by side.
-fn screened(works: Plant, jobs: [(Timetable, Hints)]) -> List<Screen> {
+fn screened(works: Plant, jobs: [(Timetable, Hints)], most_air: Timetable? = none) -> List<Screen> {
   simulator = Simulator(works)
   margins = Bounds(works, simulator.machine)
-  var screens = jobs.map(((_, hints)) => Screen(hints)), batch = Batch(simulator.machine)
+  var screens = jobs.map(((_, hints)) => Screen(hints, most_air)), batch = Batch(simulator.machine)
   while not screens.all(screen => screen.is_done()) {
     batch.clear()
     for k, edit screen in screens { screen.load(simulator, jobs[k].0, edit batch) }
@@ -67,6 +67,29 @@ test "nor in a plant that holds its water for days, with nothing to damp a diffe
     },
     7,
   )
+}
+
+test "a range's screen is never above the full run of a timetable within it" (
+  recipe: Recipe,
+  seed: u32,
+) {
+  set_time_limit(120s)
+  works = recipe.plant()
+  var rng = random.new(seed)
+  doubt = 1 << rng.below(7)
+  least = evenly_spaced(5, Run { start: 100, minutes: 80 })
+  most = evenly_spaced(5, Run { start: 100 - doubt, minutes: 80 + 2 * doubt })
+  between = [least, most] + List.filled_by(14, _ => Timetable {
+    runs: least.runs.map(run => {
+      early = rng.below(doubt + 1)
+      Run { start: run.start - early, minutes: run.minutes + early + rng.below(doubt + 1) }
+    }),
+  })
+
+  screen = screened(works, [(least, any_hints(works, edit rng))], most)[0]
+  for outflows in Simulator(works).run(between) {
+    expect shortfalls(screen, outflows).all(shortfall => shortfall >= 0.0)
+  }
 }
 
 test "from a similar timetable's tanks, a screen comes close to the full run" {

@@ -1,12 +1,13 @@
-// The first part of the search: timetables whose runs are equal and evenly spaced.
+// The first part of the search: timetables whose runs are equal and evenly spaced. One lane can
+// rule out a whole block of them, so only the blocks that might hold the best are cut smaller.
 import parallel
-import ./judge { Judge, Standing, best_of, standing_of }
-import ./kernel { lane_count }
+import ./block { Block }
+import ./judge { Judge, Standing, Trial }
+import ./kernel { Batch }
 import ./plant { Minutes, minutes_per_day }
-import ./timetable { Run, always_on, evenly_spaced, never_on }
-
-// This many batches are shared among the cores before we look for one that has passed.
-const batches_per_wave = 16
+import ./probe { Probe }
+import ./screen { Hints }
+import ./timetable { Cost, Run, always_on, evenly_spaced, never_on }
 
 // Returns the standings of the blower never on and always on, and then of each number of runs a
 // day. Run lengths go up from the minimum, and first starts from midnight, in steps of `grid`.
@@ -16,28 +17,100 @@ pub fn sweep(judge: Judge, grid: Minutes) -> List<Standing> {
     + parallel.filled_by(most_runs, i => sweep_count(judge, i + 1, grid))
 }
 
-// Goes from the cheapest up, so once one has passed, the rest can't beat it.
 fn sweep_count(judge: Judge, count: Minutes, grid: Minutes) -> Standing {
-  var waves = List<Standing>()
-  for wave in first_runs_by_cost(judge, count, grid).chunks(batches_per_wave * lane_count) {
-    standing = best_of(parallel.map(wave.chunks(lane_count).list(), batch => {
-      standing_of(judge.try_batch(batch.map(first => evenly_spaced(count, first))))
-    }))
-
-    waves.push(standing)
-    if standing.best.passes() { break }
-  }
-
-  best_of(waves)
+  whole = Block.whole(judge.blower, count, grid)
+  best = best_in(judge, whole)
+  Standing { best, tried: tried(judge, whole, best) }
 }
 
-fn first_runs_by_cost(judge: Judge, count: Minutes, grid: Minutes) -> List<Run> {
-  longest = minutes_per_day / count - judge.blower.min_rest_minutes
-  var runs = List<Run>()
-  for minutes in judge.blower.min_run_minutes..=longest by grid {
-    for start in 0..minutes_per_day.ceil_div(count) by grid { runs.push(Run { start, minutes }) }
+// The timetables count as tried from the cheapest up, this many at a time, until one has passed.
+const wave_size = 256
+
+fn tried(judge: Judge, whole: Block, best: Trial) -> Int {
+  if not best.passes() { return whole.size() }
+
+  Block { count, grid, starts, lengths } = whole
+  first = best.timetable.runs[0]
+  offsets = evenly_spaced(count, Run { start: 0, minutes: 1 }).runs.map(run => run.start)
+  var earlier = 0
+  for minutes in lengths.low..=lengths.high by grid {
+    for start in starts.low..=starts.high by grid {
+      cost = offsets.sum(offset => judge.tariff.run_cost(Run { start: start + offset, minutes }))
+      earlier += Int((cost, minutes, start) < (best.cost, first.minutes, first.start))
+    }
   }
 
-  runs.sort_by_int(first => judge.tariff.cost(evenly_spaced(count, first)))
-  runs
+  min((earlier + 1).round_up(wave_size), whole.size())
+}
+
+// Timetables are ranked by excess, then cost, then the length of their runs, and then their start.
+type Rank = (F64, Cost, Int, Int)
+
+// A block that may hold the best timetable. `excess` is what was known of it before it was cut out.
+data Lead { block: Block, probe: Probe, excess: F64, urgency: Int }
+
+// No timetable in the block ranks before this.
+fn Lead.rank(self) -> Rank {
+  Run { start, minutes } = @block.corner()
+  (max(@excess, @probe.trial.excess), @probe.trial.cost, minutes, start)
+}
+
+fn Lead.goes_before(self, other: Lead) -> Bool {
+  if @urgency != other.urgency { @urgency > other.urgency } else { @rank() < other.rank() }
+}
+
+// Following the most promising lead does the least work, but the others pile up. Beyond this many,
+// a block's parts are followed to the end before any other is taken up.
+const most_leads = 100
+
+fn best_in(judge: Judge, whole: Block) -> Trial {
+  hints = Hints(judge.simulator)
+  var leads = Heap<Lead>(), loaded = List<Lead>(), best: Lead? = none
+  var batch = Batch(judge.simulator.machine)
+  leads.push(
+    Lead { block: whole, probe: probe_of(judge, whole, hints), excess: 0.0, urgency: 0 },
+    Lead.goes_before,
+  )
+  loop {
+    batch.clear()
+    while not batch.is_full() and leads.pop(Lead.goes_before) is some(popped) {
+      var lead = popped
+      if best is some(found) and found.rank() < lead.rank() { continue }
+      if lead.probe.is_known() {
+        leads.retain(other => other.rank() < lead.rank(), Lead.goes_before)
+        best = lead
+      } else if lead.probe.is_screened() and lead.block.size() > 1 {
+        urgency = if leads.size > most_leads { lead.urgency + 1 } else { 0 }
+        for part in lead.block.halves().flat_map(half => half.halves()) {
+          probe = probe_of(judge, part, lead.probe.hints)
+          leads.push(Lead { block: part, probe, excess: lead.rank().0, urgency }, Lead.goes_before)
+        }
+      } else {
+        lead.probe.load(judge, hints, edit batch)
+        loaded.push(lead)
+      }
+    }
+
+    if loaded.is_empty() {
+      return (best else panic("a block has a timetable")).probe.trial
+    }
+
+    batch.run_day(judge.simulator.machine)
+    while loaded.pop() is some(popped) {
+      var lead = popped
+      lead.probe.collect(judge, batch)
+      leads.push(lead, Lead.goes_before)
+    }
+  }
+}
+
+fn probe_of(judge: Judge, part: Block, hints: Hints) -> Probe {
+  if part.size() > 1 {
+    (least, most) = (part.least_air(), part.most_air())
+    return Probe.of_range(least, most, judge.tariff.least_cost(least, most), hints)
+  }
+
+  var single = Probe(judge, evenly_spaced(part.count, part.corner()))
+  single.prepare(hints)
+  single
 }

@@ -1,7 +1,55 @@
+import ./judge { best_of, standing_of }
 import ./plain
-import ./plant { Blower, Plant }
-import ./samples { village }
+import ./plant { Blower, Ceilings, Permit, Plant, Tank }
+import ./samples { Recipe, town, village, with_tight_limits }
 import ./timetable { Timetable }
+
+// Gives every timetable a full run, from the cheapest up, until a wave of them has one that passes.
+fn plain_sweep_count(judge: Judge, count: Minutes, grid: Minutes) -> Standing {
+  var waves = List<Standing>()
+  for wave in first_runs_by_cost(judge, count, grid).chunks(256) {
+    waves.push(standing_of(judge.try_batch(wave.map(first => evenly_spaced(count, first)))))
+    if waves[waves.size - 1].best.passes() { break }
+  }
+
+  best_of(waves)
+}
+
+fn first_runs_by_cost(judge: Judge, count: Minutes, grid: Minutes) -> List<Run> {
+  longest = minutes_per_day / count - judge.blower.min_rest_minutes
+  var runs = List<Run>()
+  for minutes in judge.blower.min_run_minutes..=longest by grid {
+    for start in 0..minutes_per_day.ceil_div(count) by grid { runs.push(Run { start, minutes }) }
+  }
+
+  runs.sort_by_int(first => judge.tariff.cost(evenly_spaced(count, first)))
+  runs
+}
+
+fn agrees(works: Plant, count: Minutes, grid: Minutes) -> Bool {
+  sweep_count(Judge(works), count, grid) == plain_sweep_count(Judge(works), count, grid)
+}
+
+test "the sweep finds what a full run of every timetable does" (recipe: Recipe, seed: u32) {
+  set_time_limit(120s)
+  count = 1 + Int(seed) % 13
+  blower = Blower { kilowatts: 1.0, min_run_minutes: 7, min_rest_minutes: 11 }
+  middling = evenly_spaced(count, Run { start: 0, minutes: 700 / count })
+  works = with_tight_limits(Plant { ..recipe.plant(), blower }, middling, seed)
+  expect agrees(works, count, 170 / count)
+}
+
+test "so it does in the example, whether any passes or not" {
+  set_time_limit(120s)
+  (count, grid) = each((2, 60), (13, 5))
+  expect agrees(town(), count, grid)
+}
+
+test "and when nothing can be ruled out, so that the leads pile up" {
+  set_time_limit(120s)
+  works = Plant { ..village(), tanks: [Tank { volume_m3: 400.0, aerated: false }] }
+  expect agrees(works, 1, 35)
+}
 
 // Tries every timetable in turn with the plain run, and prices it minute by minute.
 fn cheapest_by_hand(works: Plant, count: Int, grid: Int) -> Int? {
@@ -41,14 +89,8 @@ test "the sweep goes on past a wave that fails, and stops after one that passes"
   judge = Judge(village())
   standing = sweep_count(judge, 1, 15)
   all = first_runs_by_cost(judge, 1, 15)
-  expect standing.best.passes() and batches_per_wave * lane_count < standing.tried < all.size
-}
-
-test "every timetable in the sweep keeps the minimums" (blower: Blower, count: Minutes) {
-  judge = Judge(Plant { ..village(), blower })
-  for first in first_runs_by_cost(judge, count, 13) {
-    expect evenly_spaced(count, first).keeps_minimums(blower)
-  }
+  expect standing == plain_sweep_count(judge, 1, 15)
+  expect standing.best.passes() and wave_size < standing.tried < all.size
 }
 
 test "minimums that don't fit in a day leave only never and always" {

@@ -63,23 +63,37 @@ pub fn Timetable.minutes_on(self) -> Int { @runs.sum(run => run.minutes) }
 
 // The running total of each minute's price from midnight, for two days, so that a run's cost is one
 // subtraction even if it crosses midnight.
-pub type Tariff { totals: List<Int> }
+pub type Tariff {
+  totals: List<Int>,
+  refunds: List<Int>,  // the same, of just the negative prices
+}
 
 // A cost is the sum of the prices of the minutes when the blower runs, in millionths. That's exact,
 // and in proportion to the bill.
 pub type Cost = Int
 
 pub fn Tariff.new(prices: Prices) -> Tariff {
-  var totals: List<Int> = [0]
+  var totals: List<Int> = [0], refunds: List<Int> = [0]
   for minute in 0..2 * minutes_per_day {
-    totals.push(totals[minute] + at_minute(prices, minute % minutes_per_day).units)
+    price = at_minute(prices, minute % minutes_per_day).units
+    totals.push(totals[minute] + price)
+    refunds.push(refunds[minute] + min(price, 0))
   }
 
-  Tariff { totals }
+  Tariff { totals, refunds }
 }
 
-pub fn Tariff.cost(self, timetable: Timetable) -> Cost {
-  timetable.runs.sum(run => @totals[run.end()] - @totals[run.start])
+pub fn Tariff.cost(self, timetable: Timetable) -> Cost { sum_over(timetable, @totals) }
+
+pub fn Tariff.run_cost(self, run: Run) -> Cost { @totals[run.end()] - @totals[run.start] }
+
+fn sum_over(timetable: Timetable, totals: [Int]) -> Cost {
+  timetable.runs.sum(run => totals[run.end()] - totals[run.start])
+}
+
+// Returns the lowest cost of any timetable whose air includes `least`'s and is within `most`'s.
+pub fn Tariff.least_cost(self, least: Timetable, most: Timetable) -> Cost {
+  @cost(least) + sum_over(most, @refunds) - sum_over(least, @refunds)
 }
 
 // Returns the gap between the cheapest day and the dearest that the prices allow.
