@@ -39,7 +39,6 @@ pub fn anneal(judge: Judge, seeds: [Standing], rounds: Size) -> Standing {
         finish(judge, List.filled_by(chains_per_team, member => {
           i = team * chains_per_team + member
           Walk(
-            judge,
             chains[i],
             min(rounds_per_stage, rounds - first),
             Scoring { stakes, temperature },
@@ -58,14 +57,18 @@ pub fn anneal(judge: Judge, seeds: [Standing], rounds: Size) -> Standing {
   standing
 }
 
-// Shares the lanes among the walks, a day at a time. The one that's furthest behind goes first.
+// Shares the lanes among the walks, a day at a time.
 fn finish(judge: Judge, take walks: List<Walk>) -> List<Walk> {
-  var batch = Batch(judge.simulator.machine), order = List.filled_by(walks.size, i => i)
+  var batch = Batch(judge.simulator.machine)
   while not walks.all(walk => walk.is_done()) {
-    order.sort_by(i => -walks[i].rounds_left)
     batch.clear()
-    for i in order { walks[i].load_needed(judge, edit batch) }
-    for i in order { walks[i].load_spare(judge, edit batch) }
+    while not batch.is_full() {
+      edit next = walks.max_by(walk => walk.priority() else Int.min_value()) else break
+      if next.priority() is none { break }
+      next.load_round(judge, edit batch)
+    }
+
+    for edit walk in walks { walk.load_spare(judge, edit batch) }
     batch.run_day(judge.simulator.machine)
     for edit walk in walks { walk.collect(judge, batch) }
   }

@@ -5,6 +5,7 @@ import random { Rng }
 import ./judge { Judge, Trial }
 import ./kernel { Batch }
 import ./probe { Probe }
+import ./screen { Hints }
 import ./timetable { Timetable }
 import ./vary { vary }
 
@@ -37,9 +38,22 @@ fn Terms.new(trial: Trial, scoring: Scoring, edit rng: Rng) -> Terms {
 fn Terms.score(self, trial: Trial, penalty: F64) -> F64 { @cost + penalty * trial.excess + @noise }
 
 // `terms` has one more than `entrants`. That place stands for staying at the current timetable.
-data Round { entrants: List<Probe>, terms: List<Terms> }
+data Round {
+  entrants: List<Probe>,
+  terms: List<Terms>,
+  hints: Hints,
+  rng_after: Rng,
+  follows: Size,  // the place that it takes to have won the round before
+}
 
-fn Round.new(judge: Judge, current: Trial, scoring: Scoring, edit rng: Rng) -> Round {
+fn Round.new(
+  judge: Judge,
+  current: Trial,
+  take hints: Hints,
+  scoring: Scoring,
+  take rng: Rng,
+  follows: Size,
+) -> Round {
   var entrants = List<Probe>()
   for timetable in take variations(judge, current.timetable, edit rng) {
     entrants.push(Probe(judge, timetable))
@@ -47,7 +61,7 @@ fn Round.new(judge: Judge, current: Trial, scoring: Scoring, edit rng: Rng) -> R
 
   var terms = entrants.map(entrant => Terms(entrant.trial, scoring, edit rng))
   terms.push(Terms(current, scoring, edit rng))
-  Round { entrants, terms }
+  Round { entrants, terms, hints, rng_after: rng, follows }
 }
 
 // Tight minimums may leave fewer variations than a round has room for, or none.
@@ -92,43 +106,83 @@ fn precedes(trial: Trial, turn: Int, other: Trial, other_turn: Int) -> Bool {
 // Contenders wait for lanes that no round needs, until there are this many.
 const most_contenders = 24
 
-// A chain on its way through some rounds.
+// How far a walk has got in giving out one day's lanes, if every round's leader goes on to win.
+data Outlook {
+  depth: Size = 0,
+  current: (Size, Size)? = none,  // a depth and a place, or none for the chain's own
+  leader: Size = 0,
+  penalty: F64,
+  is_stuck: Bool = false,
+}
+
+// A chain on its way through some rounds. A winner's full run takes many days in few lanes, so the
+// next rounds are begun meanwhile, and are thrown away if another turns out to have won.
 pub type Walk {
   pub readonly chain: Chain,
   pub readonly tried: Int = 0,
-  pub readonly rounds_left: Size,
+  rounds_left: Size,
   scoring: Scoring,
   rng: Rng,
-  round: Round,
-  hopefuls: List<Size> = [],
+  rounds: List<Round> = [],
+  outlook: Outlook,
   contenders: List<Contender> = [],
   best_turn: Int = -1,
 }
 
-pub fn Walk.new(
-  judge: Judge,
-  take chain: Chain,
-  rounds: Size,
-  scoring: Scoring,
-  seed: Int,
-) -> Walk {
-  var rng = random.new(seed)
-  round = Round(judge, chain.current.trial, scoring, edit rng)
-  var walk = Walk { chain, rounds_left: rounds, scoring, rng, round }
-  walk.review(judge)
-  walk
+pub fn Walk.new(take chain: Chain, rounds: Size, scoring: Scoring, seed: Int) -> Walk {
+  outlook = Outlook { penalty: chain.penalty }
+  Walk { chain, rounds_left: rounds, scoring, rng: random.new(seed), outlook }
 }
 
 pub fn Walk.is_done(self) -> Bool { @rounds_left == 0 and @contenders.is_empty() }
 
-// Takes the lanes that it can't go on without.
-pub fn Walk.load_needed(edit self, judge: Judge, edit batch: Batch) {
-  if @contenders.size > most_contenders { @load_contenders(judge, edit batch) }
-  if @rounds_left == 0 { return }
-  for rank, i in @hopefuls {
-    if i < @round.entrants.size and (rank == 0 or rank + 1 < @hopefuls.size) {
-      @round.entrants[i].load(judge, @chain.current.hints, edit batch)
+const most_rounds_open = 4
+
+// Says how soon the walk's next round should get lanes, or none if it can't use any today. Work
+// that's further ahead is likelier to be wasted, but a walk that lags would hold up its stage.
+pub fn Walk.priority(self) -> Int? {
+  if @outlook.is_stuck or @outlook.depth >= min(@rounds_left, most_rounds_open) { return none }
+  @rounds_left - 3 * @outlook.depth
+}
+
+// Gives lanes to the earliest round that has had none today.
+pub fn Walk.load_round(edit self, judge: Judge, edit batch: Batch) {
+  Outlook { depth, leader, penalty, .. } = @outlook
+  if depth == 0 and @contenders.size > most_contenders { @load_contenders(judge, edit batch) }
+  if @rounds.get(depth) is some(round) and depth > 0 and round.follows != leader {
+    @rounds.truncate(depth)
+  }
+
+  if depth == @rounds.size {
+    rng = if depth == 0 { @rng } else { @rounds[depth - 1].rng_after }
+    hints = Hints { tanks: @expected().hints.tanks, days: @chain.current.hints.days }
+    @rounds.push(Round(judge, @expected().trial, hints, @scoring, rng, leader))
+  }
+
+  hopefuls = @rounds[depth].hopefuls(@expected().trial, penalty)
+  edit round = @rounds[depth]
+  for rank, i in hopefuls {
+    if i < round.entrants.size and (rank == 0 or rank + 1 < hopefuls.size) {
+      round.entrants[i].load(judge, round.hints, edit batch)
     }
+  }
+
+  if hopefuls[0] < round.entrants.size { @outlook.current = (depth, hopefuls[0]) }
+  @outlook = Outlook {
+    ..@outlook,
+    depth: depth + 1,
+    leader: hopefuls[0],
+    penalty: next_penalty(penalty, @expected().trial),
+    is_stuck: hopefuls.size > 1,
+  }
+}
+
+// Returns the timetable that the chain is expected to be at, when the outlook's round begins.
+fn Walk.expected(self) -> read Probe {
+  if @outlook.current is some((depth, place)) {
+    @rounds[depth].entrants[place]
+  } else {
+    @chain.current
   }
 }
 
@@ -145,22 +199,26 @@ fn Walk.load_contenders(edit self, judge: Judge, edit batch: Batch) {
 
 // Takes in the day that the batch has run.
 pub fn Walk.collect(edit self, judge: Judge, batch: Batch) {
-  for edit entrant in @round.entrants { entrant.collect(judge, batch) }
-  for edit contender in @contenders { contender.probe.collect(judge, batch) }
-  @review(judge)
-}
-
-fn Walk.review(edit self, judge: Judge) {
-  while @rounds_left > 0 {
-    @hopefuls = @round.hopefuls(@chain.current.trial, @chain.penalty)
-    leader = @hopefuls[0]
-    if @round.entrants.get(leader) is some(entrant) and not entrant.is_known() { break }
-    @end_round(leader)
-    if @rounds_left > 0 {
-      @round = Round(judge, @chain.current.trial, @scoring, edit @rng)
-    }
+  for edit round in @rounds[..@outlook.depth] {
+    for edit entrant in round.entrants { entrant.collect(judge, batch) }
   }
 
+  for edit contender in @contenders { contender.probe.collect(judge, batch) }
+  @end_rounds()
+  @review_contenders()
+  @outlook = Outlook { penalty: @chain.penalty }
+}
+
+fn Walk.end_rounds(edit self) {
+  while @rounds.first() is some(round) {
+    leader = round.hopefuls(@chain.current.trial, @chain.penalty)[0]
+    if round.entrants.get(leader) is some(entrant) and not entrant.is_known() { return }
+    @end_round(@rounds.remove(0), leader)
+    if @rounds.first() is some(next) and next.follows != leader { @rounds.clear() }
+  }
+}
+
+fn Walk.review_contenders(edit self) {
   for Contender { probe, turn } in @contenders {
     if probe.is_known() and precedes(probe.trial, turn, @chain.best, @best_turn) {
       (@chain.best, @best_turn) = (probe.trial, turn)
@@ -174,11 +232,11 @@ fn Walk.review(edit self, judge: Judge) {
   @contenders.sort_by(contender => (contender.probe.trial.excess, contender.probe.trial.cost))
 }
 
-fn Walk.end_round(edit self, winner: Size) {
-  if @round.entrants.get(winner) is some(entrant) { @chain.current = entrant }
+fn Walk.end_round(edit self, take round: Round, winner: Size) {
+  if round.entrants.get(winner) is some(entrant) { @chain.current = entrant }
   @chain.penalty = next_penalty(@chain.penalty, @chain.current.trial)
-  @rounds_left -= 1
-  for probe in take replace(edit @round.entrants, []) {
+  (@rounds_left, @rng) = (@rounds_left - 1, round.rng_after)
+  for probe in take round.entrants {
     if probe.trial.beats(@chain.best) { @contenders.push(Contender { probe, turn: @tried }) }
     @tried += 1
   }
