@@ -1,7 +1,7 @@
 import random
 import ./chain { variations_per_round }
 import ./judge { Trial, standing_of }
-import ./plant { Blower, Ceilings, Permit, Plant }
+import ./plant { Blower, Ceilings, Inflow, Permit, Plant, Storm, Tank }
 import ./samples { Recipe, town, village, with_tight_limits }
 import ./timetable { Run, Timetable, always_on, evenly_spaced, never_on }
 import ./vary { vary }
@@ -147,4 +147,21 @@ test "it copes with free power, and with minimums that leave nothing to vary" {
   judge = Judge(Plant { ..village(), blower, prices_per_kwh: [0] })
   expect anneal(judge, seeds(judge, [never_on()]), rounds_per_stage + 1).best.timetable
     == always_on()
+}
+
+test "a storm's aftermath is followed for as long as it could decide a limit" {
+  set_time_limit(120s)
+
+  // The slug takes days to reach the last tank.
+  slug = Inflow { flow_m3_per_hour: [10.0], ammonia_mg_per_l: [21.0, 21.0, 21.0, 300.0] }
+  works = Plant {
+    ..village(),
+    tanks: List.filled(4, Tank { volume_m3: 150.0, aerated: true }),
+    nitrification: samples.reaction(0.5, 1.0),
+    dry: samples.steady(10.0, 21.0, 0.0),
+    storms: [Storm { name: "slug", inflow: slug }],
+  }
+
+  start = evenly_spaced(2, Run { start: 100, minutes: 400 })
+  check_walks(with_tight_limits(works, start, each(1, 2)), start, 2, hottest, 1)
 }

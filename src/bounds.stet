@@ -17,10 +17,16 @@ import ./timetable { never_on }
 // The most by which the water in any tank exceeds some other water, in mg/L.
 pub data Gap { ammonia: F64 = 0.0, total: F64 = 0.0 }
 
-pub fn Gap.widen(edit self, higher: Contents, lower: Contents) {
+fn Gap.widen(edit self, higher: Contents, lower: Contents) {
   ammonia = max(F64(higher.ammonia) - lower.ammonia, 0.0)
   nitrate = max(F64(higher.nitrate) - lower.nitrate, 0.0)
   (@ammonia, @total) = (max(@ammonia, ammonia), max(@total, ammonia + nitrate))
+}
+
+pub fn Gap.between(higher: [Contents], lower: [Contents]) -> Gap {
+  var gap = Gap {}
+  for i, tank in higher { gap.widen(tank, lower[i]) }
+  gap
 }
 
 fn Gap.plus(self, mg_per_l: F64) -> Gap {
@@ -111,17 +117,29 @@ pub fn Bounds.unsettled(self) -> Gap {
 
 // Returns the least that the levels could be, if the tanks that gave them were too full by `gap`.
 pub fn Bounds.at_least(self, outflow: Outflow, gap: Gap) -> Outflow {
+  moved(outflow, gap.times(-1.0), -@rounding)
+}
+
+// Returns the most that any later dry day's levels could be, for tanks that are now `above` a
+// settled dry day's. That day gave `dry_day`, and its tanks rose by `rise`.
+pub fn Bounds.at_most(self, dry_day: Outflow, rise: Gap, above: Gap) -> Outflow {
+  ammonia = above.ammonia + rise.ammonia * (1.0 + @lingering)
+  total = above.total + rise.total * (1.0 + @lingering)
+  moved(dry_day, Gap { ammonia, total }, @rounding)
+}
+
+fn moved(outflow: Outflow, gap: Gap, share: F64) -> Outflow {
   Outflow {
-    ammonia: @level_at_least(outflow.ammonia, gap.ammonia),
-    nitrate: @level_at_least(outflow.nitrate, gap.total),
-    total_nitrogen: @level_at_least(outflow.total_nitrogen, gap.total),
+    ammonia: moved_level(outflow.ammonia, gap.ammonia, share),
+    nitrate: moved_level(outflow.nitrate, gap.total, share),
+    total_nitrogen: moved_level(outflow.total_nitrogen, gap.total, share),
   }
 }
 
-fn Bounds.level_at_least(self, level: Level, gap: F64) -> Level {
+fn moved_level(level: Level, gap: F64, share: F64) -> Level {
   Level {
-    peak: level.peak - gap - @rounding * (1.0 + level.peak),
-    mean: level.mean - gap - @rounding * (1.0 + level.mean),
+    peak: level.peak + gap + share * (1.0 + level.peak),
+    mean: level.mean + gap + share * (1.0 + level.mean),
   }
 }
 

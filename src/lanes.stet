@@ -84,6 +84,19 @@ pub fn FullRun.load(edit self, simulator: Simulator, timetable: Timetable, edit 
   for edit leg in @legs { _ = leg.load(simulator, timetable, edit batch) }
 }
 
+// Stops following the storms that are over, if `is_harmless` says so of their tanks.
+pub fn FullRun.cut_short(
+  edit self,
+  simulator: Simulator,
+  is_harmless: fn([Contents], [Outflow]) -> Bool,
+) {
+  @legs.retain(
+    leg => leg.weather == dry
+      or leg.dry_days(simulator) < 0
+      or not is_harmless(leg.tanks, @outflows)
+  )
+}
+
 // Takes in the day that the batch has run.
 pub fn FullRun.collect(edit self, simulator: Simulator, batch: Batch) {
   for i in reverse 0..@legs.size {

@@ -102,10 +102,10 @@ pub fn Outflow.agrees_with(self, plain: Outflow) -> Bool {
 // clears every limit by its tolerance, so that a plain run that agrees with it meets them too.
 pub fn excess(limits: [Limit], outflows: [Outflow]) -> F64 {
   var total = 0.0
-  for limit in limits {
-    level = limit.highest(outflows)
-    total += max((level + tolerance(level) - limit.mg_per_l) / limit.mg_per_l, 0.0)
-  }
-
+  for limit in limits { total += limit.excess(limit.highest(outflows)) }
   total
+}
+
+pub fn Limit.excess(self, level: F64) -> F64 {
+  max((level + tolerance(level) - @mg_per_l) / @mg_per_l, 0.0)
 }

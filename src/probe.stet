@@ -10,7 +10,12 @@ import ./screen { Hints, Screen }
 import ./timetable { Cost, Timetable }
 
 // `high_days` has, for each weather and then each limit, the day of its highest level so far.
-type Stage = waiting | screening(Screen) | screened | running(FullRun, high_days: List<Int>) | known
+type Stage =
+  | waiting
+  | screening(Screen)
+  | screened
+  | running(FullRun, high_days: List<Int>, rise: Gap)
+  | known
 
 pub type Probe {
   // Its excess only rises. It's never above the full run's, and is just that once it's known.
@@ -58,12 +63,12 @@ pub fn Probe.load(edit self, judge: Judge, hints: Hints, edit batch: Batch) {
   @prepare(hints)
   if @stage is :screened {
     high_days = List.filled(@hints.days.size * judge.limits.size, 0)
-    @stage = :running(FullRun(judge.simulator), high_days)
+    @stage = :running(FullRun(judge.simulator), high_days, Gap {})
   }
 
   match edit @stage {
     :screening(screen) => screen.load(judge.simulator, @trial.timetable, edit batch)
-    :running(run, _) => run.load(judge.simulator, @trial.timetable, edit batch)
+    :running(run, _, _) => run.load(judge.simulator, @trial.timetable, edit batch)
     :waiting | :screened | :known => {}
   }
 }
@@ -76,14 +81,23 @@ pub fn Probe.collect(edit self, judge: Judge, batch: Batch) {
       @levels = screen.levels
       if screen.is_done() { (@hints, @stage) = (screen.hints, :screened) }
     }
-    :running(run, high_days) => {
+    :running(run, high_days, rise) => {
       note_highs(judge, run, batch, edit high_days)
       was_settling = run.legs[0].weather == dry
       if was_settling and run.legs[0].lane is some(lane) {
         for i, edit tank in @hints.tanks { tank = batch.contents(lane, i) }
+        rise = Gap.between(@hints.tanks, run.legs[0].tanks)
       }
 
       run.collect(judge.simulator, batch)
+      run.cut_short(judge.simulator, (tanks, outflows) => {
+        most = judge.bounds.at_most(outflows[dry], rise, Gap.between(tanks, @hints.tanks))
+        judge.limits.all(limit => {
+          level = most.level(limit.pollutant, limit.measure)
+          limit.excess(level) == 0.0 or level <= limit.highest(outflows)
+        })
+      })
+
       if run.is_done() {
         @trial.excess = limits.excess(judge.limits, run.outflows)
         choose_days(judge, run.outflows, high_days, edit @hints.days)
