@@ -4,8 +4,7 @@ import parallel
 import ./chain { Chain, Scoring, Walk }
 import ./judge { Judge, Standing, best_of }
 import ./kernel { Batch }
-import ./probe { Probe }
-import ./screen { Hints }
+import ./probe
 
 // This is fixed, so that the search finds the same timetable on any number of cores.
 const chain_count = 16
@@ -24,10 +23,11 @@ const coldest = 5e-5
 pub fn anneal(judge: Judge, seeds: [Standing], rounds: Size) -> Standing {
   require seeds.size > 0
 
+  if rounds == 0 { return best_of(seeds) }
   ranked = seeds.map(seed => seed.best).sorted_by(trial => (trial.excess, trial.cost))
+  starts = probe.studied(judge, ranked.first_items(chain_count).map(trial => trial.timetable))
   var chains = List.filled_by(chain_count, i => {
-    best = ranked[i % ranked.size]
-    Chain { current: Probe.of_known(best, Hints(judge.simulator)), best }
+    Chain { current: starts[i % starts.size], best: ranked[i % ranked.size] }
   })
 
   stakes = F64(max(judge.tariff.stakes(), 1))  // If power is free, only the penalty counts.
@@ -69,6 +69,7 @@ fn finish(judge: Judge, take walks: List<Walk>) -> List<Walk> {
     }
 
     for edit walk in walks { walk.load_spare(judge, edit batch) }
+    for edit walk in walks { walk.load_contenders(judge, edit batch) }
     batch.run_day(judge.simulator.machine)
     for edit walk in walks { walk.collect(judge, batch) }
   }

@@ -75,7 +75,7 @@ fn check_walks(works: Plant, start: Timetable, rounds: Size, temperature: F64, s
   judge = Judge(works)
   best = judge.try_batch([start])[0]
   scoring = Scoring { stakes: F64(max(judge.tariff.stakes(), 1)), temperature }
-  begin = Chain { current: Probe.of_known(best, Hints(judge.simulator)), best, penalty: 0.5 }
+  begin = Chain { current: probe.studied(judge, [start])[0], best, penalty: 0.5 }
   walks = finish(judge, List.filled_by(2, i => Walk(begin, rounds, scoring, seed + i)))
   for i, walk in walks {
     plain_begin = PlainChain { current: best, best, penalty: 0.5 }

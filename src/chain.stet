@@ -3,9 +3,8 @@
 // as soon as the lowest is known for certain.
 import random { Rng }
 import ./judge { Judge, Trial }
-import ./kernel { Batch }
+import ./kernel { Batch, Contents }
 import ./probe { Probe }
-import ./screen { Hints }
 import ./timetable { Timetable }
 import ./vary { vary }
 
@@ -41,27 +40,26 @@ fn Terms.score(self, trial: Trial, penalty: F64) -> F64 { @cost + penalty * tria
 data Round {
   entrants: List<Probe>,
   terms: List<Terms>,
-  hints: Hints,
+  tanks: List<Contents>,  // where its screens start
   rng_after: Rng,
   follows: Size,  // the place that it takes to have won the round before
 }
 
 fn Round.new(
   judge: Judge,
-  current: Trial,
-  take hints: Hints,
+  current: Probe,
   scoring: Scoring,
   take rng: Rng,
   follows: Size,
 ) -> Round {
   var entrants = List<Probe>()
-  for timetable in take variations(judge, current.timetable, edit rng) {
+  for timetable in take variations(judge, current.trial.timetable, edit rng) {
     entrants.push(Probe(judge, timetable))
   }
 
   var terms = entrants.map(entrant => Terms(entrant.trial, scoring, edit rng))
-  terms.push(Terms(current, scoring, edit rng))
-  Round { entrants, terms, hints, rng_after: rng, follows }
+  terms.push(Terms(current.trial, scoring, edit rng))
+  Round { entrants, terms, tanks: current.tanks, rng_after: rng, follows }
 }
 
 // Tight minimums may leave fewer variations than a round has room for, or none.
@@ -95,6 +93,12 @@ fn Round.hopefuls(self, current: Trial, penalty: F64) -> List<Size> {
   places
 }
 
+fn Round.load(edit self, judge: Judge, places: [Size], edit batch: Batch) {
+  for i in places {
+    if i < @entrants.size { @entrants[i].load(judge, @tanks, edit batch) }
+  }
+}
+
 // A timetable that lost its round, but may be the best that the chain has tried. Of two that are
 // as good, the best is the one with the earlier `turn`.
 data Contender { probe: Probe, turn: Int }
@@ -112,7 +116,7 @@ data Outlook {
   current: (Size, Size)? = none,  // a depth and a place, or none for the chain's own
   leader: Size = 0,
   penalty: F64,
-  is_stuck: Bool = false,
+  undecided: List<Size> = [],  // the hopefuls whose screens hold up the next round
 }
 
 // A chain on its way through some rounds. A winner's full run takes many days in few lanes, so the
@@ -138,10 +142,15 @@ pub fn Walk.is_done(self) -> Bool { @rounds_left == 0 and @contenders.is_empty()
 
 const most_rounds_open = 4
 
+// The further down a hopeful is, the likelier that another wins before it has to be screened.
+const hopefuls_at_once = 3
+
 // Says how soon the walk's next round should get lanes, or none if it can't use any today. Work
 // that's further ahead is likelier to be wasted, but a walk that lags would hold up its stage.
 pub fn Walk.priority(self) -> Int? {
-  if @outlook.is_stuck or @outlook.depth >= min(@rounds_left, most_rounds_open) { return none }
+  // Far from passing, a screen says too little about who will win to make it worth going ahead.
+  most_depth = min(@rounds_left, if @chain.best.passes() { most_rounds_open } else { 1 })
+  if not @outlook.undecided.is_empty() or @outlook.depth >= most_depth { return none }
   @rounds_left - 3 * @outlook.depth
 }
 
@@ -155,25 +164,22 @@ pub fn Walk.load_round(edit self, judge: Judge, edit batch: Batch) {
 
   if depth == @rounds.size {
     rng = if depth == 0 { @rng } else { @rounds[depth - 1].rng_after }
-    hints = Hints { tanks: @expected().hints.tanks, days: @chain.current.hints.days }
-    @rounds.push(Round(judge, @expected().trial, hints, @scoring, rng, leader))
+    @rounds.push(Round(judge, @expected(), @scoring, rng, leader))
   }
 
   hopefuls = @rounds[depth].hopefuls(@expected().trial, penalty)
-  edit round = @rounds[depth]
-  for rank, i in hopefuls {
-    if i < round.entrants.size and (rank == 0 or rank + 1 < hopefuls.size) {
-      round.entrants[i].load(judge, round.hints, edit batch)
-    }
-  }
-
-  if hopefuls[0] < round.entrants.size { @outlook.current = (depth, hopefuls[0]) }
+  @rounds[depth].load(
+    judge,
+    hopefuls.first_items(min(hopefuls_at_once, max(hopefuls.size - 1, 1))),
+    edit batch,
+  )
+  if hopefuls[0] < @rounds[depth].entrants.size { @outlook.current = (depth, hopefuls[0]) }
   @outlook = Outlook {
     ..@outlook,
     depth: depth + 1,
     leader: hopefuls[0],
     penalty: next_penalty(penalty, @expected().trial),
-    is_stuck: hopefuls.size > 1,
+    undecided: copy hopefuls[..hopefuls.size - 1],
   }
 }
 
@@ -188,22 +194,27 @@ fn Walk.expected(self) -> read Probe {
 
 // Takes lanes that would otherwise be idle.
 pub fn Walk.load_spare(edit self, judge: Judge, edit batch: Batch) {
-  @load_contenders(judge, edit batch)
+  if @outlook.depth > 0 {
+    @rounds[@outlook.depth - 1].load(judge, @outlook.undecided, edit batch)
+  }
 }
 
-fn Walk.load_contenders(edit self, judge: Judge, edit batch: Batch) {
+pub fn Walk.load_contenders(edit self, judge: Judge, edit batch: Batch) {
   for edit contender in @contenders {
-    contender.probe.load(judge, @chain.current.hints, edit batch)
+    contender.probe.load(judge, @chain.current.tanks, edit batch)
   }
 }
 
 // Takes in the day that the batch has run.
 pub fn Walk.collect(edit self, judge: Judge, batch: Batch) {
   for edit round in @rounds[..@outlook.depth] {
-    for edit entrant in round.entrants { entrant.collect(judge, batch) }
+    for edit entrant in round.entrants { entrant.collect(judge, @chain.current.threats, batch) }
   }
 
-  for edit contender in @contenders { contender.probe.collect(judge, batch) }
+  for edit contender in @contenders {
+    contender.probe.collect(judge, @chain.current.threats, batch)
+  }
+
   @end_rounds()
   @review_contenders()
   @outlook = Outlook { penalty: @chain.penalty }

@@ -69,10 +69,12 @@ pub fn supplied(permit: Permit) -> List<Limit> {
   limits
 }
 
+pub fn Limit.level(self, outflow: Outflow) -> F64 { outflow.level(@pollutant, @measure) }
+
 // Returns the limit's pollutant at its worst in any weather.
 pub fn Limit.highest(self, outflows: [Outflow]) -> F64 {
   var highest = 0.0
-  for outflow in outflows { highest = max(highest, outflow.level(@pollutant, @measure)) }
+  for outflow in outflows { highest = max(highest, @level(outflow)) }
   highest
 }
 

@@ -2,25 +2,22 @@
 // timetable could still win, so most never get as far as a full run.
 import ./bounds { Gap }
 import ./judge { Judge, Trial }
-import ./kernel { Batch }
+import ./kernel { Batch, Contents }
 import ./lanes { FullRun }
 import ./limits { Outflow }
 import ./machine { dry }
-import ./screen { Hints, Screen }
+import ./screen { Screen }
+import ./threats { Threat }
 import ./timetable { Cost, Timetable }
 
-// `high_days` has, for each weather and then each limit, the day of its highest level so far.
-type Stage =
-  | waiting
-  | screening(Screen)
-  | screened
-  | running(FullRun, high_days: List<Int>, rise: Gap)
-  | known
+// `rise` is how far the tanks rose on the full run's latest dry day.
+type Stage = waiting | screening(Screen) | screened | running(FullRun, rise: Gap) | known
 
 pub type Probe {
   // Its excess only rises. It's never above the full run's, and is just that once it's known.
   pub readonly trial: Trial,
-  pub readonly hints: Hints = Hints { tanks: [], days: [] },  // for others, once it's screened
+  pub readonly tanks: List<Contents> = [],  // at a dry midnight, once it's screened
+  pub readonly threats: List<Threat> = [],  // once it's known
   levels: Outflow = Outflow {},
   stage: Stage = :waiting,
 }
@@ -31,77 +28,89 @@ pub fn Probe.new(judge: Judge, take timetable: Timetable) -> Probe {
   Probe { trial: Trial { cost: judge.tariff.cost(timetable), timetable, excess: 0.0 } }
 }
 
-// Stands for every timetable whose air is from `least`'s up to `most`'s, none of which is cheaper
-// than `cost`. It can only be screened.
+// Stands for every timetable whose air is from `least`'s up to `most`'s. It can only be screened.
 pub fn Probe.of_range(
+  judge: Judge,
   take least: Timetable,
   take most: Timetable,
-  cost: Cost,
-  take hints: Hints,
+  tanks: [Contents],
 ) -> Probe {
   Probe {
-    trial: Trial { timetable: least, cost, excess: 0.0 },
-    stage: :screening(Screen(hints, most)),
+    trial: Trial { cost: judge.tariff.least_cost(least, most), timetable: least, excess: 0.0 },
+    stage: :screening(Screen(judge.simulator, copy tanks, most)),
   }
 }
 
-pub fn Probe.of_known(take trial: Trial, take hints: Hints) -> Probe {
-  Probe { trial, hints, stage: :known }
+// Follows some timetables until they're known.
+pub fn studied(judge: Judge, timetables: [Timetable]) -> List<Probe> {
+  var probes = timetables.map(timetable => Probe {
+    ..Probe(judge, timetable),
+    tanks: judge.simulator.clean_tanks(),
+    stage: :screened,
+  })
+
+  var batch = Batch(judge.simulator.machine)
+  while not probes.all(probe => probe.is_known()) {
+    batch.clear()
+    for edit probe in probes { probe.load(judge, [], edit batch) }
+    batch.run_day(judge.simulator.machine)
+    for edit probe in probes { probe.collect(judge, [], batch) }
+  }
+
+  probes
 }
 
 pub fn Probe.is_screened(self) -> Bool { @stage is not :waiting | :screening(_) }
 pub fn Probe.is_known(self) -> Bool { @stage is :known }
 
-// Gives its screen these hints, unless it has some already.
-pub fn Probe.prepare(edit self, hints: Hints) {
-  if @stage is :waiting { @stage = :screening(Screen(hints)) }
+// Has its screen start from these tanks, unless it has started already.
+pub fn Probe.prepare(edit self, judge: Judge, tanks: [Contents]) {
+  if @stage is :waiting { @stage = :screening(Screen(judge.simulator, copy tanks)) }
 }
 
-// Takes lanes for its next day, as far as any are free. `hints` are only used for its first.
-pub fn Probe.load(edit self, judge: Judge, hints: Hints, edit batch: Batch) {
+// Takes lanes for its next day, as far as any are free. `tanks` are only used for its first.
+pub fn Probe.load(edit self, judge: Judge, tanks: [Contents], edit batch: Batch) {
   if batch.is_full() { return }
-  @prepare(hints)
-  if @stage is :screened {
-    high_days = List.filled(@hints.days.size * judge.limits.size, 0)
-    @stage = :running(FullRun(judge.simulator), high_days, Gap {})
-  }
-
+  @prepare(judge, tanks)
+  if @stage is :screened { @stage = :running(FullRun(judge.simulator), Gap {}) }
   match edit @stage {
     :screening(screen) => screen.load(judge.simulator, @trial.timetable, edit batch)
-    :running(run, _, _) => run.load(judge.simulator, @trial.timetable, edit batch)
+    :running(run, _) => run.load(judge.simulator, @trial.timetable, edit batch)
     :waiting | :screened | :known => {}
   }
 }
 
-// Takes in the day that the batch has run.
-pub fn Probe.collect(edit self, judge: Judge, batch: Batch) {
+// Takes in the day that the batch has run. `likely` are a similar timetable's threats.
+pub fn Probe.collect(edit self, judge: Judge, likely: [Threat], batch: Batch) {
   match edit @stage {
     :screening(screen) => {
-      screen.collect(judge.simulator, judge.bounds, batch)
+      screen.collect(judge.simulator, judge.bounds, likely, batch)
       @levels = screen.levels
-      if screen.is_done() { (@hints, @stage) = (screen.hints, :screened) }
+      if screen.is_done() { (@tanks, @stage) = (screen.tanks, :screened) }
     }
-    :running(run, high_days, rise) => {
-      note_highs(judge, run, batch, edit high_days)
+    :running(run, rise) => {
       was_settling = run.legs[0].weather == dry
-      if was_settling and run.legs[0].lane is some(lane) {
-        for i, edit tank in @hints.tanks { tank = batch.contents(lane, i) }
-        rise = Gap.between(@hints.tanks, run.legs[0].tanks)
+      for leg in run.legs {
+        lane = leg.lane else continue
+        if was_settling {
+          for i, edit tank in @tanks { tank = batch.contents(lane, i) }
+          rise = Gap.between(@tanks, leg.tanks)
+        } else {
+          today = batch.outflow(lane)
+          threats.note(edit @threats, judge.limits, run.outflows, leg.weather, leg.days + 1, today)
+        }
       }
 
       run.collect(judge.simulator, batch)
       run.cut_short(judge.simulator, (tanks, outflows) => {
-        most = judge.bounds.at_most(outflows[dry], rise, Gap.between(tanks, @hints.tanks))
+        most = judge.bounds.at_most(outflows[dry], rise, Gap.between(tanks, @tanks))
         judge.limits.all(limit => {
-          level = most.level(limit.pollutant, limit.measure)
-          limit.excess(level) == 0.0 or level <= limit.highest(outflows)
+          limit.excess(limit.level(most)) == 0.0 or limit.level(most) <= limit.highest(outflows)
         })
       })
 
       if run.is_done() {
-        @trial.excess = limits.excess(judge.limits, run.outflows)
-        choose_days(judge, run.outflows, high_days, edit @hints.days)
-        @stage = :known
+        (@trial.excess, @stage) = (limits.excess(judge.limits, run.outflows), :known)
         return
       }
 
@@ -116,33 +125,4 @@ pub fn Probe.collect(edit self, judge: Judge, batch: Batch) {
   }
 
   @trial.excess = limits.excess(judge.limits, [@levels])
-}
-
-fn note_highs(judge: Judge, run: FullRun, batch: Batch, edit high_days: [Int]) {
-  for leg in run.legs {
-    lane = leg.lane else continue
-    today = batch.outflow(lane)
-    so_far = run.outflows[dry].worst(run.outflows[leg.weather])
-    for j, limit in judge.limits {
-      level = so_far.level(limit.pollutant, limit.measure)
-      if today.level(limit.pollutant, limit.measure) > level + limits.tolerance(level) {
-        high_days[leg.weather * judge.limits.size + j] = leg.days + 1
-      }
-    }
-  }
-}
-
-// A storm is worth a screen's time if it comes this close to deciding a limit.
-const near = 0.97
-
-fn choose_days(judge: Judge, outflows: [Outflow], high_days: [Int], edit days: [Int]) {
-  days[1..].fill(0)
-  for j, limit in judge.limits {
-    bar = near * max(limit.mg_per_l, limit.highest(outflows))
-    for weather in 1..days.size {
-      if outflows[weather].level(limit.pollutant, limit.measure) >= bar {
-        days[weather] = max(days[weather], high_days[weather * judge.limits.size + j])
-      }
-    }
-  }
 }

@@ -1,22 +1,35 @@
 import random { Rng }
-import ./limits { Measure, Pollutant }
+import ./limits { Limit, Measure, Pollutant }
 import ./plant { Inflow, Plant, Storm, Tank }
 import ./samples { Recipe, any_timetable, reaction, steady, town, village }
 import ./timetable { Run, always_on, evenly_spaced, never_on }
+
+// Where a screen starts, and which storm days it tries.
+data Hints { tanks: List<Contents>, likely: List<Threat> }
 
 // Runs the screens side by side.
 fn screened(works: Plant, jobs: [(Timetable, Hints)], most_air: Timetable? = none) -> List<Screen> {
   simulator = Simulator(works)
   margins = Bounds(works, simulator.machine)
-  var screens = jobs.map(((_, hints)) => Screen(hints, most_air)), batch = Batch(simulator.machine)
+  var screens = jobs.map(((_, hints)) => Screen(simulator, hints.tanks, most_air))
+  var batch = Batch(simulator.machine)
   while not screens.all(screen => screen.is_done()) {
     batch.clear()
     for k, edit screen in screens { screen.load(simulator, jobs[k].0, edit batch) }
     batch.run_day(simulator.machine)
-    for edit screen in screens { screen.collect(simulator, margins, batch) }
+    for k, edit screen in screens { screen.collect(simulator, margins, jobs[k].1.likely, batch) }
   }
 
   screens
+}
+
+fn sure_threat(weather: Int, days: Int) -> Threat {
+  Threat {
+    weather,
+    limit: Limit { pollutant: :ammonia, measure: :peak, mg_per_l: 1.0 },
+    lift: 2.0,
+    days,
+  }
 }
 
 // Returns how far each of a screen's levels is below the full run's.
@@ -35,7 +48,10 @@ fn any_hints(works: Plant, edit rng: Rng) -> Hints {
       ammonia: F32(most * rng.float()),
       nitrate: F32(most * rng.float()),
     }),
-    days: List.filled_by(1 + works.storms.size, _ => 1 + rng.below(1 << rng.below(4))),
+    likely: List.filled_by(
+      works.storms.size,
+      i => sure_threat(i + 1, 1 + rng.below(1 << rng.below(4))),
+    ),
   }
 }
 
@@ -98,8 +114,16 @@ test "from a similar timetable's tanks, a screen comes close to the full run" {
   var second = copy first
   second.runs[4].minutes -= 5
 
-  hints = Hints(Simulator(town()))
-  tanks = screened(town(), [(first, Hints { ..hints, days: [4, 0, 0] })])[0].hints.tanks
+  hints = Hints {
+    tanks: Simulator(town()).clean_tanks(),
+    likely: [sure_threat(1, 2), sure_threat(2, 3)],
+  }
+
+  var tanks = hints.tanks
+  for _ in 0..4 {
+    tanks = screened(town(), [(first, Hints { tanks, likely: [] })])[0].tanks
+  }
+
   screen = screened(town(), [(second, Hints { ..hints, tanks })])[0]
   outflows = Simulator(town()).run([second])[0]
   expect shortfalls(screen, outflows).all(shortfall => 0.0 <= shortfall < 0.02)

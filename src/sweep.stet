@@ -3,23 +3,36 @@
 import parallel
 import ./block { Block }
 import ./judge { Judge, Standing, Trial }
-import ./kernel { Batch }
-import ./plant { Minutes, minutes_per_day }
+import ./kernel { Batch, Contents }
+import ./plant { Blower, Minutes, minutes_per_day }
 import ./probe { Probe }
-import ./screen { Hints }
-import ./timetable { Cost, Run, always_on, evenly_spaced, never_on }
+import ./threats { Threat }
+import ./timetable { Cost, Run, Timetable, always_on, evenly_spaced, never_on }
 
 // Returns the standings of the blower never on and always on, and then of each number of runs a
 // day. Run lengths go up from the minimum, and first starts from midnight, in steps of `grid`.
 pub fn sweep(judge: Judge, grid: Minutes) -> List<Standing> {
   most_runs = minutes_per_day / (judge.blower.min_run_minutes + judge.blower.min_rest_minutes)
+  likely = if most_runs == 0 {
+    []
+  } else {
+    probe.studied(judge, [middling(judge.blower, most_runs)])[0].threats
+  }
+
   judge.try_batch([never_on(), always_on()]).map(best => Standing { best })
-    + parallel.filled_by(most_runs, i => sweep_count(judge, i + 1, grid))
+    + parallel.filled_by(most_runs, i => sweep_count(judge, i + 1, grid, likely))
 }
 
-fn sweep_count(judge: Judge, count: Minutes, grid: Minutes) -> Standing {
+// Returns a timetable that's like many of those in the sweep.
+fn middling(blower: Blower, most_runs: Minutes) -> Timetable {
+  count = most_runs.ceil_div(3)
+  spare = minutes_per_day / count - blower.min_run_minutes - blower.min_rest_minutes
+  evenly_spaced(count, Run { start: 0, minutes: blower.min_run_minutes + spare / 2 })
+}
+
+fn sweep_count(judge: Judge, count: Minutes, grid: Minutes, likely: [Threat]) -> Standing {
   whole = Block.whole(judge.blower, count, grid)
-  best = best_in(judge, whole)
+  best = best_in(judge, whole, copy likely)
   Standing { best, tried: tried(judge, whole, best) }
 }
 
@@ -63,12 +76,16 @@ fn Lead.goes_before(self, other: Lead) -> Bool {
 // a block's parts are followed to the end before any other is taken up.
 const most_leads = 100
 
-fn best_in(judge: Judge, whole: Block) -> Trial {
-  hints = Hints(judge.simulator)
+fn best_in(judge: Judge, whole: Block, take likely: List<Threat>) -> Trial {
   var leads = Heap<Lead>(), loaded = List<Lead>(), best: Lead? = none
   var batch = Batch(judge.simulator.machine)
   leads.push(
-    Lead { block: whole, probe: probe_of(judge, whole, hints), excess: 0.0, urgency: 0 },
+    Lead {
+      block: whole,
+      probe: probe_of(judge, whole, judge.simulator.clean_tanks()),
+      excess: 0.0,
+      urgency: 0,
+    },
     Lead.goes_before,
   )
   loop {
@@ -78,15 +95,16 @@ fn best_in(judge: Judge, whole: Block) -> Trial {
       if best is some(found) and found.rank() < lead.rank() { continue }
       if lead.probe.is_known() {
         leads.retain(other => other.rank() < lead.rank(), Lead.goes_before)
+        likely = lead.probe.threats
         best = lead
       } else if lead.probe.is_screened() and lead.block.size() > 1 {
         urgency = if leads.size > most_leads { lead.urgency + 1 } else { 0 }
         for part in lead.block.halves().flat_map(half => half.halves()) {
-          probe = probe_of(judge, part, lead.probe.hints)
+          probe = probe_of(judge, part, lead.probe.tanks)
           leads.push(Lead { block: part, probe, excess: lead.rank().0, urgency }, Lead.goes_before)
         }
       } else {
-        lead.probe.load(judge, hints, edit batch)
+        lead.probe.load(judge, [], edit batch)
         loaded.push(lead)
       }
     }
@@ -98,19 +116,18 @@ fn best_in(judge: Judge, whole: Block) -> Trial {
     batch.run_day(judge.simulator.machine)
     while loaded.pop() is some(popped) {
       var lead = popped
-      lead.probe.collect(judge, batch)
+      lead.probe.collect(judge, likely, batch)
       leads.push(lead, Lead.goes_before)
     }
   }
 }
 
-fn probe_of(judge: Judge, part: Block, hints: Hints) -> Probe {
+fn probe_of(judge: Judge, part: Block, tanks: [Contents]) -> Probe {
   if part.size() > 1 {
-    (least, most) = (part.least_air(), part.most_air())
-    return Probe.of_range(least, most, judge.tariff.least_cost(least, most), hints)
+    return Probe.of_range(judge, part.least_air(), part.most_air(), tanks)
   }
 
   var single = Probe(judge, evenly_spaced(part.count, part.corner()))
-  single.prepare(hints)
+  single.prepare(judge, tanks)
   single
 }

@@ -27,7 +27,9 @@ fn first_runs_by_cost(judge: Judge, count: Minutes, grid: Minutes) -> List<Run> 
 }
 
 fn agrees(works: Plant, count: Minutes, grid: Minutes) -> Bool {
-  sweep_count(Judge(works), count, grid) == plain_sweep_count(Judge(works), count, grid)
+  judge = Judge(works)
+  likely = probe.studied(judge, [middling(works.blower, count)])[0].threats
+  sweep_count(judge, count, grid, likely) == plain_sweep_count(judge, count, grid)
 }
 
 test "the sweep finds what a full run of every timetable does" (recipe: Recipe, seed: u32) {
@@ -87,7 +89,7 @@ test "the sweep finds the cheapest passing timetable for each number of runs" {
 test "the sweep goes on past a wave that fails, and stops after one that passes" {
   set_time_limit(120s)
   judge = Judge(village())
-  standing = sweep_count(judge, 1, 15)
+  standing = sweep_count(judge, 1, 15, [])
   all = first_runs_by_cost(judge, 1, 15)
   expect standing == plain_sweep_count(judge, 1, 15)
   expect standing.best.passes() and wave_size < standing.tried < all.size
