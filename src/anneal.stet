@@ -2,12 +2,12 @@
 // prices. Several chains look separately, and compare what they've found between stages.
 import parallel
 import ./chain { Chain, Scoring, Walk }
-import ./judge { Judge, Standing, best_of }
+import ./judge { Judge, Standing, Trial, best_of, standing_of }
 import ./kernel { Batch }
 import ./probe
 
 // This is fixed, so that the search finds the same timetable on any number of cores.
-const chain_count = 16
+pub const chain_count = 16
 
 // One chain needs too few lanes to fill a vector, so this many share one. It affects only speed.
 const chains_per_team = 4
@@ -19,19 +19,20 @@ const replaced_chains = 4
 const hottest = 2e-3
 const coldest = 5e-5
 
-// Returns the best of the seeds and of all that's tried from them.
-pub fn anneal(judge: Judge, seeds: [Standing], rounds: Size) -> Standing {
+// Returns the best of the seeds and of all that's tried from them, and how many more those were.
+pub fn anneal(judge: Judge, seeds: [Trial], rounds: Size) -> Standing {
   require seeds.size > 0
 
-  if rounds == 0 { return best_of(seeds) }
-  ranked = seeds.map(seed => seed.best).sorted_by(trial => (trial.excess, trial.cost))
+  var standing = Standing { best: standing_of(seeds).best, tried: 0 }
+  if rounds == 0 { return standing }
+
+  ranked = seeds.sorted_by(trial => (trial.excess, trial.cost))
   starts = probe.studied(judge, ranked.first_items(chain_count).map(trial => trial.timetable))
   var chains = List.filled_by(chain_count, i => {
     Chain { current: starts[i % starts.size], best: ranked[i % ranked.size] }
   })
 
   stakes = F64(max(judge.tariff.stakes(), 1))  // If power is free, only the penalty counts.
-  var standing = best_of(seeds)
   for first in 0..rounds by rounds_per_stage {
     temperature = hottest * (coldest / hottest).pow(F64(first) / F64(rounds))
     walks = parallel

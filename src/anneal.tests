@@ -1,19 +1,18 @@
 import random
 import ./chain { variations_per_round }
-import ./judge { Trial, standing_of }
 import ./plant { Blower, Ceilings, Inflow, Permit, Plant, Storm, Tank }
 import ./samples { Recipe, town, village, with_tight_limits }
 import ./timetable { Run, Timetable, always_on, evenly_spaced, never_on }
 import ./vary { vary }
 
 // The same search, with a full run for every timetable that's drawn.
-fn plain_anneal(judge: Judge, seeds: [Standing], rounds: Size) -> Standing {
-  ranked = seeds.map(seed => seed.best).sorted_by(trial => (trial.excess, trial.cost))
+fn plain_anneal(judge: Judge, seeds: [Trial], rounds: Size) -> Standing {
+  ranked = seeds.sorted_by(trial => (trial.excess, trial.cost))
   var chains = List.filled_by(16, i => {
     PlainChain { current: ranked[i % ranked.size], best: ranked[i % ranked.size] }
   })
 
-  var standing = best_of(seeds)
+  var standing = Standing { best: standing_of(seeds).best, tried: 0 }
   for first in 0..rounds by 50 {
     temperature = 2e-3 * (5e-5 / 2e-3).pow(F64(first) / F64(rounds))
     stages = List.filled_by(16, i => {
@@ -105,12 +104,8 @@ test "the chains are compared between stages as they are in the plain search" {
   blower = Blower { kilowatts: 1.0, min_run_minutes: 720, min_rest_minutes: 719 }
   quick = Plant { ..village(), blower, dry: samples.steady(400.0, 12.0, 0.0) }
   judge = Judge(quick)
-  first = seeds(judge, [Timetable { runs: [Run { start: 600, minutes: 720 }] }, never_on()])
+  first = judge.try_batch([Timetable { runs: [Run { start: 600, minutes: 720 }] }, never_on()])
   expect anneal(judge, first, 52) == plain_anneal(judge, first, 52)
-}
-
-fn seeds(judge: Judge, timetables: [Timetable]) -> List<Standing> {
-  judge.try_batch(timetables).map(best => Standing { best })
 }
 
 test "annealing finds the shortest run that passes, to the minute" {
@@ -126,7 +121,7 @@ test "annealing finds the shortest run that passes, to the minute" {
   })
 
   seed = Timetable { runs: [Run { start: 0, minutes: each(940, 1000) }] }  // One of these fails.
-  best = anneal(judge, seeds(judge, [seed]), 10).best
+  best = anneal(judge, judge.try_batch([seed]), 10).best
   expect best.passes() and best.timetable.minutes_on() == 960
 }
 
@@ -134,18 +129,16 @@ test "annealing never loses its best seed, and counts what it tries" {
   set_time_limit(120s)
   judge = Judge(Plant { ..village(), prices_per_kwh: [-0.1] })
   rounds = each(0, 2)
-  standing = anneal(judge, seeds(judge, [never_on(), always_on()]), rounds)
+  standing = anneal(judge, judge.try_batch([never_on(), always_on()]), rounds)
   expect standing.best.timetable == always_on()
-  expect 2 + rounds * chain_count
-    <= standing.tried
-    <= 2 + rounds * chain_count * variations_per_round
+  expect rounds * chain_count <= standing.tried <= rounds * chain_count * variations_per_round
 }
 
 test "it copes with free power, and with minimums that leave nothing to vary" {
   set_time_limit(120s)
   blower = Blower { kilowatts: 1.0, min_run_minutes: 1440, min_rest_minutes: 1440 }
   judge = Judge(Plant { ..village(), blower, prices_per_kwh: [0] })
-  expect anneal(judge, seeds(judge, [never_on()]), rounds_per_stage + 1).best.timetable
+  expect anneal(judge, judge.try_batch([never_on()]), rounds_per_stage + 1).best.timetable
     == always_on()
 }
 

@@ -27,7 +27,8 @@ pub fn search(works: Plant, effort: Effort) -> Finding {
   }
 
   judge = Judge(works)
-  standing = anneal.anneal(judge, sweep.sweep(judge, effort.grid), effort.rounds)
+  swept = sweep.sweep(judge, effort.grid, wanted: anneal.chain_count)
+  standing = anneal.anneal(judge, swept.seeds, effort.rounds)
   timetable = standing.best.timetable
   outflows = confirm(works, timetable, judge.simulator.run([timetable])[0])
   Finding {
@@ -36,7 +37,7 @@ pub fn search(works: Plant, effort: Effort) -> Finding {
     } else {
       :none_passed(outflows)
     },
-    tried: standing.tried,
+    tried: swept.tried + standing.tried,
   }
 }
 

@@ -2,25 +2,55 @@
 // rule out a whole block of them, so only the blocks that might hold the best are cut smaller.
 import parallel
 import ./block { Block }
-import ./judge { Judge, Standing, Trial }
+import ./judge { Judge, Trial }
 import ./kernel { Batch, Contents }
 import ./plant { Blower, Minutes, minutes_per_day }
 import ./probe { Probe }
 import ./threats { Threat }
 import ./timetable { Cost, Run, Timetable, always_on, evenly_spaced, never_on }
 
-// Returns the standings of the blower never on and always on, and then of each number of runs a
-// day. Run lengths go up from the minimum, and first starts from midnight, in steps of `grid`.
-pub fn sweep(judge: Judge, grid: Minutes) -> List<Standing> {
-  most_runs = minutes_per_day / (judge.blower.min_run_minutes + judge.blower.min_rest_minutes)
-  likely = if most_runs == 0 {
-    []
-  } else {
-    probe.studied(judge, [middling(judge.blower, most_runs)])[0].threats
+pub data Sweep {
+  // The blower never on and always on, and then the best for each number of runs a day. One may be
+  // left out if it fails, and at least the `wanted` number of others come nearer to passing.
+  seeds: List<Trial>,
+  tried: Int,
+}
+
+// Run lengths go up from the minimum, and first starts from midnight, in steps of `grid`.
+pub fn sweep(judge: Judge, grid: Minutes, wanted: Size) -> Sweep {
+  require wanted > 0
+
+  extremes = judge.try_batch([never_on(), always_on()])
+  var left = minutes_per_day / (judge.blower.min_run_minutes + judge.blower.min_rest_minutes)
+  if left == 0 { return Sweep { seeds: extremes, tried: 2 } }
+
+  // With few runs a day there are far more timetables, and they seldom pass. So they come last,
+  // when it's known how near a miss has to be.
+  likely = probe.studied(judge, [middling(judge.blower, left)])[0].threats
+  var swept = Sweep { seeds: extremes, tried: 2 }
+  while left > 0 {
+    excesses = swept.seeds.map(seed => seed.excess).sorted_by(excess => excess)
+    cutoff = excesses.get(wanted - 1) else F64.infinity()
+    counts = min(left, max(left / 4, 4))
+    left -= counts
+    results = parallel.filled_by(counts, i => {
+      sweep_block(judge, Block.whole(judge.blower, left + 1 + i, grid), cutoff, likely)
+    })
+
+    for (best, tried) in reverse results {
+      if best is some(seed) { swept.seeds.insert(2, seed) }
+      swept.tried += tried
+    }
   }
 
-  judge.try_batch([never_on(), always_on()]).map(best => Standing { best })
-    + parallel.filled_by(most_runs, i => sweep_count(judge, i + 1, grid, likely))
+  swept
+}
+
+// Returns the block's best timetable unless its excess is above `cutoff`, and how many were tried.
+fn sweep_block(judge: Judge, whole: Block, cutoff: F64, likely: [Threat]) -> (Trial?, Int) {
+  best = best_in(judge, whole, cutoff, copy likely)
+  if best is some(trial) and trial.passes() { return (best, tried_until(judge, whole, trial)) }
+  (best, whole.size())
 }
 
 // Returns a timetable that's like many of those in the sweep.
@@ -30,18 +60,10 @@ fn middling(blower: Blower, most_runs: Minutes) -> Timetable {
   evenly_spaced(count, Run { start: 0, minutes: blower.min_run_minutes + spare / 2 })
 }
 
-fn sweep_count(judge: Judge, count: Minutes, grid: Minutes, likely: [Threat]) -> Standing {
-  whole = Block.whole(judge.blower, count, grid)
-  best = best_in(judge, whole, copy likely)
-  Standing { best, tried: tried(judge, whole, best) }
-}
-
 // The timetables count as tried from the cheapest up, this many at a time, until one has passed.
 const wave_size = 256
 
-fn tried(judge: Judge, whole: Block, best: Trial) -> Int {
-  if not best.passes() { return whole.size() }
-
+fn tried_until(judge: Judge, whole: Block, best: Trial) -> Int {
   Block { count, grid, starts, lengths } = whole
   first = best.timetable.runs[0]
   offsets = evenly_spaced(count, Run { start: 0, minutes: 1 }).runs.map(run => run.start)
@@ -76,7 +98,7 @@ fn Lead.goes_before(self, other: Lead) -> Bool {
 // a block's parts are followed to the end before any other is taken up.
 const most_leads = 100
 
-fn best_in(judge: Judge, whole: Block, take likely: List<Threat>) -> Trial {
+fn best_in(judge: Judge, whole: Block, cutoff: F64, take likely: List<Threat>) -> Trial? {
   var leads = Heap<Lead>(), loaded = List<Lead>(), best: Lead? = none
   var batch = Batch(judge.simulator.machine)
   leads.push(
@@ -92,6 +114,7 @@ fn best_in(judge: Judge, whole: Block, take likely: List<Threat>) -> Trial {
     batch.clear()
     while not batch.is_full() and leads.pop(Lead.goes_before) is some(popped) {
       var lead = popped
+      if lead.rank().0 > cutoff { continue }
       if best is some(found) and found.rank() < lead.rank() { continue }
       if lead.probe.is_known() {
         leads.retain(other => other.rank() < lead.rank(), Lead.goes_before)
@@ -109,9 +132,7 @@ fn best_in(judge: Judge, whole: Block, take likely: List<Threat>) -> Trial {
       }
     }
 
-    if loaded.is_empty() {
-      return (best else panic("a block has a timetable")).probe.trial
-    }
+    if loaded.is_empty() { return best?.probe.trial }
 
     batch.run_day(judge.simulator.machine)
     while loaded.pop() is some(popped) {

@@ -1,4 +1,4 @@
-import ./judge { best_of, standing_of }
+import ./judge { Standing, best_of, standing_of }
 import ./plain
 import ./plant { Blower, Ceilings, Permit, Plant, Tank }
 import ./samples { Recipe, town, village, with_tight_limits }
@@ -29,7 +29,11 @@ fn first_runs_by_cost(judge: Judge, count: Minutes, grid: Minutes) -> List<Run> 
 fn agrees(works: Plant, count: Minutes, grid: Minutes) -> Bool {
   judge = Judge(works)
   likely = probe.studied(judge, [middling(works.blower, count)])[0].threats
-  sweep_count(judge, count, grid, likely) == plain_sweep_count(judge, count, grid)
+  whole = Block.whole(works.blower, count, grid)
+  Standing { best, tried } = plain_sweep_count(judge, count, grid)
+  [F64.infinity(), best.excess].all(
+    cutoff => sweep_block(judge, whole, cutoff, likely) == (best, tried)
+  )
 }
 
 test "the sweep finds what a full run of every timetable does" (recipe: Recipe, seed: u32) {
@@ -51,6 +55,20 @@ test "and when nothing can be ruled out, so that the leads pile up" {
   set_time_limit(120s)
   works = Plant { ..village(), tanks: [Tank { volume_m3: 400.0, aerated: false }] }
   expect agrees(works, 1, 35)
+}
+
+test "a miss is only left out if enough others are nearer" {
+  set_time_limit(120s)
+  judge = Judge(town())
+  plain_standings = judge.try_batch([never_on(), always_on()]).map(best => Standing { best })
+    + List.filled_by(28, i => plain_sweep_count(judge, i + 1, 180))
+  all = plain_standings.map(standing => standing.best)
+
+  swept = sweep(judge, 180, 5)
+  expect swept.tried == best_of(plain_standings).tried
+  expect swept.seeds.size < all.size and swept.seeds == all.filter(seed => swept.seeds.has(seed))
+  expect swept.seeds.sorted_by(seed => (seed.excess, seed.cost))[..5]
+    == all.sorted_by(seed => (seed.excess, seed.cost))[..5]
 }
 
 // Tries every timetable in turn with the plain run, and prices it minute by minute.
@@ -79,24 +97,24 @@ fn cheapest_by_hand(works: Plant, count: Int, grid: Int) -> Int? {
 
 test "the sweep finds the cheapest passing timetable for each number of runs" {
   set_time_limit(120s)
-  standings = sweep(Judge(village()), 60)
-  expect standings.map(standing => standing.best.passes()) == [false, true, true, true, true]
+  seeds = sweep(Judge(village()), 60, 16).seeds
+  expect seeds.map(seed => seed.passes()) == [false, true, true, true, true]
   for count in 1..=3 {
-    expect standings[1 + count].best.cost == cheapest_by_hand(village(), count, 60)
+    expect seeds[1 + count].cost == cheapest_by_hand(village(), count, 60)
   }
 }
 
 test "the sweep goes on past a wave that fails, and stops after one that passes" {
   set_time_limit(120s)
   judge = Judge(village())
-  standing = sweep_count(judge, 1, 15, [])
+  standing = plain_sweep_count(judge, 1, 15)
   all = first_runs_by_cost(judge, 1, 15)
-  expect standing == plain_sweep_count(judge, 1, 15)
+  expect agrees(village(), 1, 15)
   expect standing.best.passes() and wave_size < standing.tried < all.size
 }
 
 test "minimums that don't fit in a day leave only never and always" {
   blower = Blower { kilowatts: 1.0, min_run_minutes: 1000, min_rest_minutes: 441 }
-  expect sweep(Judge(Plant { ..village(), blower }), 1).map(standing => standing.best.timetable)
+  expect sweep(Judge(Plant { ..village(), blower }), 1, 16).seeds.map(seed => seed.timetable)
     == [never_on(), always_on()]
 }
