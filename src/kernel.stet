@@ -211,22 +211,26 @@ simd fn run_few<n>(machine: Machine, edit batch: Batch) {
 }
 
 // `step` moves the tanks on, and returns the outflow before and after. Each minute's outflow is
-// added up by itself, so that the sum stays accurate however many steps there are.
+// added up by itself, so that the sum stays accurate however many steps there are. Minutes and
+// steps share one loop, since a loop for each moved many rows in and out of registers.
 inline fn Orders.follow(self, machine: Machine, step: fn(Conditions) -> (Water, Water)) -> Totals {
   var totals = Totals {}, bits: u32 = 0
   for period in 0..machine.periods {
     inlet = @inlet(machine, period)
-    for switches in @switches.chunk(period, minutes_per_day / machine.periods) {
-      bits ^= switches
-      now = Conditions(machine, inlet, u16.wrap(bits), u16(bits >> lane_count))
-      var sum = clean
-      for _ in 0..machine.steps_per_minute {
-        (before, after) = step(now)
-        sum = sum.plus(before.plus(after))
-        totals.note_peaks(after)
+    switches = @switches.chunk(period, minutes_per_day / machine.periods)
+    var minute = 0, steps = 0, sum = clean
+    bits ^= switches[0]
+    loop {
+      (before, after) = step(Conditions(machine, inlet, bits))
+      sum = sum.plus(before.plus(after))
+      totals.note_peaks(after)
+      steps += 1
+      if steps == machine.steps_per_minute {
+        totals.mean = sum.times_plus(inlet.weight, totals.mean)
+        (minute, steps, sum) = (minute + 1, 0, clean)
+        if minute >= switches.size { break }
+        bits ^= switches[minute]
       }
-
-      totals.mean = sum.times_plus(inlet.weight, totals.mean)
     }
   }
 
@@ -265,7 +269,8 @@ data Conditions {
   nitrification: Kinetics,
 }
 
-inline fn Conditions.new(machine: Machine, inlet: Inlet, air: u16, doubt: u16) -> Conditions {
+inline fn Conditions.new(machine: Machine, inlet: Inlet, bits: u32) -> Conditions {
+  (air, doubt) = (u16.wrap(bits), u16(bits >> lane_count))
   Kinetics { rate: air_rate, half_saturation: air_half } = machine.nitrification
   Kinetics { rate: rest_rate, half_saturation: rest_half } = machine.denitrification
   Conditions {
@@ -287,16 +292,21 @@ inline fn Conditions.mix(self, last: Water) -> Water {
   last.times_plus(@inlet.recycled, @inlet.feed)
 }
 
-// Returns how one Euler step changes a tank.
+// Returns how one Euler step changes a tank. The division is slowest, so it's started first.
 inline fn Conditions.change(self, vessel: Vessel, water: Water, upstream: Water) -> Water {
+  var food = water.nitrate, half = @rest_half_saturation
+  if vessel.is_aerated {
+    (food, half) = (choose(@air, water.ammonia, water.nitrate), @half_saturation)
+  }
+
+  speed = saturation(food, half)
   share = scaled(@inlet.flow, vessel.turnover)
   var Water { ammonia, nitrate } = upstream.minus(water).times_plus(share, seepage)
   if vessel.is_aerated {
-    speed = saturation(choose(@air, water.ammonia, water.nitrate), @half_saturation)
     ammonia = times_plus(speed, @rates.ammonia, ammonia)
     nitrate = times_plus(speed, @rates.nitrate, nitrate)
   } else {
-    nitrate = times_plus(saturation(water.nitrate, @rest_half_saturation), @rest_rate, nitrate)
+    nitrate = times_plus(speed, @rest_rate, nitrate)
   }
 
   Water { ammonia, nitrate }
