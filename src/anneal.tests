@@ -3,7 +3,7 @@ import ./chain { variations_per_round }
 import ./plant { Blower, Ceilings, Inflow, Permit, Plant, Storm, Tank }
 import ./samples { Recipe, town, village, with_tight_limits }
 import ./timetable { Run, Timetable, always_on, evenly_spaced, never_on }
-import ./vary { vary }
+import ./vary { Scratch, vary }
 
 // The same search, with a full run for every timetable that's drawn.
 fn plain_anneal(judge: Judge, seeds: [Trial], rounds: Size) -> Standing {
@@ -39,11 +39,11 @@ fn plain_stage(
   seed: Int,
 ) -> (PlainChain, Int) {
   stakes = F64(max(judge.tariff.stakes(), 1))
-  var rng = random.new(seed), tried = 0
+  var rng = random.new(seed), tried = 0, scratch = Scratch()
   for _ in 0..rounds {
     var batch = List<Timetable>()
     for _ in 0..320 {
-      if vary(state.current.timetable, judge.blower, edit rng) is some(varied) {
+      if vary(state.current.timetable, judge.blower, edit rng, edit scratch) is some(varied) {
         batch.push_unique(varied)
       }
 

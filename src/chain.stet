@@ -6,7 +6,7 @@ import ./judge { Judge, Trial }
 import ./kernel { Batch, Contents }
 import ./probe { Probe }
 import ./timetable { Timetable }
-import ./vary { vary }
+import ./vary { Scratch, vary }
 
 pub const variations_per_round = 16
 
@@ -52,21 +52,24 @@ fn Round.new(
   take rng: Rng,
   follows: Size,
 ) -> Round {
-  var entrants = List<Probe>()
-  for timetable in take variations(judge, current.trial.timetable, edit rng) {
-    entrants.push(Probe(judge, timetable))
-  }
-
+  entrants = variations(judge, current.trial.timetable, edit rng)
   var terms = entrants.map(entrant => Terms(entrant.trial, scoring, edit rng))
   terms.push(Terms(current.trial, scoring, edit rng))
   Round { entrants, terms, tanks: current.tanks, rng_after: rng, follows }
 }
 
 // Tight minimums may leave fewer variations than a round has room for, or none.
-fn variations(judge: Judge, timetable: Timetable, edit rng: Rng) -> List<Timetable> {
-  var found = List<Timetable>()
+fn variations(judge: Judge, timetable: Timetable, edit rng: Rng) -> List<Probe> {
+  var found = List<Probe>(), scratch = Scratch()
+  found.reserve(variations_per_round)
   for _ in 0..20 * variations_per_round {
-    if vary(timetable, judge.blower, edit rng) is some(varied) { found.push_unique(varied) }
+    varied = vary(timetable, judge.blower, edit rng, edit scratch) else continue
+    new = Probe(judge, varied)
+    is_repeat = found.any(other => {
+      other.trial.cost == new.trial.cost and other.trial.timetable == new.trial.timetable
+    })
+
+    if not is_repeat { found.push(new) }
     if found.size == variations_per_round { break }
   }
 
@@ -76,21 +79,32 @@ fn variations(judge: Judge, timetable: Timetable, edit rng: Rng) -> List<Timetab
 // Returns the places that may still win, from the lowest score up. It ends with the first that has
 // been screened, since that one's score is unlikely to rise much.
 fn Round.hopefuls(self, current: Trial, penalty: F64) -> List<Size> {
-  var scores = List.filled_by(@entrants.size, i => @terms[i].score(@entrants[i].trial, penalty))
-  scores.push(@terms[@entrants.size].score(current, penalty))
-
-  var favorite = @entrants.size
+  var scores = [0.0; variations_per_round + 1], favorite = @entrants.size
+  scores[favorite] = @terms[favorite].score(current, penalty)
   for i, entrant in reverse @entrants {
+    scores[i] = @terms[i].score(entrant.trial, penalty)
     if entrant.is_screened() and scores[i] <= scores[favorite] { favorite = i }
   }
 
   var places = List<Size>()
-  for i, score in scores {
-    if (score, i) <= (scores[favorite], favorite) { places.push(i) }
+  places.reserve(variations_per_round + 1)
+  for i in 0..=@entrants.size {
+    if (scores[i], i) <= (scores[favorite], favorite) { places.push(i) }
   }
 
   places.sort_by(i => scores[i])
   places
+}
+
+// Returns the place that has won, once that's certain. Of two equal scores, the earlier wins.
+fn Round.winner(self, current: Trial, penalty: F64) -> Size? {
+  var leader = @entrants.size, lowest = @terms[@entrants.size].score(current, penalty)
+  for i, entrant in reverse @entrants {
+    score = @terms[i].score(entrant.trial, penalty)
+    if score <= lowest { (leader, lowest) = (i, score) }
+  }
+
+  if @entrants.get(leader) is some(entrant) and not entrant.is_known() { none } else { leader }
 }
 
 fn Round.load(edit self, judge: Judge, places: [Size], edit batch: Batch) {
@@ -222,10 +236,9 @@ pub fn Walk.collect(edit self, judge: Judge, batch: Batch) {
 
 fn Walk.end_rounds(edit self) {
   while @rounds.first() is some(round) {
-    leader = round.hopefuls(@chain.current.trial, @chain.penalty)[0]
-    if round.entrants.get(leader) is some(entrant) and not entrant.is_known() { return }
-    @end_round(@rounds.remove(0), leader)
-    if @rounds.first() is some(next) and next.follows != leader { @rounds.clear() }
+    winner = round.winner(@chain.current.trial, @chain.penalty) else return
+    @end_round(@rounds.remove(0), winner)
+    if @rounds.first() is some(next) and next.follows != winner { @rounds.clear() }
   }
 }
 

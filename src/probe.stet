@@ -20,6 +20,7 @@ pub type Probe {
   pub readonly threats: List<Threat> = [],  // once it's known
   levels: Outflow = Outflow {},
   stage: Stage = :waiting,
+  is_loaded: Bool = false,
 }
 
 pub fn Probe.new(judge: Judge, take timetable: Timetable) -> Probe {
@@ -72,6 +73,7 @@ pub fn Probe.prepare(edit self, judge: Judge, tanks: [Contents]) {
 pub fn Probe.load(edit self, judge: Judge, tanks: [Contents], edit batch: Batch) {
   if batch.is_full() { return }
   @prepare(judge, tanks)
+  @is_loaded = true
   if @stage is :screened { @stage = :running(FullRun(judge.simulator), Gap {}) }
   match edit @stage {
     :screening(screen) => screen.load(judge.simulator, @trial.timetable, edit batch)
@@ -81,7 +83,11 @@ pub fn Probe.load(edit self, judge: Judge, tanks: [Contents], edit batch: Batch)
 }
 
 // Takes in the day that the batch has run. `likely` are a similar timetable's threats.
-pub fn Probe.collect(edit self, judge: Judge, likely: [Threat], batch: Batch) {
+pub inline fn Probe.collect(edit self, judge: Judge, likely: [Threat], batch: Batch) {
+  if replace(edit @is_loaded, false) { @take_in(judge, likely, batch) }
+}
+
+fn Probe.take_in(edit self, judge: Judge, likely: [Threat], batch: Batch) {
   match edit @stage {
     :screening(screen) => {
       screen.collect(judge.simulator, judge.bounds, likely, batch)

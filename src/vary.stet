@@ -1,7 +1,7 @@
 // Small random changes to a timetable.
 import random { Rng }
-import ./plant { Blower, Minutes, minutes_per_day }
-import ./timetable { Run, Timetable, always_on }
+import ./plant { Blower, Minute, Minutes, minutes_per_day }
+import ./timetable { Run, Timetable, always_on, never_on }
 
 // A run that's being changed. It may start before midnight, or be too short to keep.
 data Span { start: Int, end: Int }
@@ -21,11 +21,23 @@ table Change   | weight: Int {
 
 const changes: List<Change> = Change.all.flat_map(change => List.filled(change.weight, change))
 
+// Room to work in, so that only a variation that's kept needs memory of its own.
+pub type Scratch { spans: List<Span> = [], varied: Timetable = never_on() }
+
+pub fn Scratch.new() -> Scratch { Scratch {} }
+
 // Returns none if the changes that were drawn break the blower's minimums, or come to nothing.
-pub fn vary(timetable: Timetable, blower: Blower, edit rng: Rng) -> Timetable? {
+pub fn vary(
+  timetable: Timetable,
+  blower: Blower,
+  edit rng: Rng,
+  edit scratch: Scratch,
+) -> Timetable? {
   claim if result is some(varied) { varied.keeps_minimums(blower) }
 
-  var spans = timetable.runs.map(run => Span { start: run.start, end: run.end() })
+  edit spans = scratch.spans
+  spans.clear()
+  for run in timetable.runs { spans.push(Span { start: run.start, end: run.end() }) }
   for _ in 0..1 + rng.below(2) {
     if spans.is_empty() {
       start = rng.below(minutes_per_day)
@@ -35,7 +47,8 @@ pub fn vary(timetable: Timetable, blower: Blower, edit rng: Rng) -> Timetable? {
     }
   }
 
-  varied = try to_timetable(spans)
+  edit varied = scratch.varied
+  if not fill(edit varied, spans) { return none }
   if varied.keeps_minimums(blower) and varied != timetable { varied } else { none }
 }
 
@@ -94,14 +107,16 @@ fn Span.grow(edit self, minutes: Int, edit rng: Rng) {
   if rng.below(2) == 0 { @start -= minutes } else { @end += minutes }
 }
 
-fn to_timetable(spans: [Span]) -> Timetable? {
-  var runs = List<Run>()
+// Returns false if a span can't be a run.
+fn fill(edit timetable: Timetable, spans: [Span]) -> Bool {
+  timetable.runs.clear()
   for span in spans {
-    minutes = try Minutes.of(span.end - span.start)
-    runs.push(Run { start: span.start.floor_mod(minutes_per_day), minutes })
+    minutes = Minutes.of(span.end - span.start) else return false
+    start = Minute.of(span.start) else span.start.floor_mod(minutes_per_day)
+    timetable.runs.push(Run { start, minutes })
   }
 
-  runs.sort_by(run => run.start)
-  timetable = Timetable { runs }
-  if timetable.is_always_on() { always_on() } else { timetable }
+  timetable.runs.sort_by(run => run.start)
+  if timetable.is_always_on() { timetable = always_on() }
+  true
 }

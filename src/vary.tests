@@ -1,4 +1,4 @@
-import ./timetable { evenly_spaced, never_on }
+import ./timetable { evenly_spaced }
 
 const blower = Blower { kilowatts: 1.0, min_run_minutes: 30, min_rest_minutes: 20 }
 
@@ -11,8 +11,12 @@ fn spells(timetable: Timetable) -> List<(Bool, Int)> {
 
 test "a walk of variations never cuts a run or a rest short" (seed: u32) {
   var rng = random.new(seed), timetable = evenly_spaced(9, Run { start: 150, minutes: 100 })
+  var scratch = Scratch()
   for _ in 0..20 {
-    for _ in 0..20 { timetable = vary(timetable, blower, edit rng) else continue }
+    for _ in 0..20 {
+      timetable = vary(timetable, blower, edit rng, edit scratch) else continue
+    }
+
     for (is_on, minutes) in spells(timetable) {
       expect minutes >= if is_on { 30 } else { 20 }
     }
@@ -21,14 +25,20 @@ test "a walk of variations never cuts a run or a rest short" (seed: u32) {
 
 test "a walk can leave never on and always on, and gains and loses runs" {
   var rng = random.new(1), timetable = each(never_on(), always_on()), gains = 0, losses = 0
+  var scratch = Scratch()
   for _ in 0..2000 {
-    varied = vary(timetable, blower, edit rng) else continue
+    varied = vary(timetable, blower, edit rng, edit scratch) else continue
     gains += Int(varied.runs.size > timetable.runs.size)
     losses += Int(varied.runs.size < timetable.runs.size)
     timetable = varied
   }
 
   expect gains > 20 and losses > 20
+}
+
+fn to_timetable(spans: [Span]) -> Timetable? {
+  var timetable = always_on()
+  if fill(edit timetable, spans) { timetable } else { none }
 }
 
 test "a run that's moved back over midnight becomes the day's last" {
