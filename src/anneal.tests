@@ -96,7 +96,7 @@ test "a chain takes the same path as one that gives every timetable a full run" 
 
 test "so does a chain in the example, from a timetable that passes and one that doesn't" {
   set_time_limit(120s)
-  check_walks(town(), evenly_spaced(13, Run { start: 0, minutes: each(40, 50) }), 15, 5e-4, 1)
+  check_walks(town(), evenly_spaced(13, Run(0, each(40, 50))), 15, 5e-4, 1)
 }
 
 test "the chains are compared between stages as they are in the plain search" {
@@ -120,7 +120,7 @@ test "annealing finds the shortest run that passes, to the minute" {
     limits_mg_per_l: Permit { ammonia: Ceilings { peak: 18.32, mean: none } },
   })
 
-  seed = Timetable { runs: [Run { start: 0, minutes: each(940, 1000) }] }  // One of these fails.
+  seed = Timetable { runs: [Run(0, each(940, 1000))] }  // One of these fails.
   best = anneal(judge, judge.try_batch([seed]), 10).best
   expect best.passes() and best.timetable.minutes_on() == 960
 }

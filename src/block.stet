@@ -37,7 +37,7 @@ pub fn Block.size(self) -> Int {
 }
 
 // Returns the first run of the timetable that has the shortest runs, and of those the earliest.
-pub fn Block.corner(self) -> Run { Run { start: @starts.low, minutes: @lengths.low } }
+pub fn Block.corner(self) -> Run { Run(@starts.low, @lengths.low) }
 
 // Cuts the side that leaves more minutes in doubt. A run's start moves both of its ends.
 pub fn Block.halves(self) -> List<Block> {
@@ -64,7 +64,7 @@ fn Block.spread(self, start: Int, minutes: Int) -> Timetable {
     runs: List.filled_by(@count, i => {
       offset = i * minutes_per_day / @count
       room = (i + 1) * minutes_per_day / @count - offset
-      Run { start: start + offset, minutes: min(minutes, room) }
+      Run(start + offset, min(minutes, room))
     }),
   }
 }

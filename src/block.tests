@@ -54,7 +54,7 @@ test "a block's parts are its timetables once each, and every one keeps the mini
 
   var expected = List<Run>()
   for minutes in blower.min_run_minutes..=1440 / count - blower.min_rest_minutes by grid {
-    for start in 0..1440.ceil_div(count) by grid { expected.push(Run { start, minutes }) }
+    for start in 0..1440.ceil_div(count) by grid { expected.push(Run(start, minutes)) }
   }
 
   found = singles(Block.whole(blower, count, grid), Tariff([0.2, -0.1, 0.3, -0.4, 0]))

@@ -122,7 +122,7 @@ fn precedes(trial: Trial, turn: Int, other: Trial, other_turn: Int) -> Bool {
 }
 
 // Contenders wait for lanes that no round needs, until there are this many.
-const most_contenders = 24
+const most_contenders = 16
 
 // How far a walk has got in giving out one day's lanes, if every round's leader goes on to win.
 data Outlook {

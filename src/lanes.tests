@@ -8,10 +8,7 @@ import ./timetable { Run, always_on, evenly_spaced, never_on }
 fn assortment(shift: Minute) -> List<Timetable> {
   [never_on(), always_on()] + List.filled_by(lane_count - 2, k => {
     period = minutes_per_day / (k + 1)
-    evenly_spaced(k + 1, Run {
-      start: shift * 7 % period,
-      minutes: 1 + (shift + 600 * k) % (period - 1),
-    })
+    evenly_spaced(k + 1, Run(shift * 7 % period, 1 + (shift + 600 * k) % (period - 1)))
   })
 }
 

@@ -91,9 +91,9 @@ pub fn any_timetable(edit rng: random.Rng) -> Timetable {
   match rng.below(8) {
     0 => never_on()
     1 => always_on()
-    2 => Timetable { runs: [Run { start: rng.below(minutes_per_day), minutes: minutes_per_day }] }
+    2 => Timetable { runs: [Run(rng.below(minutes_per_day), minutes_per_day)] }
     3 => Timetable { runs: [Run { start: 1410, minutes: 30 }] }
-    else => evenly_spaced(count, Run { start: rng.below(period), minutes: 1 + rng.below(period) })
+    else => evenly_spaced(count, Run(rng.below(period), 1 + rng.below(period)))
   }
 }
 

@@ -94,11 +94,11 @@ test "a range's screen is never above the full run of a timetable within it" (
   var rng = random.new(seed)
   doubt = 1 << rng.below(7)
   least = evenly_spaced(5, Run { start: 100, minutes: 80 })
-  most = evenly_spaced(5, Run { start: 100 - doubt, minutes: 80 + 2 * doubt })
+  most = evenly_spaced(5, Run(100 - doubt, 80 + 2 * doubt))
   between = [least, most] + List.filled_by(14, _ => Timetable {
     runs: least.runs.map(run => {
       early = rng.below(doubt + 1)
-      Run { start: run.start - early, minutes: run.minutes + early + rng.below(doubt + 1) }
+      Run(run.start - early, run.minutes + early + rng.below(doubt + 1))
     }),
   })
 

@@ -57,7 +57,7 @@ fn sweep_block(judge: Judge, whole: Block, cutoff: F64, likely: [Threat]) -> (Tr
 fn middling(blower: Blower, most_runs: Minutes) -> Timetable {
   count = most_runs.ceil_div(3)
   spare = minutes_per_day / count - blower.min_run_minutes - blower.min_rest_minutes
-  evenly_spaced(count, Run { start: 0, minutes: blower.min_run_minutes + spare / 2 })
+  evenly_spaced(count, Run(0, blower.min_run_minutes + spare / 2))
 }
 
 // The timetables count as tried from the cheapest up, this many at a time, until one has passed.
@@ -70,7 +70,7 @@ fn tried_until(judge: Judge, whole: Block, best: Trial) -> Int {
   var earlier = 0
   for minutes in lengths.low..=lengths.high by grid {
     for start in starts.low..=starts.high by grid {
-      cost = offsets.sum(offset => judge.tariff.run_cost(Run { start: start + offset, minutes }))
+      cost = offsets.sum(offset => judge.tariff.run_cost(Run(start + offset, minutes)))
       earlier += Int((cost, minutes, start) < (best.cost, first.minutes, first.start))
     }
   }
@@ -96,7 +96,7 @@ fn Lead.goes_before(self, other: Lead) -> Bool {
 
 // Following the most promising lead does the least work, but the others pile up. Beyond this many,
 // a block's parts are followed to the end before any other is taken up.
-const most_leads = 100
+const most_leads = 32
 
 fn best_in(judge: Judge, whole: Block, cutoff: F64, take likely: List<Threat>) -> Trial? {
   var leads = Heap<Lead>(), loaded = List<Lead>(), best: Lead? = none

@@ -19,7 +19,7 @@ fn first_runs_by_cost(judge: Judge, count: Minutes, grid: Minutes) -> List<Run> 
   longest = minutes_per_day / count - judge.blower.min_rest_minutes
   var runs = List<Run>()
   for minutes in judge.blower.min_run_minutes..=longest by grid {
-    for start in 0..minutes_per_day.ceil_div(count) by grid { runs.push(Run { start, minutes }) }
+    for start in 0..minutes_per_day.ceil_div(count) by grid { runs.push(Run(start, minutes)) }
   }
 
   runs.sort_by_int(first => judge.tariff.cost(evenly_spaced(count, first)))
@@ -40,7 +40,7 @@ test "the sweep finds what a full run of every timetable does" (recipe: Recipe, 
   set_time_limit(120s)
   count = 1 + Int(seed) % 13
   blower = Blower { kilowatts: 1.0, min_run_minutes: 7, min_rest_minutes: 11 }
-  middling = evenly_spaced(count, Run { start: 0, minutes: 700 / count })
+  middling = evenly_spaced(count, Run(0, 700 / count))
   works = with_tight_limits(Plant { ..recipe.plant(), blower }, middling, seed)
   expect agrees(works, count, 170 / count)
 }
@@ -77,7 +77,7 @@ fn cheapest_by_hand(works: Plant, count: Int, grid: Int) -> Int? {
   for start in 0..1440 / count by grid {
     for minutes in 240..=1440 / count - 180 by grid {
       timetable = Timetable {
-        runs: List.filled_by(count, i => Run { start: start + 1440 / count * i, minutes }),
+        runs: List.filled_by(count, i => Run(start + 1440 / count * i, minutes)),
       }
 
       if plain.run(works, timetable)[0].ammonia.mean > 10.0 - 0.011 { continue }

@@ -1,7 +1,13 @@
 // When the blower runs. A timetable repeats every day, so its last run may cross midnight.
 import ./plant { Blower, Minute, Minutes, Prices, at_minute, minutes_per_day }
 
-pub data Run { start: Minute, minutes: Minutes }
+// A search holds thousands of timetables at once, so these are narrow.
+pub data Run { start: u16, minutes: u16 }
+  where start < minutes_per_day and 1 <= minutes <= minutes_per_day
+
+pub fn Run.new(start: Minute, minutes: Minutes) -> Run {
+  Run { start: u16(start), minutes: u16(minutes) }
+}
 
 pub fn Run.end(self) -> Int { @start + @minutes }
 
@@ -19,10 +25,7 @@ pub fn evenly_spaced(count: Minutes, first: Run) -> Timetable {
   require first.start < minutes_per_day.ceil_div(count)
 
   Timetable {
-    runs: List.filled_by(count, i => Run {
-      ..first,
-      start: first.start + i * minutes_per_day / count,
-    }),
+    runs: List.filled_by(count, i => Run(first.start + i * minutes_per_day / count, first.minutes)),
   }
 }
 

@@ -3,7 +3,7 @@ import ./plant { Price }
 const blower = Blower { kilowatts: 120.0, min_run_minutes: 30, min_rest_minutes: 20 }
 
 fn of(runs: [(Minute, Minutes)]) -> Timetable {
-  Timetable { runs: runs.map(((start, minutes)) => Run { start, minutes }) }
+  Timetable { runs: runs.map(((start, minutes)) => Run(start, minutes)) }
 }
 
 fn is_allowed(runs: [(Minute, Minutes)]) -> Bool { of(runs).keeps_minimums(blower) }
@@ -48,7 +48,7 @@ test "a cost is the sum of each running minute's price" (
   start: Minute,
   length: Minute,
 ) {
-  timetable = evenly_spaced(3, Run { start: start % 480, minutes: length % 480 + 1 })
+  timetable = evenly_spaced(3, Run(start % 480, length % 480 + 1))
   var expected = 0
   for minute in 0..1440 {
     if timetable.is_on(minute) { expected += prices[minute / 240].units }

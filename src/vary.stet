@@ -113,7 +113,7 @@ fn fill(edit timetable: Timetable, spans: [Span]) -> Bool {
   for span in spans {
     minutes = Minutes.of(span.end - span.start) else return false
     start = Minute.of(span.start) else span.start.floor_mod(minutes_per_day)
-    timetable.runs.push(Run { start, minutes })
+    timetable.runs.push(Run(start, minutes))
   }
 
   timetable.runs.sort_by(run => run.start)
