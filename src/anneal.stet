@@ -70,7 +70,7 @@ fn finish(judge: Judge, take walks: List<Walk>) -> List<Walk> {
     }
 
     for edit walk in walks { walk.load_spare(judge, edit batch) }
-    for edit walk in walks { walk.load_contenders(judge, edit batch) }
+    for edit walk in walks { walk.load_unlikely(judge, edit batch) }
     batch.run_day(judge.simulator.machine)
     for edit walk in walks { walk.collect(judge, batch) }
   }

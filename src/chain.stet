@@ -76,14 +76,13 @@ fn variations(judge: Judge, timetable: Timetable, edit rng: Rng) -> List<Probe> 
   found
 }
 
-// Returns the places that may still win, from the lowest score up. It ends with the first that has
-// been screened, since that one's score is unlikely to rise much.
-fn Round.hopefuls(self, current: Trial, penalty: F64) -> List<Size> {
+// Returns the places from the lowest score up, as far as the first whose score `is_firm`.
+fn Round.hopefuls(self, current: Trial, penalty: F64, is_firm: fn(Probe) -> Bool) -> List<Size> {
   var scores = [0.0; variations_per_round + 1], favorite = @entrants.size
   scores[favorite] = @terms[favorite].score(current, penalty)
   for i, entrant in reverse @entrants {
     scores[i] = @terms[i].score(entrant.trial, penalty)
-    if entrant.is_screened() and scores[i] <= scores[favorite] { favorite = i }
+    if is_firm(entrant) and scores[i] <= scores[favorite] { favorite = i }
   }
 
   var places = List<Size>()
@@ -181,7 +180,8 @@ pub fn Walk.load_round(edit self, judge: Judge, edit batch: Batch) {
     @rounds.push(Round(judge, @expected(), @scoring, rng, leader))
   }
 
-  hopefuls = @rounds[depth].hopefuls(@expected().trial, penalty)
+  // A score that has been screened is unlikely to rise much.
+  hopefuls = @rounds[depth].hopefuls(@expected().trial, penalty, Probe.is_screened)
   @rounds[depth].load(
     judge,
     hopefuls.first_items(min(hopefuls_at_once, max(hopefuls.size - 1, 1))),
@@ -213,7 +213,16 @@ pub fn Walk.load_spare(edit self, judge: Judge, edit batch: Batch) {
   }
 }
 
-pub fn Walk.load_contenders(edit self, judge: Judge, edit batch: Batch) {
+// Takes any lanes that are still left, for whatever might yet be needed. Where screens say little,
+// this keeps the full runs from going one at a time.
+pub fn Walk.load_unlikely(edit self, judge: Judge, edit batch: Batch) {
+  @load_contenders(judge, edit batch)
+  if batch.is_full() or @outlook.depth == 0 { return }
+  hopefuls = @rounds[0].hopefuls(@chain.current.trial, @chain.penalty, Probe.is_known)
+  @rounds[0].load(judge, hopefuls, edit batch)
+}
+
+fn Walk.load_contenders(edit self, judge: Judge, edit batch: Batch) {
   for edit contender in @contenders {
     contender.probe.load(judge, @chain.current.tanks, edit batch)
   }
