@@ -1,10 +1,11 @@
 // The second part of the search: simulated annealing, which fits the runs to the day's load and
 // prices. Several chains look separately, and compare what they've found between stages.
 import parallel
-import ./chain { Chain, Scoring, Walk }
+import ./chain { Chain, Walk }
 import ./judge { Judge, Standing, Trial, best_of, standing_of }
 import ./kernel { Batch }
 import ./probe
+import ./round { Scoring }
 
 // This is fixed, so that the search finds the same timetable on any number of cores.
 pub const chain_count = 16
@@ -35,20 +36,13 @@ pub fn anneal(judge: Judge, seeds: [Trial], rounds: Size) -> Standing {
   stakes = F64(max(judge.tariff.stakes(), 1))  // If power is free, only the penalty counts.
   for first in 0..rounds by rounds_per_stage {
     temperature = hottest * (coldest / hottest).pow(F64(first) / F64(rounds))
-    walks = parallel
-      .filled_by(chain_count / chains_per_team, team => {
-        finish(judge, List.filled_by(chains_per_team, member => {
-          i = team * chains_per_team + member
-          Walk(
-            chains[i],
-            min(rounds_per_stage, rounds - first),
-            Scoring { stakes, temperature },
-            first * chain_count + i,
-          )
-        }))
-      })
-      .flatten()
+    length = min(rounds_per_stage, rounds - first)
+    begun = List.filled_by(chain_count, i => {
+      Walk(chains[i], length, Scoring { stakes, temperature }, first * chain_count + i)
+    })
 
+    teams = begun.chunks(chains_per_team).list()
+    walks = parallel.map(teams, team => finish(judge, copy team)).flatten()
     standing =
       best_of([standing] + walks.map(walk => Standing { best: walk.chain.best, tried: walk.tried }))
     chains = walks.map(walk => walk.chain).sorted_by(chain => (chain.best.excess, chain.best.cost))

@@ -1,6 +1,6 @@
 import random
-import ./chain { variations_per_round }
 import ./plant { Blower, Ceilings, Inflow, Permit, Plant, Storm, Tank }
+import ./round { variations_per_round }
 import ./samples { Recipe, town, village, with_tight_limits }
 import ./timetable { Run, Timetable, always_on, evenly_spaced, never_on }
 import ./vary { Scratch, vary }

@@ -1,14 +1,9 @@
-// One chain of the annealing. In each round it draws variations of its timetable, and moves to the
-// one with the lowest score. A score only rises as its probe learns more, so the round is decided
-// as soon as the lowest is known for certain.
+// One chain of the annealing, which moves to the winner of each round and remembers its best.
 import random { Rng }
 import ./judge { Judge, Trial }
-import ./kernel { Batch, Contents }
+import ./kernel { Batch }
 import ./probe { Probe }
-import ./timetable { Timetable }
-import ./vary { Scratch, vary }
-
-pub const variations_per_round = 16
+import ./round { Round, Scoring }
 
 // A chain may cross a limit on its way to a cheaper timetable, for a penalty. That rises while it's
 // over and falls while it's under, which holds it near the limits, where the cheapest timetables
@@ -21,99 +16,8 @@ fn next_penalty(penalty: F64, current: Trial) -> F64 {
   (penalty * if current.passes() { 1.0 / penalty_growth } else { penalty_growth }).clamp(1e-3, 1e3)
 }
 
-// Scores and temperatures are shares of what's at stake in a day, so one minute is about 0.0007.
-pub data Scoring { stakes: F64, temperature: F64 }
-
-// With Gumbel noise on each score, the lowest is a draw from the Boltzmann distribution.
-data Terms { cost: F64, noise: F64 }
-
-fn Terms.new(trial: Trial, scoring: Scoring, edit rng: Rng) -> Terms {
-  Terms {
-    cost: F64(trial.cost) / scoring.stakes,
-    noise: scoring.temperature * (-(1.0 - rng.float()).ln()).ln(),
-  }
-}
-
-fn Terms.score(self, trial: Trial, penalty: F64) -> F64 { @cost + penalty * trial.excess + @noise }
-
-// `terms` has one more than `entrants`. That place stands for staying at the current timetable.
-data Round {
-  entrants: List<Probe>,
-  terms: List<Terms>,
-  tanks: List<Contents>,  // where its screens start
-  rng_after: Rng,
-  follows: Size,  // the place that it takes to have won the round before
-}
-
-fn Round.new(
-  judge: Judge,
-  current: Probe,
-  scoring: Scoring,
-  take rng: Rng,
-  follows: Size,
-) -> Round {
-  entrants = variations(judge, current.trial.timetable, edit rng)
-  var terms = entrants.map(entrant => Terms(entrant.trial, scoring, edit rng))
-  terms.push(Terms(current.trial, scoring, edit rng))
-  Round { entrants, terms, tanks: current.tanks, rng_after: rng, follows }
-}
-
-// Tight minimums may leave fewer variations than a round has room for, or none.
-fn variations(judge: Judge, timetable: Timetable, edit rng: Rng) -> List<Probe> {
-  var found = List<Probe>(), scratch = Scratch()
-  found.reserve(variations_per_round)
-  for _ in 0..20 * variations_per_round {
-    varied = vary(timetable, judge.blower, edit rng, edit scratch) else continue
-    new = Probe(judge, varied)
-    is_repeat = found.any(other => {
-      other.trial.cost == new.trial.cost and other.trial.timetable == new.trial.timetable
-    })
-
-    if not is_repeat { found.push(new) }
-    if found.size == variations_per_round { break }
-  }
-
-  found
-}
-
-// Returns the places from the lowest score up, as far as the first whose score `is_firm`.
-fn Round.hopefuls(self, current: Trial, penalty: F64, is_firm: fn(Probe) -> Bool) -> List<Size> {
-  var scores = [0.0; variations_per_round + 1], favorite = @entrants.size
-  scores[favorite] = @terms[favorite].score(current, penalty)
-  for i, entrant in reverse @entrants {
-    scores[i] = @terms[i].score(entrant.trial, penalty)
-    if is_firm(entrant) and scores[i] <= scores[favorite] { favorite = i }
-  }
-
-  var places = List<Size>()
-  places.reserve(variations_per_round + 1)
-  for i in 0..=@entrants.size {
-    if (scores[i], i) <= (scores[favorite], favorite) { places.push(i) }
-  }
-
-  places.sort_by(i => scores[i])
-  places
-}
-
-// Returns the place that has won, once that's certain. Of two equal scores, the earlier wins.
-fn Round.winner(self, current: Trial, penalty: F64) -> Size? {
-  var leader = @entrants.size, lowest = @terms[@entrants.size].score(current, penalty)
-  for i, entrant in reverse @entrants {
-    score = @terms[i].score(entrant.trial, penalty)
-    if score <= lowest { (leader, lowest) = (i, score) }
-  }
-
-  if @entrants.get(leader) is some(entrant) and not entrant.is_known() { none } else { leader }
-}
-
-fn Round.load(edit self, judge: Judge, places: [Size], edit batch: Batch) {
-  for i in places {
-    if i < @entrants.size { @entrants[i].load(judge, @tanks, edit batch) }
-  }
-}
-
-// A timetable that lost its round, but may be the best that the chain has tried. Of two that are
-// as good, the best is the one with the earlier `turn`.
+// A timetable whose round is over, and that may be the best that the chain has tried. Of two that
+// are as good, the best is the one with the earlier `turn`.
 data Contender { probe: Probe, turn: Int }
 
 fn precedes(trial: Trial, turn: Int, other: Trial, other_turn: Int) -> Bool {
@@ -182,18 +86,16 @@ pub fn Walk.load_round(edit self, judge: Judge, edit batch: Batch) {
 
   // A score that has been screened is unlikely to rise much.
   hopefuls = @rounds[depth].hopefuls(@expected().trial, penalty, Probe.is_screened)
-  @rounds[depth].load(
-    judge,
-    hopefuls.first_items(min(hopefuls_at_once, max(hopefuls.size - 1, 1))),
-    edit batch,
-  )
+  undecided = hopefuls[..hopefuls.size - 1]
+  needed = if undecided.is_empty() { hopefuls[..] } else { undecided.first_items(hopefuls_at_once) }
+  @rounds[depth].load(judge, needed, edit batch)
   if hopefuls[0] < @rounds[depth].entrants.size { @outlook.current = (depth, hopefuls[0]) }
   @outlook = Outlook {
     ..@outlook,
     depth: depth + 1,
     leader: hopefuls[0],
     penalty: next_penalty(penalty, @expected().trial),
-    undecided: copy hopefuls[..hopefuls.size - 1],
+    undecided: copy undecided,
   }
 }
 
@@ -269,7 +171,7 @@ fn Walk.end_round(edit self, take round: Round, winner: Size) {
   if round.entrants.get(winner) is some(entrant) { @chain.current = entrant }
   @chain.penalty = next_penalty(@chain.penalty, @chain.current.trial)
   (@rounds_left, @rng) = (@rounds_left - 1, round.rng_after)
-  for probe in take round.entrants {
+  for probe in take replace(edit round.entrants, []) {
     if probe.trial.beats(@chain.best) { @contenders.push(Contender { probe, turn: @tried }) }
     @tried += 1
   }

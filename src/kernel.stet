@@ -132,6 +132,7 @@ pub fn Batch.outflow(self, k: Lane) -> Outflow {
 
 // A few tanks can stay in registers, so each of those counts has its own copy of the code.
 pub fn Batch.run_day(edit self, machine: Machine) {
+  if @is_empty() { return }
   if @orders.has_doubt { return run_any(machine, edit self) }
   match machine.vessels.size {
     1 => run_few<1>(machine, edit self)

@@ -4,7 +4,7 @@ import ./bounds { Gap }
 import ./judge { Judge, Trial }
 import ./kernel { Batch, Contents }
 import ./lanes { FullRun }
-import ./limits { Outflow }
+import ./limits { Limit, Outflow }
 import ./machine { dry }
 import ./screen { Screen }
 import ./threats { Threat }
@@ -109,10 +109,8 @@ fn Probe.take_in(edit self, judge: Judge, likely: [Threat], batch: Batch) {
 
       run.collect(judge.simulator, batch)
       run.cut_short(judge.simulator, (tanks, outflows) => {
-        most = judge.bounds.at_most(outflows[dry], rise, Gap.between(tanks, @tanks))
-        judge.limits.all(limit => {
-          limit.excess(limit.level(most)) == 0.0 or limit.level(most) <= limit.highest(outflows)
-        })
+        above = Gap.between(tanks, @tanks)
+        adds_nothing(judge.limits, outflows, judge.bounds.at_most(outflows[dry], rise, above))
       })
 
       if run.is_done() {
@@ -131,4 +129,11 @@ fn Probe.take_in(edit self, judge: Judge, likely: [Threat], batch: Batch) {
   }
 
   @trial.excess = limits.excess(judge.limits, [@levels])
+}
+
+// Says whether a day with these levels would leave the excess just as it is.
+fn adds_nothing(permit: [Limit], outflows: [Outflow], day: Outflow) -> Bool {
+  permit.all(limit => {
+    limit.excess(limit.level(day)) == 0.0 or limit.level(day) <= limit.highest(outflows)
+  })
 }

@@ -82,7 +82,7 @@ fn tried_until(judge: Judge, whole: Block, best: Trial) -> Int {
 type Rank = (F64, Cost, Int, Int)
 
 // A block that may hold the best timetable. `excess` is what was known of it before it was cut out.
-data Lead { block: Block, probe: Probe, excess: F64, urgency: Int }
+data Lead { block: Block, probe: Probe, excess: F64 = 0.0, urgency: Int = 0 }
 
 // No timetable in the block ranks before this.
 fn Lead.rank(self) -> Rank {
@@ -101,15 +101,8 @@ const most_leads = 32
 fn best_in(judge: Judge, whole: Block, cutoff: F64, take likely: List<Threat>) -> Trial? {
   var leads = Heap<Lead>(), loaded = List<Lead>(), best: Lead? = none
   var batch = Batch(judge.simulator.machine)
-  leads.push(
-    Lead {
-      block: whole,
-      probe: probe_of(judge, whole, judge.simulator.clean_tanks()),
-      excess: 0.0,
-      urgency: 0,
-    },
-    Lead.goes_before,
-  )
+  first = probe_of(judge, whole, judge.simulator.clean_tanks())
+  leads.push(Lead { block: whole, probe: first }, Lead.goes_before)
   loop {
     batch.clear()
     while not batch.is_full() and leads.pop(Lead.goes_before) is some(popped) {

@@ -32,6 +32,10 @@ mv out one-core
 expect_exit 0 env STET_CORES=4 "$PROGRAM" "$town" --grid 50 --rounds 2
 diff one-core out
 
+# This was printed by a search that gave every timetable a full run.
+expect_exit 0 "$PROGRAM" "$(dirname "$0")/../examples/city.json" --grid 50 --rounds 4
+diff "$(dirname "$0")/city-short.txt" out
+
 sed 's/"peak": 5/"peak": 0.01/' "$town" > strict.json
 expect_exit 1 "$PROGRAM" strict.json --grid 240 --rounds 1
 expect_text out 'No timetable passed'
