@@ -30,6 +30,9 @@
 - The nearest miss is the timetable whose overshoots, each as a share of its limit, add up to least.
   It may show no limit as `over`, if it only missed by the tolerance.
 - No timetable can clear a limit of 0.001 mg/L or less, as that's within the tolerance of zero.
-- The count of timetables tried includes any that were tried more than once.
+- The count of timetables tried includes any that were tried more than once, and those that were
+  ruled out without a full run.
+- The command only stops for tanks that never settle if that happens in a full run. A timetable
+  that's ruled out sooner isn't checked for it.
 - A plant that needs over 20 steps a minute, or holds over 20 days of inflow, gets a warning on
   standard error that the search will be slow. It's still simulated, however long that takes.
