@@ -12,7 +12,7 @@ fn singles(block: Block, tariff: Tariff) -> List<Run> {
   (least, most) = (block.least_air(), block.most_air())
   for first in firsts {
     timetable = evenly_spaced(block.count, first)
-    expect is_within(least, timetable) and is_within(timetable, most)
+    expect fits_in(least, timetable) and fits_in(timetable, most)
     expect tariff.least_cost(least, most) <= tariff.cost(timetable)
     expect (block.corner().minutes, block.corner().start) <= (first.minutes, first.start)
   }
@@ -20,7 +20,7 @@ fn singles(block: Block, tariff: Tariff) -> List<Run> {
   firsts
 }
 
-fn is_within(inner: Timetable, outer: Timetable) -> Bool {
+fn fits_in(inner: Timetable, outer: Timetable) -> Bool {
   var has_air = [false; 1440]
   for run in outer.runs {
     for minute in run.start..run.end() {

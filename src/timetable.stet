@@ -26,6 +26,8 @@ pub fn always_on() -> Timetable {
 pub fn evenly_spaced(count: Minutes, first: Run) -> Timetable {
   require first.start < minutes_per_day.ceil_div(count)
 
+  claim is_spaced(result, count) and result.runs[0] == first
+
   Timetable {
     runs: List.filled_by(count, i => Run(first.start + i * minutes_per_day / count, first.minutes)),
   }
@@ -162,7 +164,7 @@ pub fn bill(cost: Cost, blower: Blower) -> F64 { F64(cost) / 1e6 * blower.kilowa
 // The rest of this file says what a timetable means for the blower and the bill, minute by minute.
 
 // Time is counted from today's midnight, and may be in yesterday or tomorrow.
-spec fn covers(run: Run, time: Int) -> Bool { (time - run.start).floor_mod(1440) < run.minutes }
+pub spec fn covers(run: Run, time: Int) -> Bool { (time - run.start).floor_mod(1440) < run.minutes }
 
 pub spec fn is_blowing(timetable: Timetable, time: Int) -> Bool {
   any run in timetable.runs { covers(run, time) }
@@ -175,8 +177,21 @@ pub spec fn is_orderly(timetable: Timetable) -> Bool {
   }
 }
 
-spec fn comes_before(run: Run, later: Run) -> Bool {
+pub spec fn comes_before(run: Run, later: Run) -> Bool {
   run.start + run.minutes <= later.start and later.start + later.minutes <= run.start + 1440
+}
+
+pub spec fn offset_of(index: Int, count: Int) -> Int { index * 1440 / max(count, 1) }
+
+// It has `count` equal runs, which are spread evenly over the day.
+pub spec fn is_spaced(timetable: Timetable, count: Int) -> Bool {
+  timetable.runs.size == count
+    and count > 0
+    and timetable.runs[0].start * count < 1440
+    and every i, run in timetable.runs {
+      run.start == timetable.runs[0].start + offset_of(i, count)
+        and run.minutes == timetable.runs[0].minutes
+    }
 }
 
 pub spec fn is_within(inner: Timetable, outer: Timetable) -> Bool {
