@@ -48,6 +48,10 @@ pub spec fn Block.holds(self, timetable: Timetable) -> Bool {
     and @lengths.has(timetable.runs[0].minutes, @grid)
 }
 
+pub spec fn Block.is_single(self) -> Bool {
+  @starts.low == @starts.high and @lengths.low == @lengths.high
+}
+
 // Says whether the timetable is one of those that a sweep with this grid has to consider.
 pub spec fn is_on_grid(timetable: Timetable, blower: Blower, grid: Minutes) -> Bool {
   is_spaced(timetable, timetable.runs.size)
@@ -77,7 +81,7 @@ pub fn Block.whole(blower: Blower, count: Minutes, grid: Minutes) -> Block {
 
 pub fn Block.size(self) -> Int {
   claim result >= 1
-  claim (result == 1) == (@starts.low == @starts.high and @lengths.low == @lengths.high)
+  claim (result == 1) == @is_single()
 
   (@starts.width() / @grid + 1) * (@lengths.width() / @grid + 1)
 }
@@ -100,6 +104,14 @@ pub fn Block.halves(self) -> List<Block> {
     (shorter, longer) = @lengths.halves(@grid)
     [Block { ..self, lengths: shorter }, Block { ..self, lengths: longer }]
   }
+}
+
+pub fn Block.quarters(self) -> List<Block> {
+  claim every timetable: Timetable {
+    @holds(timetable) == any quarter in result { quarter.holds(timetable) }
+  }
+
+  @halves().flat_map(half => half.halves())
 }
 
 // Returns air that every timetable in the block has.

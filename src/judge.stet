@@ -2,13 +2,22 @@
 import ./bounds { Bounds }
 import ./lanes { Simulator }
 import ./limits { Limit }
-import ./plant { Blower, Plant }
-import ./timetable { Cost, Tariff, Timetable }
+import ./plant { Blower, Plant, Prices }
+import ./timetable { Cost, Tariff, Timetable, is_orderly, minimums_keep_order, true_cost }
 
-// `excess` is how far the timetable is over the limits, as `limits.excess` measures it.
-pub data Trial { timetable: Timetable, cost: Cost, excess: F64 }
+// How far a timetable is over the limits, as `limits.excess` measures it.
+pub type Excess = F64 where it >= 0.0
+
+pub data Trial { timetable: Timetable, cost: Cost, excess: Excess }
+
+pub spec fn Trial.is_priced(self, prices: Prices) -> Bool { @cost == true_cost(prices, @timetable) }
 
 pub fn Trial.passes(self) -> Bool { @excess == 0.0 }
+
+// It passes, and the other timetable can't be cheaper.
+pub spec fn Trial.rules_out(self, other: Timetable, prices: Prices) -> Bool {
+  @passes() and @cost <= true_cost(prices, other)
+}
 
 // Of two that pass, the cheaper wins, and then the one that starts the blower less often. Of two
 // that fail, the nearer miss wins.
@@ -51,6 +60,8 @@ pub data Judge {
 }
 
 pub fn Judge.new(works: Plant) -> Judge {
+  claim result.tariff.prices == works.prices_per_kwh and identical(result.blower, works.blower)
+
   simulator = Simulator(works)
   Judge {
     bounds: Bounds(works, simulator.machine),
@@ -64,6 +75,16 @@ pub fn Judge.new(works: Plant) -> Judge {
 // Gives each timetable a full run.
 pub fn Judge.try_batch(self, timetables: [Timetable]) -> List<Trial> {
   require timetables.all(timetable => timetable.keeps_minimums(@blower))
+
+  claim if succeeds {
+    result.size == timetables.size and every k, trial in result {
+      trial.timetable == timetables[k] and trial.is_priced(@tariff.prices)
+    }
+  }
+
+  prove every timetable in timetables { is_orderly(timetable) } by {
+    minimums_keep_order(timetable, @blower)
+  }
 
   outflows = @simulator.run(timetables)
   List.filled_by(timetables.size, k => Trial {

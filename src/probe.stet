@@ -8,7 +8,7 @@ import ./limits { Limit, Outflow }
 import ./machine { dry }
 import ./screen { Screen }
 import ./threats { Threat }
-import ./timetable { Cost, Timetable }
+import ./timetable { Timetable, is_orderly, is_within, minimums_keep_order, true_cost }
 
 // `rise` is how far the tanks rose on the full run's latest dry day.
 type Stage = waiting | screening(Screen) | screened | running(FullRun, rise: Gap) | known
@@ -26,6 +26,10 @@ pub type Probe {
 pub fn Probe.new(judge: Judge, take timetable: Timetable) -> Probe {
   require timetable.keeps_minimums(judge.blower)
 
+  claim result.trial.timetable == timetable and result.trial.is_priced(judge.tariff.prices)
+  claim result.trial.passes()
+
+  proof minimums_keep_order(timetable, judge.blower)
   Probe { trial: Trial { cost: judge.tariff.cost(timetable), timetable, excess: 0.0 } }
 }
 
@@ -36,6 +40,15 @@ pub fn Probe.of_range(
   take most: Timetable,
   tanks: [Contents],
 ) -> Probe {
+  proved require is_orderly(least) and is_orderly(most)
+  claim every timetable: Timetable {
+    if is_within(least, timetable) and is_within(timetable, most) {
+      result.trial.cost <= true_cost(judge.tariff.prices, timetable)
+    }
+  }
+
+  claim result.trial.passes() and not result.is_screened()
+
   Probe {
     trial: Trial { cost: judge.tariff.least_cost(least, most), timetable: least, excess: 0.0 },
     stage: :screening(Screen(judge.simulator, copy tanks, most)),
@@ -66,11 +79,16 @@ pub fn Probe.is_known(self) -> Bool { @stage is :known }
 
 // Has its screen start from these tanks, unless it has started already.
 pub fn Probe.prepare(edit self, judge: Judge, tanks: [Contents]) {
+  claim identical(@trial, old @trial)
+
   if @stage is :waiting { @stage = :screening(Screen(judge.simulator, copy tanks)) }
 }
 
 // Takes lanes for its next day, as far as any are free. `tanks` are only used for its first.
 pub fn Probe.load(edit self, judge: Judge, tanks: [Contents], edit batch: Batch) {
+  claim identical(@trial, old @trial)
+  claim @is_screened() == (old self).is_screened() and @is_known() == (old self).is_known()
+
   if batch.is_full() { return }
   @prepare(judge, tanks)
   @is_loaded = true
@@ -84,10 +102,21 @@ pub fn Probe.load(edit self, judge: Judge, tanks: [Contents], edit batch: Batch)
 
 // Takes in the day that the batch has run. `likely` are a similar timetable's threats.
 pub inline fn Probe.collect(edit self, judge: Judge, likely: [Threat], batch: Batch) {
+  claim @follows(old self)
+
   if replace(edit @is_loaded, false) { @take_in(judge, likely, batch) }
 }
 
+// A day in the lanes never changes a timetable or its cost, and a screen doesn't make it known.
+pub spec fn Probe.follows(self, before: Probe) -> Bool {
+  @trial.timetable == before.trial.timetable
+    and @trial.cost == before.trial.cost
+    and (before.is_screened() or not @is_known())
+}
+
 fn Probe.take_in(edit self, judge: Judge, likely: [Threat], batch: Batch) {
+  claim @follows(old self)
+
   match edit @stage {
     :screening(screen) => {
       screen.collect(judge.simulator, judge.bounds, likely, batch)

@@ -1,24 +1,55 @@
 // The first part of the search: timetables whose runs are equal and evenly spaced. One lane can
 // rule out a whole block of them, so only the blocks that might hold the best are cut smaller.
+part proofs/sweep
+
 import parallel
-import ./block { Block }
-import ./judge { Judge, Trial }
+import ./block { Block, is_on_grid }
+import ./judge { Excess, Judge, Trial }
 import ./kernel { Batch, Contents }
-import ./plant { Blower, Minutes, minutes_per_day }
+import ./pace { NeverRepeats }
+import ./plant { Blower, Minutes, Prices, minutes_per_day }
 import ./probe { Probe }
 import ./threats { Threat }
-import ./timetable { Cost, Run, Timetable, always_on, evenly_spaced, never_on }
+import ./timetable { Cost, Run, Timetable, always_on, evenly_spaced, never_on, true_cost }
 
 pub data Sweep {
   // The blower never on and always on, and then the best for each number of runs a day. One may be
   // left out if it fails, and at least the `wanted` number of others come nearer to passing.
   seeds: List<Trial>,
   tried: Int,
+  misses: Misses = proof_only([]),
+}
+
+// The blocks that a lane has found to be over a limit. Only proofs keep this list.
+pub type Misses = ProofOnly<List<Block>>
+
+pub spec fn is_among(misses: [Block], timetable: Timetable) -> Bool {
+  any miss in misses { miss.holds(timetable) }
+}
+
+// The timetable misses a limit, or it's no cheaper than a seed that passes.
+pub spec fn Sweep.accounts_for(self, timetable: Timetable, prices: Prices) -> Bool {
+  is_among(@misses, timetable) or any seed in @seeds { seed.rules_out(timetable, prices) }
+}
+
+// It has tried both extremes, and accounted for each timetable with more than `left` runs a day.
+pub spec fn Sweep.is_down_to(self, left: Int, judge: Judge, grid: Minutes) -> Bool {
+  @seeds.size >= 2
+    and @seeds[0].timetable == never_on()
+    and @seeds[1].timetable == always_on()
+    and (every seed in @seeds { seed.is_priced(judge.tariff.prices) })
+    and every timetable: Timetable {
+      if is_on_grid(timetable, judge.blower, grid) and timetable.runs.size > left {
+        @accounts_for(timetable, judge.tariff.prices)
+      }
+    }
 }
 
 // Run lengths go up from the minimum, and first starts from midnight, in steps of `grid`.
 pub fn sweep(judge: Judge, grid: Minutes, wanted: Size) -> Sweep {
   require wanted > 0
+
+  claim if succeeds { result.is_down_to(0, judge, grid) }
 
   extremes = judge.try_batch([never_on(), always_on()])
   var left = minutes_per_day / (judge.blower.min_run_minutes + judge.blower.min_rest_minutes)
@@ -29,28 +60,58 @@ pub fn sweep(judge: Judge, grid: Minutes, wanted: Size) -> Sweep {
   likely = probe.studied(judge, [middling(judge.blower, left)])[0].threats
   var swept = Sweep { seeds: extremes, tried: 2 }
   while left > 0 {
+    invariant swept.is_down_to(left, judge, grid)
+
     excesses = swept.seeds.map(seed => seed.excess).sorted_by(excess => excess)
     cutoff = excesses.get(wanted - 1) else F64.infinity()
     counts = min(left, max(left / 4, 4))
     left -= counts
+
+    // A proof can't see the results of a parallel loop that may fail, so this one fails afterward.
     results = parallel.filled_by(counts, i => {
-      sweep_block(judge, Block.whole(judge.blower, left + 1 + i, grid), cutoff, likely)
+      sweep_count(judge, left + 1 + i, grid, cutoff, likely) catch NeverRepeats(_) { none }
     })
 
-    for (best, tried) in reverse results {
-      if best is some(seed) { swept.seeds.insert(2, seed) }
-      swept.tried += tried
+    for i, outcome in reverse results {
+      invariant swept.is_down_to(left + i, judge, grid)
+
+      (found, tried) = outcome else fail NeverRepeats {}
+      spec before = swept
+      swept.add(found, tried)
+      proof goes_down(before, found, swept, left + i, judge, grid)
     }
   }
 
   swept
 }
 
-// Returns the block's best timetable unless its excess is above `cutoff`, and how many were tried.
-fn sweep_block(judge: Judge, whole: Block, cutoff: F64, likely: [Threat]) -> (Trial?, Int) {
-  best = best_in(judge, whole, cutoff, copy likely)
-  if best is some(trial) and trial.passes() { return (best, tried_until(judge, whole, trial)) }
-  (best, whole.size())
+// A block's best timetable, unless its excess is above the cutoff.
+data Found { best: Trial?, misses: Misses }
+
+fn Sweep.add(edit self, found: Found, tried: Int) {
+  require @seeds.size >= 2
+
+  claim is_added(old self, found, self)
+
+  if found.best is some(seed) { @seeds.insert(2, seed) }
+  @tried += tried
+  @misses = proof_only(@misses + found.misses)
+}
+
+// Searches the timetables that have `count` runs a day. Also returns how many were tried.
+fn sweep_count(
+  judge: Judge,
+  count: Minutes,
+  grid: Minutes,
+  cutoff: Excess,
+  likely: [Threat],
+) -> (Found, Int) {
+  claim if succeeds { result.0.is_best_with(count, judge, grid) }
+
+  whole = Block.whole(judge.blower, count, grid)
+  found = best_in(judge, whole, cutoff, copy likely)
+  if found.best is some(best) and best.passes() { return (found, tried_until(judge, whole, best)) }
+  (found, whole.size())
 }
 
 // Returns a timetable that's like many of those in the sweep.
@@ -82,7 +143,7 @@ fn tried_until(judge: Judge, whole: Block, best: Trial) -> Int {
 type Rank = (F64, Cost, Int, Int)
 
 // A block that may hold the best timetable. `excess` is what was known of it before it was cut out.
-data Lead { block: Block, probe: Probe, excess: F64 = 0.0, urgency: Int = 0 }
+data Lead { block: Block, probe: Probe, excess: Excess = 0.0, urgency: Int = 0 }
 
 // No timetable in the block ranks before this.
 fn Lead.rank(self) -> Rank {
@@ -98,45 +159,113 @@ fn Lead.goes_before(self, other: Lead) -> Bool {
 // a block's parts are followed to the end before any other is taken up.
 const most_leads = 32
 
-fn best_in(judge: Judge, whole: Block, cutoff: F64, take likely: List<Threat>) -> Trial? {
-  var leads = Heap<Lead>(), loaded = List<Lead>(), best: Lead? = none
-  var batch = Batch(judge.simulator.machine)
+// The search of one block. Each of its timetables is in a lead, until it's accounted for.
+data Hunt {
+  leads: Heap<Lead> = Heap(),
+  loaded: List<Lead> = [],  // the leads that have lanes today
+  best: Lead? = none,
+  likely: List<Threat>,
+  misses: Misses = proof_only([]),
+}
+
+fn best_in(judge: Judge, whole: Block, cutoff: Excess, take likely: List<Threat>) -> Found {
+  claim if succeeds { result.is_best_in(whole, judge.tariff.prices) }
+
+  var hunt = Hunt { likely }, batch = Batch(judge.simulator.machine)
   first = probe_of(judge, whole, judge.simulator.clean_tanks())
-  leads.push(Lead { block: whole, probe: first }, Lead.goes_before)
+  hunt.add(judge, Lead { block: whole, probe: first })
   loop {
+    invariant hunt.covers(whole, judge) and hunt.is_fair(judge) and hunt.loaded.size == 0
+
     batch.clear()
-    while not batch.is_full() and leads.pop(Lead.goes_before) is some(popped) {
-      var lead = popped
-      if lead.rank().0 > cutoff { continue }
-      if best is some(found) and found.rank() < lead.rank() { continue }
-      if lead.probe.is_known() {
-        leads.retain(other => other.rank() < lead.rank(), Lead.goes_before)
-        likely = lead.probe.threats
-        best = lead
-      } else if lead.probe.is_screened() and lead.block.size() > 1 {
-        urgency = if leads.size > most_leads { lead.urgency + 1 } else { 0 }
-        for part in lead.block.halves().flat_map(half => half.halves()) {
-          probe = probe_of(judge, part, lead.probe.tanks)
-          leads.push(Lead { block: part, probe, excess: lead.rank().0, urgency }, Lead.goes_before)
-        }
-      } else {
-        lead.probe.load(judge, [], edit batch)
-        loaded.push(lead)
-      }
+    while not batch.is_full() and hunt.leads.size > 0 {
+      invariant hunt.covers(whole, judge) and hunt.is_fair(judge)
+
+      lead = hunt.next_lead(judge)
+      hunt.follow(judge, lead, cutoff, edit batch)
     }
 
-    if loaded.is_empty() { return best?.probe.trial }
+    if hunt.loaded.is_empty() {
+      return Found { best: hunt.best?.probe.trial, misses: hunt.misses }
+    }
 
     batch.run_day(judge.simulator.machine)
-    while loaded.pop() is some(popped) {
-      var lead = popped
-      lead.probe.collect(judge, likely, batch)
-      leads.push(lead, Lead.goes_before)
-    }
+    hunt.collect(judge, batch)
+  }
+}
+
+fn Hunt.add(edit self, judge: Judge, take lead: Lead) {
+  proved require @is_fair(judge) and lead.is_fair(judge, @misses)
+  claim @is_fair(judge) and @covers(lead.block, judge) and @keeps_up(old self, judge)
+  claim identical(self, Hunt { ..old self, leads: @leads })
+
+  @leads.push(lead, Lead.goes_before)
+}
+
+fn Hunt.next_lead(edit self, judge: Judge) -> Lead {
+  proved require @is_fair(judge)
+  claim @is_fair(judge) and result.is_fair(judge, @misses)
+  claim every timetable: Timetable {
+    if (old self).has(timetable, judge) { @has(timetable, judge) or result.block.holds(timetable) }
+  }
+
+  @leads.pop(Lead.goes_before) else panic("the caller has seen a lead")
+}
+
+// Drops the lead, takes it as the best, cuts it smaller or gives it lanes.
+fn Hunt.follow(edit self, judge: Judge, take lead: Lead, cutoff: Excess, edit batch: Batch) {
+  proved require @is_fair(judge) and lead.is_fair(judge, @misses)
+  claim @is_fair(judge) and @covers(lead.block, judge) and @keeps_up(old self, judge)
+
+  if lead.rank().0 > cutoff { return }
+  if @best is some(best) and best.rank() < lead.rank() { return }
+  if lead.probe.is_known() {
+    @leads.retain(other => other.rank() < lead.rank(), Lead.goes_before)
+    @likely = lead.probe.threats
+    @best = lead
+  } else if lead.probe.is_screened() and lead.block.size() > 1 {
+    @split(judge, lead)
+  } else {
+    lead.probe.load(judge, [], edit batch)
+    @loaded.push(lead)
+  }
+}
+
+fn Hunt.split(edit self, judge: Judge, lead: Lead) {
+  proved require @is_fair(judge) and lead.is_fair(judge, @misses)
+  claim @is_fair(judge) and @covers(lead.block, judge) and @keeps_up(old self, judge)
+
+  urgency = if @leads.size > most_leads { lead.urgency + 1 } else { 0 }
+  parts = lead.block.quarters()
+  for i, part in parts {
+    invariant @is_fair(judge) and @keeps_up(old self, judge) and @misses == old @misses
+    invariant every j in 0..i { @covers(parts[j], judge) }
+
+    probe = probe_of(judge, part, lead.probe.tanks)
+    @add(judge, Lead { block: part, probe, excess: lead.rank().0, urgency })
+  }
+}
+
+// Takes in the day that the batch has run. Nothing else can make a block a miss.
+fn Hunt.collect(edit self, judge: Judge, batch: Batch) {
+  proved require @is_fair(judge)
+  claim if succeeds {
+    @is_fair(judge) and @keeps_up(old self, judge) and @loaded.size == 0
+  }
+
+  while @loaded.size > 0 {
+    invariant @is_fair(judge) and @keeps_up(old self, judge)
+
+    var lead = @loaded.remove(@loaded.size - 1)
+    lead.probe.collect(judge, @likely, batch)
+    @misses = proof_only(if lead.probe.trial.passes() { @misses } else { @misses + [lead.block] })
+    @add(judge, lead)
   }
 }
 
 fn probe_of(judge: Judge, part: Block, tanks: [Contents]) -> Probe {
+  claim result.trial.passes() and is_floor(result, part, judge.tariff.prices)
+
   if part.size() > 1 {
     return Probe.of_range(judge, part.least_air(), part.most_air(), tanks)
   }

@@ -29,11 +29,11 @@ fn first_runs_by_cost(judge: Judge, count: Minutes, grid: Minutes) -> List<Run> 
 fn agrees(works: Plant, count: Minutes, grid: Minutes) -> Bool {
   judge = Judge(works)
   likely = probe.studied(judge, [middling(works.blower, count)])[0].threats
-  whole = Block.whole(works.blower, count, grid)
   Standing { best, tried } = plain_sweep_count(judge, count, grid)
-  [F64.infinity(), best.excess].all(
-    cutoff => sweep_block(judge, whole, cutoff, likely) == (best, tried)
-  )
+  [F64.infinity(), best.excess].all(cutoff => {
+    (found, counted) = sweep_count(judge, count, grid, cutoff, likely)
+    (found.best, counted) == (best, tried)
+  })
 }
 
 test "the sweep finds what a full run of every timetable does" (recipe: Recipe, seed: u32) {
