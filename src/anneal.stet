@@ -4,6 +4,7 @@ import parallel
 import ./chain { Chain, Walk }
 import ./judge { Judge, Standing, Trial, best_of, standing_of }
 import ./kernel { Batch }
+import ./pace { NeverRepeats }
 import ./probe
 import ./round { Scoring }
 
@@ -23,7 +24,13 @@ const coldest = 5e-5
 // Returns the best of the seeds and of all that's tried from them, and how many more those were.
 pub fn anneal(judge: Judge, seeds: [Trial], rounds: Size) -> Standing {
   require seeds.size > 0
+  proved require every seed in seeds { seed.is_priced(judge.tariff.prices) }
 
+  claim if succeeds {
+    result.is_sound(judge.tariff.prices) and result.best.is_best_of(seeds, judge.tariff.prices)
+  }
+
+  spec prices = judge.tariff.prices
   var standing = Standing { best: standing_of(seeds).best, tried: 0 }
   if rounds == 0 { return standing }
 
@@ -35,25 +42,46 @@ pub fn anneal(judge: Judge, seeds: [Trial], rounds: Size) -> Standing {
 
   stakes = F64(max(judge.tariff.stakes(), 1))  // If power is free, only the penalty counts.
   for first in 0..rounds by rounds_per_stage {
+    invariant standing.is_sound(prices) and standing.best.is_best_of(seeds, prices)
+    invariant every chain in chains { chain.best.is_priced(prices) }
+
     temperature = hottest * (coldest / hottest).pow(F64(first) / F64(rounds))
     length = min(rounds_per_stage, rounds - first)
     begun = List.filled_by(chain_count, i => {
-      Walk(chains[i], length, Scoring { stakes, temperature }, first * chain_count + i)
+      Walk(judge, chains[i], length, Scoring { stakes, temperature }, first * chain_count + i)
     })
 
-    teams = begun.chunks(chains_per_team).list()
-    walks = parallel.map(teams, team => finish(judge, copy team)).flatten()
-    standing =
-      best_of([standing] + walks.map(walk => Standing { best: walk.chain.best, tried: walk.tried }))
-    chains = walks.map(walk => walk.chain).sorted_by(chain => (chain.best.excess, chain.best.cost))
+    walks = finish_in_teams(judge, begun)
+    standing = best_of([standing] + walks.map(walk => walk.contest.standing()))
+    chains =
+      walks.map(walk => walk.chain()).sorted_by(chain => (chain.best.excess, chain.best.cost))
     for i in 0..replaced_chains { chains[chain_count - 1 - i] = chains[i] }
   }
 
   standing
 }
 
+spec fn use_prices(walks: [Walk], judge: Judge) -> Bool {
+  every walk in walks { walk.contest.prices == judge.tariff.prices }
+}
+
+fn finish_in_teams(judge: Judge, walks: [Walk]) -> List<Walk> {
+  proved require use_prices(walks, judge)
+  claim if succeeds { use_prices(result, judge) }
+
+  // A proof can't see the results of a parallel loop that may fail, so this one fails afterward.
+  teams = walks.chunks(chains_per_team).list()
+  results = parallel.map(teams, team => finish(judge, copy team) catch NeverRepeats(_) { none })
+  var finished = List<Walk>()
+  for team in take results { finished.append(team else fail NeverRepeats {}) }
+  finished
+}
+
 // Shares the lanes among the walks, a day at a time.
 fn finish(judge: Judge, take walks: List<Walk>) -> List<Walk> {
+  proved require use_prices(walks, judge)
+  claim if succeeds { use_prices(result, judge) }
+
   var batch = Batch(judge.simulator.machine)
   while not walks.all(walk => walk.is_done()) {
     batch.clear()

@@ -75,11 +75,11 @@ fn check_walks(works: Plant, start: Timetable, rounds: Size, temperature: F64, s
   best = judge.try_batch([start])[0]
   scoring = Scoring { stakes: F64(max(judge.tariff.stakes(), 1)), temperature }
   begin = Chain { current: probe.studied(judge, [start])[0], best, penalty: 0.5 }
-  walks = finish(judge, List.filled_by(2, i => Walk(begin, rounds, scoring, seed + i)))
+  walks = finish(judge, List.filled_by(2, i => Walk(judge, begin, rounds, scoring, seed + i)))
   for i, walk in walks {
     plain_begin = PlainChain { current: best, best, penalty: 0.5 }
-    Chain { current, best: found, penalty } = walk.chain
-    expect (PlainChain { current: current.trial, best: found, penalty }, walk.tried)
+    Chain { current, best: found, penalty } = walk.chain()
+    expect (PlainChain { current: current.trial, best: found, penalty }, walk.contest.tried)
       == plain_stage(judge, plain_begin, rounds, temperature, seed + i)
   }
 }
@@ -105,7 +105,8 @@ test "the chains are compared between stages as they are in the plain search" {
   quick = Plant { ..village(), blower, dry: samples.steady(400.0, 12.0, 0.0) }
   judge = Judge(quick)
   first = judge.try_batch([Timetable { runs: [Run { start: 600, minutes: 720 }] }, never_on()])
-  expect anneal(judge, first, 52) == plain_anneal(judge, first, 52)
+  (found, expected) = (anneal(judge, first, 52), plain_anneal(judge, first, 52))
+  expect (found.best, found.tried) == (expected.best, expected.tried)
 }
 
 test "annealing finds the shortest run that passes, to the minute" {

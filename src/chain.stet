@@ -1,5 +1,6 @@
 // One chain of the annealing, which moves to the winner of each round and remembers its best.
 import random { Rng }
+import ./contest { Contest }
 import ./judge { Judge, Trial }
 import ./kernel { Batch }
 import ./probe { Probe }
@@ -14,14 +15,6 @@ const penalty_growth = 1.03
 
 fn next_penalty(penalty: F64, current: Trial) -> F64 {
   (penalty * if current.passes() { 1.0 / penalty_growth } else { penalty_growth }).clamp(1e-3, 1e3)
-}
-
-// A timetable whose round is over, and that may be the best that the chain has tried. Of two that
-// are as good, the best is the one with the earlier `turn`.
-data Contender { probe: Probe, turn: Int }
-
-fn precedes(trial: Trial, turn: Int, other: Trial, other_turn: Int) -> Bool {
-  if turn < other_turn { not other.beats(trial) } else { trial.beats(other) }
 }
 
 // Contenders wait for lanes that no round needs, until there are this many.
@@ -39,23 +32,37 @@ data Outlook {
 // A chain on its way through some rounds. A winner's full run takes many days in few lanes, so the
 // next rounds are begun meanwhile, and are thrown away if another turns out to have won.
 pub type Walk {
-  pub readonly chain: Chain,
-  pub readonly tried: Int = 0,
+  current: Probe,
+  penalty: F64,
+  pub readonly contest: Contest,
   rounds_left: Size,
   scoring: Scoring,
   rng: Rng,
   rounds: List<Round> = [],
   outlook: Outlook,
-  contenders: List<Contender> = [],
-  best_turn: Int = -1,
+}
+  claim every round in @rounds { round.prices == @contest.prices }
+
+pub fn Walk.new(judge: Judge, chain: Chain, rounds: Size, scoring: Scoring, seed: Int) -> Walk {
+  proved require chain.best.is_priced(judge.tariff.prices)
+  claim result.contest.prices == judge.tariff.prices
+
+  Walk {
+    current: chain.current,
+    penalty: chain.penalty,
+    contest: Contest(judge, chain.best),
+    rounds_left: rounds,
+    scoring,
+    rng: random.new(seed),
+    outlook: Outlook { penalty: chain.penalty },
+  }
 }
 
-pub fn Walk.new(take chain: Chain, rounds: Size, scoring: Scoring, seed: Int) -> Walk {
-  outlook = Outlook { penalty: chain.penalty }
-  Walk { chain, rounds_left: rounds, scoring, rng: random.new(seed), outlook }
+pub fn Walk.chain(self) -> Chain {
+  Chain { current: @current, best: @contest.best, penalty: @penalty }
 }
 
-pub fn Walk.is_done(self) -> Bool { @rounds_left == 0 and @contenders.is_empty() }
+pub fn Walk.is_done(self) -> Bool { @rounds_left == 0 and @contest.waiting() == 0 }
 
 const most_rounds_open = 4
 
@@ -66,15 +73,21 @@ const hopefuls_at_once = 3
 // that's further ahead is likelier to be wasted, but a walk that lags would hold up its stage.
 pub fn Walk.priority(self) -> Int? {
   // Far from passing, a screen says too little about who will win to make it worth going ahead.
-  most_depth = min(@rounds_left, if @chain.best.passes() { most_rounds_open } else { 1 })
+  most_depth = min(@rounds_left, if @contest.best.passes() { most_rounds_open } else { 1 })
   if not @outlook.undecided.is_empty() or @outlook.depth >= most_depth { return none }
   @rounds_left - 3 * @outlook.depth
 }
 
 // Gives lanes to the earliest round that has had none today.
 pub fn Walk.load_round(edit self, judge: Judge, edit batch: Batch) {
+  proved require judge.tariff.prices == @contest.prices
+  claim @contest.prices == old @contest.prices
+
   Outlook { depth, leader, penalty, .. } = @outlook
-  if depth == 0 and @contenders.size > most_contenders { @load_contenders(judge, edit batch) }
+  if depth == 0 and @contest.waiting() > most_contenders {
+    @contest.load(judge, @current.tanks, edit batch)
+  }
+
   if @rounds.get(depth) is some(round) and depth > 0 and round.follows != leader {
     @rounds.truncate(depth)
   }
@@ -101,11 +114,7 @@ pub fn Walk.load_round(edit self, judge: Judge, edit batch: Batch) {
 
 // Returns the timetable that the chain is expected to be at, when the outlook's round begins.
 fn Walk.expected(self) -> read Probe {
-  if @outlook.current is some((depth, place)) {
-    @rounds[depth].entrants[place]
-  } else {
-    @chain.current
-  }
+  if @outlook.current is some((depth, place)) { @rounds[depth].entrants[place] } else { @current }
 }
 
 // Takes lanes that would otherwise be idle.
@@ -118,61 +127,39 @@ pub fn Walk.load_spare(edit self, judge: Judge, edit batch: Batch) {
 // Takes any lanes that are still left, for whatever might yet be needed. Where screens say little,
 // this keeps the full runs from going one at a time.
 pub fn Walk.load_unlikely(edit self, judge: Judge, edit batch: Batch) {
-  @load_contenders(judge, edit batch)
+  @contest.load(judge, @current.tanks, edit batch)
   if batch.is_full() or @outlook.depth == 0 { return }
-  hopefuls = @rounds[0].hopefuls(@chain.current.trial, @chain.penalty, Probe.is_known)
+  hopefuls = @rounds[0].hopefuls(@current.trial, @penalty, Probe.is_known)
   @rounds[0].load(judge, hopefuls, edit batch)
-}
-
-fn Walk.load_contenders(edit self, judge: Judge, edit batch: Batch) {
-  for edit contender in @contenders {
-    contender.probe.load(judge, @chain.current.tanks, edit batch)
-  }
 }
 
 // Takes in the day that the batch has run.
 pub fn Walk.collect(edit self, judge: Judge, batch: Batch) {
-  for edit round in @rounds[..@outlook.depth] {
-    for edit entrant in round.entrants { entrant.collect(judge, @chain.current.threats, batch) }
-  }
+  claim @contest.prices == old @contest.prices
 
-  for edit contender in @contenders {
-    contender.probe.collect(judge, @chain.current.threats, batch)
-  }
-
+  for edit round in @rounds[..@outlook.depth] { round.collect(judge, @current.threats, batch) }
+  @contest.collect(judge, @current.threats, batch)
   @end_rounds()
-  @review_contenders()
-  @outlook = Outlook { penalty: @chain.penalty }
+  @contest.review()
+  @outlook = Outlook { penalty: @penalty }
 }
 
 fn Walk.end_rounds(edit self) {
   while @rounds.first() is some(round) {
-    winner = round.winner(@chain.current.trial, @chain.penalty) else return
+    winner = round.winner(@current.trial, @penalty) else return
     @end_round(@rounds.remove(0), winner)
     if @rounds.first() is some(next) and next.follows != winner { @rounds.clear() }
   }
 }
 
-fn Walk.review_contenders(edit self) {
-  for Contender { probe, turn } in @contenders {
-    if probe.is_known() and precedes(probe.trial, turn, @chain.best, @best_turn) {
-      (@chain.best, @best_turn) = (probe.trial, turn)
-    }
-  }
-
-  @contenders.retain(contender => {
-    precedes(contender.probe.trial, contender.turn, @chain.best, @best_turn)
-  })
-
-  @contenders.sort_by(contender => (contender.probe.trial.excess, contender.probe.trial.cost))
-}
-
 fn Walk.end_round(edit self, take round: Round, winner: Size) {
-  if round.entrants.get(winner) is some(entrant) { @chain.current = entrant }
-  @chain.penalty = next_penalty(@chain.penalty, @chain.current.trial)
+  proved require round.prices == @contest.prices
+
+  // Every variation enters the contest, whether or not it won its round.
+  claim @contest.tried == old @contest.tried + round.entrants.size
+
+  if round.entrants.get(winner) is some(entrant) { @current = entrant }
+  @penalty = next_penalty(@penalty, @current.trial)
   (@rounds_left, @rng) = (@rounds_left - 1, round.rng_after)
-  for probe in take replace(edit round.entrants, []) {
-    if probe.trial.beats(@chain.best) { @contenders.push(Contender { probe, turn: @tried }) }
-    @tried += 1
-  }
+  for probe in take round.into_entrants() { @contest.enter(probe) }
 }

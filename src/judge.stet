@@ -19,6 +19,13 @@ pub spec fn Trial.rules_out(self, other: Timetable, prices: Prices) -> Bool {
   @passes() and @cost <= true_cost(prices, other)
 }
 
+// It's correctly priced, and rules out each of the others that isn't known to miss a limit.
+pub spec fn Trial.is_best_of(self, others: [Trial], prices: Prices) -> Bool {
+  @is_priced(prices) and every other in others {
+    if other.passes() { @rules_out(other.timetable, prices) }
+  }
+}
+
 // Of two that pass, the cheaper wins, and then the one that starts the blower less often. Of two
 // that fail, the nearer miss wins.
 pub fn Trial.beats(self, other: Trial) -> Bool {
@@ -28,7 +35,12 @@ pub fn Trial.beats(self, other: Trial) -> Bool {
 }
 
 // The best of the timetables that have been tried, and how many those are.
-pub data Standing { best: Trial, tried: Int = 1 }
+// `trials` has what was known of each.
+pub data Standing { best: Trial, tried: Int = 1, trials: ProofOnly<List<Trial>> = proof_only([]) }
+
+pub spec fn Standing.is_sound(self, prices: Prices) -> Bool {
+  @trials.size == @tried and @best.is_best_of(@trials, prices)
+}
 
 pub fn best_of(standings: [Standing]) -> Standing {
   require standings.size > 0
@@ -41,12 +53,29 @@ pub fn best_of(standings: [Standing]) -> Standing {
     }
   }
 
+  claim every prices: Prices {
+    if (every entrant in standings { entrant.is_sound(prices) }) { result.is_sound(prices) }
+  }
+
+  proof sizes_add_up(standings)
   var winner = 0
   for i, entrant in standings {
     if entrant.best.beats(standings[winner].best) { winner = i }
   }
 
-  Standing { best: standings[winner].best, tried: standings.sum(entrant => entrant.tried) }
+  Standing {
+    best: standings[winner].best,
+    tried: standings.sum(entrant => entrant.tried),
+    trials: proof_only(standings.flat_map(entrant => entrant.trials)),
+  }
+}
+
+proof fn sizes_add_up(standings: [Standing]) {
+  claim if every entrant in standings { entrant.trials.size == entrant.tried } {
+    standings.flat_map(entrant => entrant.trials).size == standings.sum(entrant => entrant.tried)
+  }
+
+  if standings.size > 0 { sizes_add_up(standings[..standings.size - 1]) }
 }
 
 pub fn standing_of(trials: [Trial]) -> Standing { best_of(trials.map(best => Standing { best })) }

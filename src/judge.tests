@@ -15,5 +15,6 @@ test "trials are ranked by passing, then cost, then starts, and misses by how ne
   i = each(0..5)
   j = each(0..5)
   expect ranked[i].beats(ranked[j]) == (i < j)
-  expect standing_of([ranked[i], ranked[j]]) == Standing { best: ranked[min(i, j)], tried: 2 }
+  Standing { best, tried, .. } = standing_of([ranked[i], ranked[j]])
+  expect (best, tried) == (ranked[min(i, j)], 2)
 }

@@ -3,7 +3,9 @@
 import random { Rng }
 import ./judge { Judge, Trial }
 import ./kernel { Batch, Contents }
+import ./plant { Prices }
 import ./probe { Probe }
+import ./threats { Threat }
 import ./timetable { Timetable }
 import ./vary { Scratch, vary }
 
@@ -26,12 +28,14 @@ fn Terms.score(self, trial: Trial, penalty: F64) -> F64 { @cost + penalty * tria
 
 // `terms` has one more than `entrants`. That place stands for staying at the current timetable.
 pub type Round {
-  pub entrants: List<Probe>,
+  pub readonly entrants: List<Probe>,
   terms: List<Terms>,
   tanks: List<Contents>,  // where its screens start
   pub readonly rng_after: Rng,
   pub readonly follows: Size,  // the place that it assumes has won the round before
+  pub readonly prices: ProofOnly<Prices>,
 }
+  claim every entrant in @entrants { entrant.trial.is_priced(@prices) }
 
 pub fn Round.new(
   judge: Judge,
@@ -40,14 +44,25 @@ pub fn Round.new(
   take rng: Rng,
   follows: Size,
 ) -> Round {
+  claim result.prices == judge.tariff.prices
+
   entrants = variations(judge, current.trial.timetable, edit rng)
   var terms = entrants.map(entrant => Terms(entrant.trial, scoring, edit rng))
   terms.push(Terms(current.trial, scoring, edit rng))
-  Round { entrants, terms, tanks: current.tanks, rng_after: rng, follows }
+  Round {
+    entrants,
+    terms,
+    tanks: current.tanks,
+    rng_after: rng,
+    follows,
+    prices: judge.tariff.prices,
+  }
 }
 
 // Tight minimums may leave fewer variations than a round has room for, or none.
 fn variations(judge: Judge, timetable: Timetable, edit rng: Rng) -> List<Probe> {
+  claim every entrant in result { entrant.trial.is_priced(judge.tariff.prices) }
+
   var found = List<Probe>(), scratch = Scratch()
   found.reserve(variations_per_round)
   for _ in 0..20 * variations_per_round {
@@ -104,3 +119,10 @@ pub fn Round.load(edit self, judge: Judge, places: [Size], edit batch: Batch) {
     if i < @entrants.size { @entrants[i].load(judge, @tanks, edit batch) }
   }
 }
+
+// Takes in the day that the batch has run.
+pub fn Round.collect(edit self, judge: Judge, likely: [Threat], batch: Batch) {
+  for edit entrant in @entrants { entrant.collect(judge, likely, batch) }
+}
+
+pub fn Round.into_entrants(take self) -> List<Probe> { take @entrants }

@@ -29,7 +29,7 @@ fn first_runs_by_cost(judge: Judge, count: Minutes, grid: Minutes) -> List<Run> 
 fn agrees(works: Plant, count: Minutes, grid: Minutes) -> Bool {
   judge = Judge(works)
   likely = probe.studied(judge, [middling(works.blower, count)])[0].threats
-  Standing { best, tried } = plain_sweep_count(judge, count, grid)
+  Standing { best, tried, .. } = plain_sweep_count(judge, count, grid)
   [F64.infinity(), best.excess].all(cutoff => {
     (found, counted) = sweep_count(judge, count, grid, cutoff, likely)
     (found.best, counted) == (best, tried)
