@@ -1,11 +1,12 @@
 // The lanes propose a timetable, and a plain run decides whether it's recommended.
 import ./anneal
-import ./judge { Judge }
+import ./block { is_on_grid }
+import ./judge { Judge, Trial }
 import ./limits { Outflow }
 import ./plain
 import ./plant { Minutes, Plant }
-import ./sweep
-import ./timetable { Timetable }
+import ./sweep { Misses, is_among }
+import ./timetable { Timetable, always_on, never_on, true_cost }
 
 pub data Effort { grid: Minutes, rounds: Size }
 
@@ -15,7 +16,12 @@ pub data Recommendation { timetable: Timetable, outflows: List<Outflow> }
 // The nearest miss comes without its timetable, so that nobody mistakes it for an answer.
 pub type Verdict = recommended(Recommendation) | none_passed(nearest: List<Outflow>)
 
-pub data Finding { verdict: Verdict, tried: Int }
+pub data Finding {
+  verdict: Verdict,
+  tried: Int,
+  misses: Misses = proof_only([]),
+  trials: ProofOnly<List<Trial>> = proof_only([]),  // the seeds, and then each of the variations
+}
 
 // The plain run didn't bear out what the lanes found.
 pub data Unconfirmed {}
@@ -24,6 +30,28 @@ pub fn search(works: Plant, effort: Effort) -> Finding {
   claim if succeeds and result.verdict is :recommended(choice) { is_sound(works, choice) }
   claim if succeeds and result.verdict is :recommended(choice) {
     identical(choice.outflows, plain.run(works, choice.timetable))
+  }
+
+  // Nothing that was tried is cheaper, unless a lane found it over a limit. So if nothing is
+  // recommended, the lanes found every one of them over a limit.
+  claim if succeeds {
+    every timetable: Timetable {
+      if is_on_grid(timetable, works.blower, effort.grid) {
+        is_among(result.misses, timetable) or result.verdict.rules_out(timetable, works)
+      }
+    }
+  }
+
+  claim if succeeds {
+    every trial in result.trials {
+      if trial.passes() { result.verdict.rules_out(trial.timetable, works) }
+    }
+  }
+
+  claim if succeeds {
+    result.trials.size >= 2
+      and result.trials[0].timetable == never_on()
+      and result.trials[1].timetable == always_on()
   }
 
   judge = Judge(works)
@@ -38,6 +66,8 @@ pub fn search(works: Plant, effort: Effort) -> Finding {
       :none_passed(outflows)
     },
     tried: swept.tried + standing.tried,
+    misses: swept.misses,
+    trials: proof_only(swept.seeds + standing.trials),
   }
 }
 
@@ -45,6 +75,11 @@ spec fn is_sound(works: Plant, choice: Recommendation) -> Bool {
   choice.timetable.keeps_minimums(works.blower)
     and choice.outflows.size == 1 + works.storms.size
     and every outflow in choice.outflows { outflow.meets(works.limits_mg_per_l) }
+}
+
+spec fn Verdict.rules_out(self, other: Timetable, works: Plant) -> Bool {
+  self is :recommended(choice)
+    and true_cost(works.prices_per_kwh, choice.timetable) <= true_cost(works.prices_per_kwh, other)
 }
 
 // Returns the plain run's outflows, if the lane's agree with them.
