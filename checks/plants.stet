@@ -242,6 +242,30 @@ fn check(seed: Int) {
   check_sweep(tight)
 }
 
+// A minute has 16,384 steps here, and the ammonia flows through unchanged. In 32 bits, a plain sum
+// of a minute's levels would round down at every step, and up if they were a little higher.
+fn check_stiff_plant() {
+  steep = Reaction { mg_per_l_per_hour: 0.163835, half_saturation_mg_per_l: 1e-6 }
+  level = 16.0078
+  works = Plant {
+    tanks: [Tank { volume_m3: 600.0, aerated: true }],
+    nitrification: steep,
+    denitrification: steep,
+    blower: Blower { kilowatts: 1.0, min_run_minutes: 1, min_rest_minutes: 1 },
+    prices_per_kwh: [0.1],
+    dry: Inflow { flow_m3_per_hour: [100.0], ammonia_mg_per_l: [level] },
+    limits_mg_per_l: Permit { ammonia: Ceilings { peak: 1.0, mean: none } },
+  }
+
+  var rng = random.new(0)
+  judge = Judge(works)
+  full_run = judge.simulator.run([never_on()])[0]
+  starts: List<List<Contents>> = [[Contents { ammonia: 16.0084 }]]
+  check_floors(screened(judge, never_on(), none, starts, edit rng), full_run)
+  mean = full_run[0].ammonia.mean
+  if not mean.is_near(level, 5e-5 * level) { fail Flaw { what: "the mean of {level} is {mean}" } }
+}
+
 fn flaw_in(seed: Int) -> Text? {
   check(seed) catch e { return "seed {seed}: {e}" }
   none
@@ -253,5 +277,6 @@ fn main() -> u8 {
   flaws = parallel.filled_by(count, i => flaw_in(first + i)).filter_map(flaw => flaw)
   for flaw in flaws { Console.print(flaw) }
   Console.print("{flaws.size} of {count} plants showed a flaw")
+  check_stiff_plant()
   u8(not flaws.is_empty())
 }

@@ -7,11 +7,11 @@
 //
 // So if a dry day lowers the tanks by some amount, from any start at all, every later day together
 // can lower them by only a known multiple of that. Their daily cycle can't be any lower.
-import ./kernel { Batch, Contents, Lane }
+import ./kernel { Batch, Contents, Lane, steps_per_sum }
 import ./limits { Level, Outflow }
 import ./machine { Kinetics, Machine, dry }
 import ./pace { Pace }
-import ./plant { Inflow, Plant }
+import ./plant { Inflow, Plant, minutes_per_day }
 import ./timetable { never_on }
 
 // The most by which the water in any tank exceeds some other water, in mg/L.
@@ -51,9 +51,10 @@ pub fn Bounds.new(works: Plant, lanes: Machine) -> Bounds {
   var strongest = strength(works.dry)
   for storm in works.storms { strongest = max(strongest, strength(storm.inflow)) }
 
-  // Adding up a day's 1,440 outflows loses less than the first part. The second is for the
-  // roundings that water meets each time that it passes through a tank.
-  rounding = 1e-4 + 2.0 * F64(F32.epsilon()) * passes * F64(works.tanks.size)
+  // Each term of a mean's sums can leave two runs a rounding further apart. Water also meets a
+  // couple each time that it passes through a tank.
+  terms = minutes_per_day + min(pace.steps_per_minute, steps_per_sum)
+  rounding = F64(F32.epsilon()) * (F64(terms) + 2.0 * passes * F64(works.tanks.size))
   Bounds { pace, lingering: lingering(lanes, pace), strongest, rounding }
 }
 

@@ -32,8 +32,17 @@ const clean = Water { ammonia: zeros, nitrate: zeros }
 // dies away from becoming a subnormal number, which many processors are very slow at.
 const seepage = Water { ammonia: [1e-20; lane_count], nitrate: [1e-20; lane_count] }
 
-// The outflow over one day.
-data Totals { peak: Water = clean, total_peak: Row = zeros, mean: Water = clean }
+// A sum in 32 bits can lose a rounding for each term, so none takes in more steps than this.
+pub const steps_per_sum = 128
+
+// The outflow over one day. The extras are the rest of each mean, if a minute needs several sums.
+data Totals {
+  peak: Water = clean,
+  total_peak: Row = zeros,
+  mean: Water = clean,
+  extra_ammonia: [F64; lane_count] = [0.0; lane_count],
+  extra_nitrate: [F64; lane_count] = [0.0; lane_count],
+}
 
 // The lanes that have one kind of weather, as a bit for each.
 data Region { weather: Weather, lanes: u16 }
@@ -122,11 +131,15 @@ pub fn Batch.contents(self, k: Lane, tank: Size) -> Contents {
 }
 
 pub fn Batch.outflow(self, k: Lane) -> Outflow {
-  Totals { peak, total_peak, mean } = @totals
+  Totals { peak, total_peak, mean, extra_ammonia, extra_nitrate } = @totals
+  (ammonia, nitrate) = (extra_ammonia[k], extra_nitrate[k])
   Outflow {
-    ammonia: Level { peak: peak.ammonia[k], mean: mean.ammonia[k] },
-    nitrate: Level { peak: peak.nitrate[k], mean: mean.nitrate[k] },
-    total_nitrogen: Level { peak: total_peak[k], mean: mean.ammonia[k] + mean.nitrate[k] },
+    ammonia: Level { peak: peak.ammonia[k], mean: ammonia + mean.ammonia[k] },
+    nitrate: Level { peak: peak.nitrate[k], mean: nitrate + mean.nitrate[k] },
+    total_nitrogen: Level {
+      peak: total_peak[k],
+      mean: ammonia + nitrate + F64(mean.ammonia[k] + mean.nitrate[k]),
+    },
   }
 }
 
@@ -212,7 +225,7 @@ simd fn run_few<n>(machine: Machine, edit batch: Batch) {
 }
 
 // `step` moves the tanks on, and returns the outflow before and after. Each minute's outflow is
-// added up by itself, so that the sum stays accurate however many steps there are. Minutes and
+// added up by itself, in parts if it's long, so that the sum stays accurate. Minutes and
 // steps share one loop, since a loop for each moved many rows in and out of registers.
 inline fn Orders.follow(self, machine: Machine, step: fn(Conditions) -> (Water, Water)) -> Totals {
   var totals = Totals {}, bits: u32 = 0
@@ -231,6 +244,9 @@ inline fn Orders.follow(self, machine: Machine, step: fn(Conditions) -> (Water, 
         (minute, steps, sum) = (minute + 1, 0, clean)
         if minute >= switches.size { break }
         bits ^= switches[minute]
+      } else if steps % steps_per_sum == 0 {
+        totals.add_extra(sum, inlet.weight)
+        sum = clean
       }
     }
   }
@@ -337,6 +353,13 @@ inline fn advance(edit water: Water, edit carry: Water, both_guesses: Water) {
 inline fn Totals.note_peaks(edit self, outflow: Water) {
   @peak = @peak.zip(outflow, larger)
   @total_peak = zip(@total_peak, zip(outflow.ammonia, outflow.nitrate, (x, y) => x + y), larger)
+}
+
+inline fn Totals.add_extra(edit self, sum: Water, weight: Row) {
+  for k in 0..lane_count {
+    @extra_ammonia[k] += F64(sum.ammonia[k]) * weight[k]
+    @extra_nitrate[k] += F64(sum.nitrate[k]) * weight[k]
+  }
 }
 
 inline fn Water.plus(self, other: Water) -> Water { @zip(other, (x, y) => x + y) }
