@@ -2,9 +2,9 @@
 // prices. Several chains look separately, and compare what they've found between stages.
 import parallel
 import ./chain { Chain, Walk }
+import ./fault { outcome_of }
 import ./judge { Judge, Standing, Trial, best_of, standing_of }
 import ./kernel { Batch }
-import ./pace { NeverRepeats }
 import ./probe
 import ./round { Scoring }
 
@@ -69,11 +69,20 @@ fn finish_in_teams(judge: Judge, walks: [Walk]) -> List<Walk> {
   proved require use_prices(walks, judge)
   claim if succeeds { use_prices(result, judge) }
 
-  // A proof can't see the results of a parallel loop that may fail, so this one fails afterward.
   teams = walks.chunks(chains_per_team).list()
-  results = parallel.map(teams, team => finish(judge, copy team) catch NeverRepeats(_) { none })
+  results = parallel.map(teams, team => outcome_of(() => finish(judge, copy team)))
   var finished = List<Walk>()
-  for team in take results { finished.append(team else fail NeverRepeats {}) }
+  prove every team in teams { use_prices(team, judge) }
+  prove every team in results {
+    if team is :done(done) { use_prices(done, judge) }
+  }
+
+  for team in results {
+    invariant use_prices(finished, judge)
+
+    finished.append(team.value())
+  }
+
   finished
 }
 

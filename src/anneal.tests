@@ -1,4 +1,5 @@
 import random
+import ./lanes { Simulator }
 import ./plant { Blower, Ceilings, Inflow, Permit, Plant, Storm, Tank }
 import ./round { variations_per_round }
 import ./samples { Recipe, town, village, with_tight_limits }
@@ -158,4 +159,25 @@ test "a storm's aftermath is followed for as long as it could decide a limit" {
 
   start = evenly_spaced(2, Run { start: 100, minutes: 400 })
   check_walks(with_tight_limits(works, start, each(1, 2)), start, 2, hottest, 1)
+}
+
+test "annealing stops if tanks never settle under a variation" {
+  set_time_limit(120s)
+  judge = Judge(Plant {
+    ..village(),
+    limits_mg_per_l: Permit { ammonia: Ceilings { peak: 30.0, mean: none } },
+  })
+
+  begin = Chain {
+    current: probe.studied(judge, [always_on()])[0],
+    best: judge.try_batch([always_on()])[0],
+  }
+
+  walk = Walk(judge, begin, 1, Scoring { stakes: 1.0, temperature: coldest }, 0)
+  hasty = Judge {
+    ..judge,
+    simulator: Simulator { ..Simulator(samples.lagoon()), pace: samples.hasty },
+  }
+
+  expect finish_in_teams(hasty, [walk]) fails :never_settles
 }

@@ -1,9 +1,10 @@
 // The fast run: a timetable in each SIMD lane, in 32-bit floats. It follows plain.stet's model. A
 // run takes a lane for a day at a time, so no lane waits for a timetable that's slower to settle.
+import ./fault { Fault }
 import ./kernel { Batch, Contents, Lane }
 import ./limits { Outflow }
 import ./machine { Machine, Weather, dry }
-import ./pace { NeverRepeats, Pace }
+import ./pace { Pace }
 import ./plant { Plant }
 import ./timetable { Timetable }
 
@@ -116,7 +117,7 @@ pub fn FullRun.collect(edit self, simulator: Simulator, batch: Batch) {
         for weather in 1..@outflows.size { @legs.push(Leg { weather, tanks: ended.tanks }) }
       }
     } else if simulator.pace.is_overdue(leg.dry_days(simulator)) {
-      fail NeverRepeats {}
+      fail Fault.never_settles
     }
   }
 }

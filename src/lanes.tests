@@ -1,7 +1,7 @@
 import ./kernel { lane_count }
 import ./plain
-import ./plant { Minute, minutes_per_day }
-import ./samples { Recipe, reaction, steady, town, village }
+import ./plant { Minute, Storm, minutes_per_day }
+import ./samples { Recipe, hasty, lagoon, reaction, steady, town, village }
 import ./timetable { Run, always_on, evenly_spaced, never_on }
 
 // Returns a different timetable for each lane.
@@ -46,4 +46,14 @@ test "a lane's result doesn't depend on the other lanes" {
   timetables = assortment(77)
   together = simulator.run(timetables)
   for k in [0, 1, 9] { expect simulator.run([timetables[k]]) == [together[k]] }
+}
+
+test "a run whose tanks never settle fails, on dry days or after a storm" {
+  set_time_limit(120s)
+  slug = Storm { name: "slug", inflow: steady(100.0, 21.0, 0.0) }
+  clean = Plant { ..lagoon(), dry: steady(0.02, 0.0, 0.0) }
+  expect Simulator { ..Simulator(clean), pace: hasty }.run([never_on()]) succeeds
+
+  works = each(lagoon(), Plant { ..clean, storms: [slug] })
+  expect Simulator { ..Simulator(works), pace: hasty }.run([never_on()]) fails :never_settles
 }

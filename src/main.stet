@@ -2,10 +2,10 @@
 import cli
 import io
 import system
-import ./pace { NeverRepeats, Pace }
+import ./pace { Pace }
 import ./plant { Minutes, Plant }
 import ./report
-import ./search { Effort, Unconfirmed }
+import ./search { Effort }
 
 // Finds the cheapest blower timetable that keeps a sewage plant's outflow within its limits.
 data Options {
@@ -30,19 +30,22 @@ fn complain(exit_code: u8, message: Str) -> u8 {
 }
 
 fn main() -> u8 {
+  // A report is only printed for a search that has finished, and the exit code says how it ended.
+  claim before io.write_stdout(_) { search.search returned _ }
+  claim if read_plant failed _ { result == 2 and search.search never called }
+  claim if search.search failed _ { result == 4 }
+  claim every search.search returned finding {
+    result == 3 or result == if finding.verdict is :recommended(_) { 0 } else { 1 }
+  }
+
   options = cli.read<Options>("blower") catch e { return cli.report(e) }
   works = read_plant(options.file) catch e { return complain(bad_input, "{e}") }
   if Pace(works).warning() is some(reason) {
     io.print_error("blower: this will be slow, as {reason}")
   }
 
-  finding = search.search(works, Effort { grid: options.grid, rounds: options.rounds }) catch e {
-    return match e {
-      NeverRepeats(_) => complain(unreliable, "the tanks never settled into a daily cycle")
-      Unconfirmed(_) => complain(unreliable, "a plain run didn't confirm the best timetable")
-    }
-  }
-
+  effort = Effort { grid: options.grid, rounds: options.rounds }
+  finding = search.search(works, effort) catch fault { return complain(unreliable, fault.message) }
   io.write_stdout(report.report(works, finding)) catch e {
     return complain(lost_output, "the output is incomplete: {e}")
   }

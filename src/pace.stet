@@ -59,5 +59,3 @@ pub fn Pace.warning(self) -> Text? {
     none
   }
 }
-
-pub data NeverRepeats {}

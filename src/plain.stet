@@ -1,7 +1,8 @@
 // The plain run: one timetable at a time, in 64-bit floats. It defines the model, and it confirms
 // every recommendation, so it shares none of the lanes' arithmetic.
+import ./fault { Fault }
 import ./limits { Level, Outflow }
-import ./pace { NeverRepeats, Pace }
+import ./pace { Pace }
 import ./plant { Inflow, Minute, Plant, Reaction, at_minute, minutes_per_day }
 import ./timetable { Timetable }
 
@@ -51,7 +52,7 @@ fn settle(
     days += 1
   }
 
-  fail NeverRepeats {}
+  fail Fault.never_settles
 }
 
 fn is_repeat(pace: Pace, before: [Water], after: [Water]) -> Bool {

@@ -97,3 +97,12 @@ test "nitrate that dies away to nothing stays at zero or above" {
   works = Plant { ..village(), denitrification: reaction(100.0, each(0.7, 1.9)), dry }
   expect run(works, never_on())[0].nitrate.mean >= 0.0
 }
+
+test "tanks that are still drifting when they're overdue never settle" {
+  set_time_limit(120s)
+  var tanks: List<Water> = [Water {}]
+  expect settle(samples.lagoon(), samples.hasty, never_on(), edit tanks) fails :never_settles
+
+  // That was after 101 days, each of which replaced 0.12% of the water.
+  expect is_close(tanks[0].ammonia, 21.0 * (1.0 - (-101.0 * 0.0012).exp()))
+}

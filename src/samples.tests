@@ -2,6 +2,7 @@
 import random
 import ./lanes { Simulator }
 import ./limits { Limit, Measure, Pollutant }
+import ./pace { Pace }
 import ./plant {
   Blower, Ceilings, Inflow, Permit, Plant, Prices, Reaction, Storm, Tank, minutes_per_day,
 }
@@ -33,6 +34,18 @@ pub fn village() -> Plant {
     limits_mg_per_l: Permit { ammonia: Ceilings { peak: none, mean: 10.0 } },
   }
 }
+
+// Its tank takes years to fill. With `hasty` as its pace, it's overdue long before that.
+pub fn lagoon() -> Plant {
+  Plant {
+    ..village(),
+    nitrification: reaction(0.0, 1.0),
+    dry: steady(0.02, 21.0, 0.0),
+    limits_mg_per_l: Permit { ammonia: Ceilings { peak: 30.0, mean: none } },
+  }
+}
+
+pub const hasty = Pace { steps_per_minute: 1, residence_days: 0.0 }
 
 // Generated plants. Each part is drawn from a few values, from nothing at all to the violent.
 pub table Strength | times: F64 {

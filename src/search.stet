@@ -1,6 +1,7 @@
 // The lanes propose a timetable, and a plain run decides whether it's recommended.
 import ./anneal
 import ./block { is_on_grid }
+import ./fault { Fault }
 import ./judge { Judge, Trial }
 import ./limits { Outflow }
 import ./plain
@@ -22,9 +23,6 @@ pub data Finding {
   misses: Misses = proof_only([]),
   trials: ProofOnly<List<Trial>> = proof_only([]),  // the seeds, and then each of the variations
 }
-
-// The plain run didn't bear out what the lanes found.
-pub data Unconfirmed {}
 
 pub fn search(works: Plant, effort: Effort) -> Finding {
   claim if succeeds and result.verdict is :recommended(choice) { is_sound(works, choice) }
@@ -86,14 +84,14 @@ spec fn Verdict.rules_out(self, other: Timetable, works: Plant) -> Bool {
 fn confirm(works: Plant, timetable: Timetable, from_lane: [Outflow]) -> List<Outflow> {
   outflows = plain.run(works, timetable)
   for i, outflow in outflows {
-    if not from_lane[i].agrees_with(outflow) { fail Unconfirmed {} }
+    if not from_lane[i].agrees_with(outflow) { fail Fault.unconfirmed }
   }
 
   outflows
 }
 
 fn recommend(works: Plant, timetable: Timetable, outflows: [Outflow]) -> Recommendation {
-  if not timetable.keeps_minimums(works.blower) { fail Unconfirmed {} }
-  if not outflows.all(outflow => outflow.meets(works.limits_mg_per_l)) { fail Unconfirmed {} }
+  if not timetable.keeps_minimums(works.blower) { fail Fault.unconfirmed }
+  if not outflows.all(outflow => outflow.meets(works.limits_mg_per_l)) { fail Fault.unconfirmed }
   Recommendation { timetable, outflows: copy outflows }
 }

@@ -39,7 +39,7 @@ test "a wrong proposal is never recommended" {
   clean = plain.run(village(), always_on())
   dirty = plain.run(village(), never_on())
   blip = Timetable { runs: [Run { start: 0, minutes: 5 }] }
-  expect confirm(village(), never_on(), clean) fails Unconfirmed {}
-  expect recommend(village(), never_on(), dirty) fails Unconfirmed {}
-  expect recommend(village(), blip, clean) fails Unconfirmed {}
+  expect confirm(village(), never_on(), clean) fails :unconfirmed
+  expect recommend(village(), never_on(), dirty) fails :unconfirmed
+  expect recommend(village(), blip, clean) fails :unconfirmed
 }

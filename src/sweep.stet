@@ -4,9 +4,9 @@ part proofs/sweep
 
 import parallel
 import ./block { Block, is_on_grid }
+import ./fault { outcome_of }
 import ./judge { Excess, Judge, Trial }
 import ./kernel { Batch, Contents }
-import ./pace { NeverRepeats }
 import ./plant { Blower, Minutes, Prices, minutes_per_day }
 import ./probe { Probe }
 import ./threats { Threat }
@@ -66,16 +66,14 @@ pub fn sweep(judge: Judge, grid: Minutes, wanted: Size) -> Sweep {
     cutoff = excesses.get(wanted - 1) else F64.infinity()
     counts = min(left, max(left / 4, 4))
     left -= counts
-
-    // A proof can't see the results of a parallel loop that may fail, so this one fails afterward.
     results = parallel.filled_by(counts, i => {
-      sweep_count(judge, left + 1 + i, grid, cutoff, likely) catch NeverRepeats(_) { none }
+      outcome_of(() => sweep_count(judge, left + 1 + i, grid, cutoff, likely))
     })
 
     for i, outcome in reverse results {
       invariant swept.is_down_to(left + i, judge, grid)
 
-      (found, tried) = outcome else fail NeverRepeats {}
+      (found, tried) = outcome.value()
       spec before = swept
       swept.add(found, tried)
       proof goes_down(before, found, swept, left + i, judge, grid)

@@ -1,4 +1,5 @@
 import ./judge { Standing, best_of, standing_of }
+import ./lanes { Simulator }
 import ./plain
 import ./plant { Blower, Ceilings, Permit, Plant, Tank }
 import ./samples { Recipe, town, village, with_tight_limits }
@@ -117,4 +118,12 @@ test "minimums that don't fit in a day leave only never and always" {
   blower = Blower { kilowatts: 1.0, min_run_minutes: 1000, min_rest_minutes: 441 }
   expect sweep(Judge(Plant { ..village(), blower }), 1, 16).seeds.map(seed => seed.timetable)
     == [never_on(), always_on()]
+}
+
+test "a sweep stops if the tanks never settle" {
+  set_time_limit(120s)
+  judge = Judge(samples.lagoon())
+  hasty = Judge { ..judge, simulator: Simulator { ..judge.simulator, pace: samples.hasty } }
+  expect sweep(hasty, 1440, 1) fails :never_settles
+  expect sweep_count(hasty, 1, 1440, 0.0, []) fails :never_settles
 }

@@ -41,6 +41,23 @@ expect_exit 1 "$PROGRAM" strict.json --grid 240 --rounds 1
 expect_text out 'No timetable passed'
 expect_text out over
 
+# With a recycle of 100,000 times the inflow, 32 bits can't follow the plain run.
+cat > loop.json <<END
+{
+  "tanks": [{"volume_m3": 400, "aerated": true}],
+  "recycle_m3_per_hour": 10000000,
+  "nitrification": {"mg_per_l_per_hour": 0, "half_saturation_mg_per_l": 1},
+  "denitrification": {"mg_per_l_per_hour": 0, "half_saturation_mg_per_l": 1},
+  "blower": {"kilowatts": 10, "min_run_minutes": 1440, "min_rest_minutes": 1440},
+  "prices_per_kwh": [0.1],
+  "dry": {"flow_m3_per_hour": [100], "ammonia_mg_per_l": [21]},
+  "limits_mg_per_l": {"ammonia": {"peak": 25}}
+}
+END
+expect_exit 4 "$PROGRAM" loop.json --rounds 0
+expect_text err "a plain run didn't confirm the best timetable"
+diff /dev/null out
+
 # A large plant: 12 tanks, 4 storms, a value for every minute, and up to 240 runs a day.
 series() { seq -s, "$1" $(($1 + 1439)); }
 repeat() { yes "$2" | head -n "$1" | paste -sd,; }
