@@ -1,6 +1,7 @@
 // The reasons for which a search can't be trusted, and so recommends nothing.
 pub table Fault | message: Str {
   never_settles | "the tanks never settled into a daily cycle"
+  wrong_bound   | "a full run came out lower than the bounds that rule timetables out"
   unconfirmed   | "a plain run didn't confirm the best timetable"
 }
 

@@ -1,6 +1,7 @@
 // What's known so far about one timetable. A search gives a probe lanes only for as long as its
 // timetable could still win, so most never get as far as a full run.
 import ./bounds { Gap }
+import ./fault { Fault }
 import ./judge { Judge, Trial }
 import ./kernel { Batch, Contents }
 import ./lanes { FullRun }
@@ -143,6 +144,8 @@ fn Probe.take_in(edit self, judge: Judge, likely: [Threat], batch: Batch) {
       })
 
       if run.is_done() {
+        // The same bounds have ruled out other timetables, whose full runs nobody will see.
+        if not adds_nothing(judge.limits, run.outflows, @levels) { fail Fault.wrong_bound }
         (@trial.excess, @stage) = (limits.excess(judge.limits, run.outflows), :known)
         return
       }

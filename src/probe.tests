@@ -1,7 +1,8 @@
 import random
-import ./plant { Blower, Plant }
-import ./samples { Recipe, with_tight_limits }
-import ./timetable { Run, evenly_spaced }
+import ./bounds { Bounds }
+import ./plant { Blower, Ceilings, Permit, Plant }
+import ./samples { Recipe, steady, village, with_tight_limits }
+import ./timetable { Run, evenly_spaced, never_on }
 
 test "a probe's excess only rises, and ends as just what a full run gives" (
   recipe: Recipe,
@@ -32,4 +33,27 @@ test "a probe's excess only rises, and ends as just what a full run gives" (
   }
 
   expect probes.map(probe => probe.trial) == trials
+}
+
+// Follows a blower that's never on to its end, from tanks that are far too full.
+fn follow_from_full_tanks(judge: Judge) -> Trial {
+  var probe = Probe(judge, never_on()), batch = Batch(judge.simulator.machine)
+  while not probe.is_known() {
+    batch.clear()
+    probe.load(judge, [Contents { ammonia: 500.0 }], edit batch)
+    batch.run_day(judge.simulator.machine)
+    probe.collect(judge, [], batch)
+  }
+
+  probe.trial
+}
+
+test "a full run that comes out below its screen stops the search" {
+  permit = Permit { ammonia: Ceilings { peak: 22.0, mean: none } }
+  judge = Judge(Plant { ..village(), dry: steady(5.0, 21.0, 0.0), limits_mg_per_l: permit })
+  expect follow_from_full_tanks(judge).passes()
+
+  // These are for a plant that washes out far sooner.
+  bounds = Bounds(village(), Judge(village()).simulator.machine)
+  expect follow_from_full_tanks(Judge { ..judge, bounds }) fails :wrong_bound
 }

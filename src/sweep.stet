@@ -4,7 +4,7 @@ part proofs/sweep
 
 import parallel
 import ./block { Block, is_on_grid }
-import ./fault { outcome_of }
+import ./fault { Fault, outcome_of }
 import ./judge { Excess, Judge, Trial }
 import ./kernel { Batch, Contents }
 import ./plant { Blower, Minutes, Prices, minutes_per_day }
@@ -256,6 +256,7 @@ fn Hunt.collect(edit self, judge: Judge, batch: Batch) {
 
     var lead = @loaded.remove(@loaded.size - 1)
     lead.probe.collect(judge, @likely, batch)
+    if lead.probe.is_known() and lead.probe.trial.excess < lead.excess { fail Fault.wrong_bound }
     @misses = proof_only(if lead.probe.trial.passes() { @misses } else { @misses + [lead.block] })
     @add(judge, lead)
   }

@@ -127,3 +127,24 @@ test "a sweep stops if the tanks never settle" {
   expect sweep(hasty, 1440, 1) fails :never_settles
   expect sweep_count(hasty, 1, 1440, 0.0, []) fails :never_settles
 }
+
+// Gives a block of one timetable its full run, as if a larger block had shown this excess.
+fn run_with_inherited(excess: Excess) {
+  judge = Judge(village())
+  single = Block.whole(judge.blower, 3, 1440)
+  probe = probe_of(judge, single, judge.simulator.clean_tanks())
+  var hunt = Hunt { likely: [] }, batch = Batch(judge.simulator.machine)
+  hunt.add(judge, Lead { block: single, probe, excess })
+  while hunt.best is none {
+    batch.clear()
+    lead = hunt.next_lead(judge)
+    hunt.follow(judge, lead, F64.infinity(), edit batch)
+    batch.run_day(judge.simulator.machine)
+    hunt.collect(judge, batch)
+  }
+}
+
+test "a full run that comes out below its block's bound stops the sweep" {
+  expect run_with_inherited(0.0) succeeds
+  expect run_with_inherited(0.01) fails :wrong_bound
+}
