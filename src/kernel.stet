@@ -4,6 +4,7 @@ import cpu/simd512
 import ./limits { Level, Outflow }
 import ./machine { Kinetics, Machine, Vessel, Weather }
 import ./plant { minutes_per_day }
+import ./scalar
 import ./timetable { Timetable }
 
 // A row is one AVX-512 vector, or two of AVX2's. Longer rows spill registers, and were slower.
@@ -19,6 +20,10 @@ pub data Contents {
   ammonia_carry: F32 = 0.0,
   nitrate_carry: F32 = 0.0,
 }
+  where ammonia >= 0.0
+    and F64(ammonia_carry).abs() <= 1e-5 * F64(ammonia)
+    and nitrate >= 0.0
+    and F64(nitrate_carry).abs() <= 1e-5 * F64(nitrate)
 
 type Row = [F32; lane_count]
 

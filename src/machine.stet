@@ -10,20 +10,32 @@ pub const dry: Weather = 0
 // What enters the first tank during one minute. Its level is `feed + recycled × the last tank's`.
 // `weight` is the minute's share of the day's outflow.
 pub data Intake { flow: F32, recycled: F32, ammonia_feed: F32, nitrate_feed: F32, weight: F32 }
+  where 0.0 <= recycled <= 1.0 and 0.0 <= ammonia_feed <= 1e10 and 0.0 <= nitrate_feed <= 1e10
 
 // `turnover` is the share of the tank that one step replaces, for each m3 an hour of flow.
 pub data Vessel { turnover: F32, is_aerated: Bool }
 
-// A reaction's full rate here is for one step.
+// A reaction's full rate here is for one step, which can't use up more than a fifth of a level.
 pub data Kinetics { rate: F32, half_saturation: F32 }
+  where 1e-7 <= half_saturation <= 1e10 and 0.0 <= rate <= 0.2 * half_saturation
+
+pub type Steps = Int where it >= 1
 
 pub data Machine {
   vessels: List<Vessel>,
   nitrification: Kinetics,
   denitrification: Kinetics,
-  steps_per_minute: Int,
+  steps_per_minute: Steps,
   periods: Size,                // The day has this many equal parts, and no inflow changes in one.
   intakes: List<List<Intake>>,  // for each weather, and then each period
+} where periods > 0 and minutes_per_day % periods == 0 and is_gentle(intakes, vessels)
+
+// No step replaces more than a fifth of a tank. The pace allows a sixth, which leaves room to
+// round.
+pub fn is_gentle(intakes: [List<Intake>], vessels: [Vessel]) -> Bool {
+  intakes.all(
+    day => day.all(intake => vessels.all(vessel => 0.0 <= intake.flow * vessel.turnover <= 0.2))
+  )
 }
 
 pub fn Machine.new(works: Plant, pace: Pace) -> Machine {

@@ -1,0 +1,43 @@
+import ./plant { Amount, Positive, Storm, Tank }
+import ./samples { steady, village }
+
+// A Machine's types check that its steps are gentle, so this would panic if one weren't.
+fn check_machine(
+  volumes: [Positive; 2],
+  flows: [Positive; 2],
+  recycle: Amount,
+  reactions: [Reaction; 2],
+) {
+  works = Plant {
+    ..village(),
+    tanks: volumes.map(volume_m3 => Tank { volume_m3, aerated: true }),
+    recycle_m3_per_hour: recycle,
+    nitrification: reactions[0],
+    denitrification: reactions[1],
+    dry: steady(flows[0], 1e9, 0.0),
+    storms: [Storm { name: "storm", inflow: steady(flows[1], 1e-6, 1e9) }],
+  }
+
+  Machine { intakes, vessels, .. } = Machine(works, Pace(works))
+  expect is_gentle(intakes, vessels)
+}
+
+test "any plant that can be read has gentle steps" (
+  volumes: [Positive; 2],
+  flows: [Positive; 2],
+  recycle: Amount,
+  reactions: [Reaction; 2],
+) {
+  check_machine(volumes, flows, recycle, reactions)
+}
+
+test "so does one at the ends of the ranges" {
+  slow = Reaction { mg_per_l_per_hour: 0.0, half_saturation_mg_per_l: 1e9 }
+  quick = Reaction { mg_per_l_per_hour: each(1e-6, 1e9), half_saturation_mg_per_l: 1e-6 }
+  check_machine(
+    [each(1e-6, 1e9), 1e9],
+    [each(1e-6, 1e9), each(1e-6, 1e9)],
+    each(0.0, 1e9),
+    each([slow, quick], [quick, slow], [slow, slow]),
+  )
+}
