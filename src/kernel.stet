@@ -1,10 +1,12 @@
 // The vector code, which takes every lane through one day. Nearly all of the time is spent here.
 // Each lane has its own timetable, weather and water, and doesn't depend on what's in the others.
+part proofs/kernel
+
 import cpu/simd512
 import ./limits { Level, Outflow }
 import ./machine { Kinetics, Machine, Vessel, Weather }
 import ./plant { minutes_per_day }
-import ./scalar
+import ./scalar { Pair, Setting, Stock, after, are_sound, never_goes_negative, stepped }
 import ./timetable { Timetable }
 
 // A row is one AVX-512 vector, or two of AVX2's. Longer rows spill registers, and were slower.
@@ -53,13 +55,16 @@ data Totals {
 data Region { weather: Weather, lanes: u16 }
 
 // What the lanes are given during the day.
-data Orders {
+type Orders {
   regions: List<Region>,
   switches: [u32; minutes_per_day],  // Bit k flips lane k's air, and bit 16 + k its doubt.
   has_doubt: Bool = false,
 }
+  claim @has_doubt or every bits in @switches { bits < 65536 }
 
 fn Orders.flip(edit self, timetable: Timetable, bit: u32) {
+  proved require @has_doubt or bit < 65536
+
   for run in timetable.runs {
     @switches[run.start] ^= bit
     @switches[run.end() % minutes_per_day] ^= bit
@@ -95,7 +100,12 @@ pub fn Batch.is_empty(self) -> Bool { @used == 0 }
 pub fn Batch.is_full(self) -> Bool { @used == lane_count }
 
 pub fn Batch.load(edit self, timetable: Timetable, weather: Weather, tanks: [Contents]) -> Lane {
-  require not @is_full(), tanks.size == @water.size
+  require not @is_full(), tanks.size == @water.size, tanks.size == @carry.size
+
+  // The lane starts from these tanks, and no other lane's are touched.
+  claim result == old @used and @used == result + 1 and are_sound(@lane(result))
+  claim every i, tank in tanks { identical(@lane(result)[i], tank.stock()) }
+  claim every k in 0..lane_count { k == result or identical(@lane(k), (old self).lane(k)) }
 
   k: Lane = @used
   bit = u16(1) << k
@@ -108,6 +118,19 @@ pub fn Batch.load(edit self, timetable: Timetable, weather: Weather, tanks: [Con
   }
 
   for i, tank in tanks {
+    invariant every j in 0..tanks.size {
+      every other in 0..lane_count {
+        identical(
+          tank_of(@water[j], @carry[j], other),
+          if other == k and j < i {
+            tanks[j].stock()
+          } else {
+            tank_of((old @water)[j], (old @carry)[j], other)
+          },
+        )
+      }
+    }
+
     @water[i].ammonia[k] = tank.ammonia
     @water[i].nitrate[k] = tank.nitrate
     @carry[i].ammonia[k] = tank.ammonia_carry
@@ -121,9 +144,9 @@ pub fn Batch.load(edit self, timetable: Timetable, weather: Weather, tanks: [Con
 // and is within `most`'s. In the minutes that are in doubt, it loses both ammonia and nitrate and
 // gains no nitrate, so none of those timetables can have cleaner tanks.
 pub fn Batch.add_doubt(edit self, k: Lane, least: Timetable, most: Timetable) {
+  @orders.has_doubt = true
   @orders.flip(least, u32(1) << (lane_count + k))
   @orders.flip(most, u32(1) << (lane_count + k))
-  @orders.has_doubt = true
 }
 
 pub fn Batch.contents(self, k: Lane, tank: Size) -> Contents {
@@ -150,6 +173,14 @@ pub fn Batch.outflow(self, k: Lane) -> Outflow {
 
 // A few tanks can stay in registers, so each of those counts has its own copy of the code.
 pub fn Batch.run_day(edit self, machine: Machine) {
+  require 0 < machine.vessels.size
+    and @water.size == machine.vessels.size
+    and @carry.size == machine.vessels.size
+
+  // Each lane does just what scalar.stet says, so none of its tanks goes negative at any step.
+  claim @is_empty() or (@has_run(old self, machine) and (old self).stays_sound(machine))
+
+  proof days_are_safe(self, machine)
   if @is_empty() { return }
   if @orders.has_doubt { return run_any(machine, edit self) }
   match machine.vessels.size {
@@ -165,84 +196,210 @@ pub fn Batch.run_day(edit self, machine: Machine) {
   }
 }
 
-// Heun's method: guess each tank's change, and then correct it from where the guess leads.
 simd fn run_any(machine: Machine, edit batch: Batch) {
+  proved require batch.fits(machine)
+  claim batch.has_run(old batch, machine)
+
   simd512.enable()
-  edit water = batch.water[..]
-  edit carry = batch.carry[..]
-  var guess = List.filled(water.size, clean)
-  last = water.size - 1
-  batch.totals = batch.orders.follow(machine, now => {
-    before = copy water[last]
+  var tanks = AnyTanks {
+    water: replace(edit batch.water, []),
+    carry: replace(edit batch.carry, []),
+    guess: List.filled(machine.vessels.size, clean),
+  }
+
+  batch.totals = batch.orders.follow(machine, edit tanks)
+  (batch.water, batch.carry) = (tanks.water, tanks.carry)
+}
+
+simd fn run_few<n>(machine: Machine, edit batch: Batch) {
+  proved require batch.fits(machine) and n == machine.vessels.size and not batch.orders.has_doubt
+  claim batch.has_run(old batch, machine)
+
+  simd512.enable()
+  var tanks = FewTanks<n> {
+    water: [clean; n],
+    carry: [clean; n],
+    guess: [clean; n],
+    turnover: [0.0; n],
+    is_aerated: [false; n],
+  }
+
+  for i in 0..n {
+    (tanks.water[i], tanks.carry[i]) = (batch.water[i], batch.carry[i])
+    tanks.turnover[i] = machine.vessels[i].turnover
+    tanks.is_aerated[i] = machine.vessels[i].is_aerated
+  }
+
+  spec start = tanks
+  prove every k in 0..lane_count { identical(start.lane(k), (old batch).lane(k)) } by {
+    same_lanes(start.water[..], start.carry[..], batch.water, batch.carry, k)
+  }
+
+  batch.totals = batch.orders.follow(machine, edit tanks)
+  for i in 0..n {
+    (batch.water[i], batch.carry[i]) = (tanks.water[i], tanks.carry[i])
+  }
+
+  prove every k in 0..lane_count { identical(tanks.lane(k), batch.lane(k)) } by {
+    same_lanes(tanks.water[..], tanks.carry[..], batch.water, batch.carry, k)
+  }
+}
+
+// Every lane's tanks, while a day is being run.
+trait Tanks {
+  spec lane(self, k: Lane) -> [Stock]
+  spec fits(self, machine: Machine, has_doubt: Bool) -> Bool
+
+  // Moves the tanks on, and returns the outflow before and after.
+  step(edit self, machine: Machine, now: Conditions, has_doubt: ProofOnly<Bool>) -> (Water, Water)
+    proved require @fits(machine, has_doubt) and now.fits(machine) and (has_doubt or now.doubt == 0)
+    claim @fits(machine, has_doubt)
+    claim every k in 0..lane_count {
+      identical(@lane(k), stepped(machine, now.lane(k), (old self).lane(k)))
+    }
+}
+
+data AnyTanks { water: List<Water>, carry: List<Water>, guess: List<Water> }
+
+AnyTanks is Tanks {
+  spec fn lane(self, k: Lane) -> [Stock] { lane_of(@water, @carry, k) }
+
+  spec fn fits(self, machine: Machine, _has_doubt: Bool) -> Bool {
+    machine.vessels.size > 0 and machine.vessels.size == @water.size == @carry.size == @guess.size
+  }
+
+  // Heun's method: guess each tank's change, and then correct it from where the guess leads.
+  inline fn step(
+    edit self,
+    machine: Machine,
+    now: Conditions,
+    _has_doubt: ProofOnly<Bool>,
+  ) -> (Water, Water) {
+    spec start = Start { machine, now, water: @water, carry: @carry }
+    last = @water.size - 1
+    before = copy @water[last]
     var upstream = now.mix(before)
     for i, vessel in machine.vessels {
-      guess[i] = now.least_change(vessel, water[i], upstream)
-      upstream = water[i]
+      invariant start.has_guessed(@guess, upstream, i)
+
+      @guess[i] = now.least_change(vessel, @water[i], upstream, proof_only(machine))
+      upstream = @water[i]
     }
 
-    upstream = now.mix(before.plus(guess[last]))
+    upstream = now.mix(before.plus(@guess[last]))
     for i, vessel in machine.vessels {
-      ahead = water[i].plus(guess[i])
+      invariant start.has_corrected(@water, @carry, upstream, i)
+
+      ahead = @water[i].plus(@guess[i])
       advance(
-        edit water[i],
-        edit carry[i],
-        now.least_change(vessel, ahead, upstream).plus(guess[i]),
+        edit @water[i],
+        edit @carry[i],
+        now.least_change(vessel, ahead, upstream, proof_only(machine)).plus(@guess[i]),
       )
       upstream = ahead
     }
 
-    (before, water[last])
-  })
+    proof has_stepped(start, @water, @carry, upstream)
+    (before, @water[last])
+  }
 }
 
-// This is `run_any` on arrays, with no doubt. Sharing its step through slices would put them back
-// in memory.
-simd fn run_few<n>(machine: Machine, edit batch: Batch) {
-  simd512.enable()
-  var water = [clean; n], carry = [clean; n], guess = [clean; n]
-  var turnover = [F32(0); n], is_aerated = [false; n]
-  for i in 0..n {
-    (water[i], carry[i]) = (batch.water[i], batch.carry[i])
-    (turnover[i], is_aerated[i]) = (machine.vessels[i].turnover, machine.vessels[i].is_aerated)
+// This is AnyTanks on arrays, with no doubt. Sharing its step through slices would put them back in
+// memory.
+data FewTanks<n> {
+  water: [Water; n],
+  carry: [Water; n],
+  guess: [Water; n],
+  turnover: [F32; n],
+  is_aerated: [Bool; n],
+}
+
+FewTanks<n> is Tanks {
+  spec fn lane(self, k: Lane) -> [Stock] { lane_of(@water[..], @carry[..], k) }
+
+  spec fn fits(self, machine: Machine, has_doubt: Bool) -> Bool {
+    0 < n == machine.vessels.size and not has_doubt and every i, vessel in machine.vessels {
+      identical(vessel, Vessel { turnover: @turnover[i], is_aerated: @is_aerated[i] })
+    }
   }
 
-  batch.totals = batch.orders.follow(machine, now => {
-    before = water[n - 1]
+  inline fn step(
+    edit self,
+    machine: Machine,
+    now: Conditions,
+    _has_doubt: ProofOnly<Bool>,
+  ) -> (Water, Water) {
+    spec start = Start { machine, now, water: @water[..], carry: @carry[..] }
+    before = @water[n - 1]
     var upstream = now.mix(before)
     for i in 0..n {
-      vessel = Vessel { turnover: turnover[i], is_aerated: is_aerated[i] }
-      guess[i] = now.change(vessel, water[i], upstream)
-      upstream = water[i]
+      invariant start.has_guessed(@guess[..], upstream, i)
+
+      vessel = Vessel { turnover: @turnover[i], is_aerated: @is_aerated[i] }
+      @guess[i] = now.change(vessel, @water[i], upstream, proof_only(machine))
+      upstream = @water[i]
     }
 
-    upstream = now.mix(before.plus(guess[n - 1]))
+    upstream = now.mix(before.plus(@guess[n - 1]))
     for i in 0..n {
-      vessel = Vessel { turnover: turnover[i], is_aerated: is_aerated[i] }
-      ahead = water[i].plus(guess[i])
-      advance(edit water[i], edit carry[i], now.change(vessel, ahead, upstream).plus(guess[i]))
+      invariant start.has_corrected(@water[..], @carry[..], upstream, i)
+
+      vessel = Vessel { turnover: @turnover[i], is_aerated: @is_aerated[i] }
+      ahead = @water[i].plus(@guess[i])
+      advance(
+        edit @water[i],
+        edit @carry[i],
+        now.change(vessel, ahead, upstream, proof_only(machine)).plus(@guess[i]),
+      )
       upstream = ahead
     }
 
-    (before, water[n - 1])
-  })
-
-  for i in 0..n { (batch.water[i], batch.carry[i]) = (water[i], carry[i]) }
+    proof has_stepped(start, @water[..], @carry[..], upstream)
+    (before, @water[n - 1])
+  }
 }
 
-// `step` moves the tanks on, and returns the outflow before and after. Each minute's outflow is
-// added up by itself, in parts if it's long, so that the sum stays accurate. Minutes and
-// steps share one loop, since a loop for each moved many rows in and out of registers.
-inline fn Orders.follow(self, machine: Machine, step: fn(Conditions) -> (Water, Water)) -> Totals {
+// Each minute's outflow is added up by itself, in parts if it's long, so that the sum stays
+// accurate. Minutes and steps share one loop, since a loop for each moved many rows in and out of
+// registers.
+inline fn Orders.follow<T: Tanks>(self, machine: Machine, edit tanks: T) -> Totals {
+  proved require tanks.fits(machine, @has_doubt)
+  claim tanks.fits(machine, @has_doubt)
+  claim every k in 0..lane_count {
+    identical(tanks.lane(k), after(machine, @day(machine, k), (old tanks).lane(k), 1440, 0))
+  }
+
   var totals = Totals {}, bits: u32 = 0
+  length = minutes_per_day / machine.periods
   for period in 0..machine.periods {
+    invariant tanks.fits(machine, @has_doubt) and bits == flips(@switches[..], period * length)
+    invariant every k in 0..lane_count {
+      identical(
+        tanks.lane(k),
+        after(machine, @day(machine, k), (old tanks).lane(k), period * length, 0),
+      )
+    }
+
     inlet = @inlet(machine, period)
-    switches = @switches.chunk(period, minutes_per_day / machine.periods)
+    switches = @switches.chunk(period, length)
     var minute = 0, steps = 0, sum = clean
     bits ^= switches[0]
     loop {
-      (before, after) = step(Conditions(machine, inlet, bits))
-      sum = sum.plus(before.plus(after))
-      totals.note_peaks(after)
+      invariant 0 <= minute < length and 0 <= steps < machine.steps_per_minute
+      invariant tanks.fits(machine, @has_doubt)
+        and bits == flips(@switches[..], period * length + minute + 1)
+      invariant every k in 0..lane_count {
+        identical(
+          tanks.lane(k),
+          after(machine, @day(machine, k), (old tanks).lane(k), period * length + minute, steps),
+        )
+      }
+
+      now = Conditions(machine, inlet, bits)
+      proof is_on_schedule(self, machine, now, period, minute)
+      (before, latest) = tanks.step(machine, now, proof_only(@has_doubt))
+      sum = sum.plus(before.plus(latest))
+      totals.note_peaks(latest)
       steps += 1
       if steps == machine.steps_per_minute {
         totals.mean = sum.times_plus(inlet.weight, totals.mean)
@@ -264,8 +421,19 @@ data Inlet { flow: Row, recycled: Row, feed: Water, weight: Row }
 
 // A lane that isn't loaded has no flow.
 inline fn Orders.inlet(self, machine: Machine, period: Size) -> Inlet {
+  claim every k in 0..lane_count {
+    identical(result.lane(k), intake_of(@regions, machine, period, k))
+  }
+
   var flow = zeros, recycled = zeros, ammonia = zeros, nitrate = zeros, weight = zeros
-  for region in @regions {
+  for i, region in @regions {
+    invariant every k in 0..lane_count {
+      identical(
+        Inlet { flow, recycled, feed: Water { ammonia, nitrate }, weight }.lane(k),
+        intake_of(@regions[..i], machine, period, k),
+      )
+    }
+
     intake = machine.intakes[region.weather][period]
     flow = choose(region.lanes, splat(intake.flow), flow)
     recycled = choose(region.lanes, splat(intake.recycled), recycled)
@@ -292,6 +460,9 @@ data Conditions {
 }
 
 inline fn Conditions.new(machine: Machine, inlet: Inlet, bits: u32) -> Conditions {
+  claim result.fits(machine) and identical(result.inlet, inlet)
+  claim result.air == bits % 65536 and result.doubt == bits / 65536
+
   (air, doubt) = (u16.wrap(bits), u16(bits >> lane_count))
   Kinetics { rate: air_rate, half_saturation: air_half } = machine.nitrification
   Kinetics { rate: rest_rate, half_saturation: rest_half } = machine.denitrification
@@ -311,11 +482,33 @@ inline fn Conditions.new(machine: Machine, inlet: Inlet, bits: u32) -> Condition
 }
 
 inline fn Conditions.mix(self, last: Water) -> Water {
+  claim every k in 0..lane_count { identical(result.lane(k), @lane(k).mix(last.lane(k))) }
+
   last.times_plus(@inlet.recycled, @inlet.feed)
 }
 
 // Returns how one Euler step changes a tank. The division is slowest, so it's started first.
-inline fn Conditions.change(self, vessel: Vessel, water: Water, upstream: Water) -> Water {
+inline fn Conditions.change(
+  self,
+  vessel: Vessel,
+  water: Water,
+  upstream: Water,
+  machine: ProofOnly<Machine>,
+) -> Water {
+  proved require @fits(machine)
+  claim every k in 0..lane_count {
+    identical(
+      result.lane(k),
+      scalar.change(
+        machine,
+        Setting { ..@lane(k), has_doubt: false },
+        vessel,
+        water.lane(k),
+        upstream.lane(k),
+      ),
+    )
+  }
+
   var food = water.nitrate, half = @rest_half_saturation
   if vessel.is_aerated {
     (food, half) = (choose(@air, water.ammonia, water.nitrate), @half_saturation)
@@ -335,11 +528,25 @@ inline fn Conditions.change(self, vessel: Vessel, water: Water, upstream: Water)
 }
 
 // The same, with the ammonia that air would have taken from the lanes that are in doubt.
-inline fn Conditions.least_change(self, vessel: Vessel, water: Water, upstream: Water) -> Water {
-  var Water { ammonia, nitrate } = @change(vessel, water, upstream)
+inline fn Conditions.least_change(
+  self,
+  vessel: Vessel,
+  water: Water,
+  upstream: Water,
+  machine: ProofOnly<Machine>,
+) -> Water {
+  proved require @fits(machine)
+  claim every k in 0..lane_count {
+    identical(
+      result.lane(k),
+      scalar.change(machine, @lane(k), vessel, water.lane(k), upstream.lane(k)),
+    )
+  }
+
+  var Water { ammonia, nitrate } = @change(vessel, water, upstream, machine)
   if @doubt != 0 and vessel.is_aerated {
     speed = saturation(water.ammonia, splat(@nitrification.half_saturation))
-    ammonia = times_plus(speed, choose(@doubt, splat(-@nitrification.rate), zeros), ammonia)
+    ammonia = choose(@doubt, times_plus(speed, splat(-@nitrification.rate), ammonia), ammonia)
   }
 
   Water { ammonia, nitrate }
@@ -349,6 +556,13 @@ inline fn saturation(food: Row, half: Row) -> Row { zip(food, half, (x, y) => x 
 
 // Adds the average of the step's two changes, by Kahan's compensated sum.
 inline fn advance(edit water: Water, edit carry: Water, both_guesses: Water) {
+  claim every k in 0..lane_count {
+    identical(
+      tank_of(water, carry, k),
+      tank_of(old water, old carry, k).advanced(both_guesses.lane(k)),
+    )
+  }
+
   change = both_guesses.times_plus(splat(0.5), carry)
   next = water.plus(change)
   carry = change.minus(next.minus(water))
@@ -367,7 +581,12 @@ inline fn Totals.add_extra(edit self, sum: Water, weight: Row) {
   }
 }
 
-inline fn Water.plus(self, other: Water) -> Water { @zip(other, (x, y) => x + y) }
+inline fn Water.plus(self, other: Water) -> Water {
+  claim every k in 0..lane_count { identical(result.lane(k), @lane(k).plus(other.lane(k))) }
+
+  @zip(other, (x, y) => x + y)
+}
+
 inline fn Water.minus(self, other: Water) -> Water { @zip(other, (x, y) => x - y) }
 
 inline fn Water.times_plus(self, factor: Row, other: Water) -> Water {
@@ -385,6 +604,8 @@ inline fn splat(x: F32) -> Row { [x; lane_count] }
 inline fn scaled(row: Row, factor: F32) -> Row { zip(row, splat(factor), (x, y) => x * y) }
 
 inline fn times_plus(a: Row, b: Row, c: Row) -> Row {
+  claim every k in 0..lane_count { identical(result[k], a[k].mul_add(b[k], c[k])) }
+
   var out = zeros
   for k in 0..lane_count { out[k] = a[k].mul_add(b[k], c[k]) }
   out
@@ -392,6 +613,10 @@ inline fn times_plus(a: Row, b: Row, c: Row) -> Row {
 
 // Takes `a` in the lanes whose bits are set, and `b` in the others.
 inline fn choose(lanes: u16, a: Row, b: Row) -> Row {
+  claim every k in 0..lane_count {
+    identical(result[k], if has_bit(lanes, k) { a[k] } else { b[k] })
+  }
+
   var out = zeros
   for k in 0..lane_count {
     out[k] = if (lanes & (u16(1) << k)) != 0 { a[k] } else { b[k] }
@@ -401,6 +626,8 @@ inline fn choose(lanes: u16, a: Row, b: Row) -> Row {
 }
 
 inline fn zip(a: Row, b: Row, f: fn(F32, F32) -> F32) -> Row {
+  claim every k in 0..lane_count { identical(result[k], f(a[k], b[k])) }
+
   var out = zeros
   for k in 0..lane_count { out[k] = f(a[k], b[k]) }
   out

@@ -13,7 +13,7 @@ pub data Intake { flow: F32, recycled: F32, ammonia_feed: F32, nitrate_feed: F32
   where 0.0 <= recycled <= 1.0 and 0.0 <= ammonia_feed <= 1e10 and 0.0 <= nitrate_feed <= 1e10
 
 // `turnover` is the share of the tank that one step replaces, for each m3 an hour of flow.
-pub data Vessel { turnover: F32, is_aerated: Bool }
+pub data Vessel { turnover: F32, is_aerated: Bool } where 0.0 <= turnover <= 1e6
 
 // A reaction's full rate here is for one step, which can't use up more than a fifth of a level.
 pub data Kinetics { rate: F32, half_saturation: F32 }

@@ -1,5 +1,5 @@
 // What one lane does to its tanks in a day, a number at a time and with every rounding. This is
-// only for proofs: it's shown here that no level goes negative, whatever the lane is given.
+// only for proofs: kernel.stet is proved to match it, and it's proved never to go negative.
 part proofs/scalar
 
 import ./machine { Kinetics, Machine, Vessel }
@@ -7,7 +7,7 @@ import ./machine { Kinetics, Machine, Vessel }
 pub spec data Pair { ammonia: F32, nitrate: F32 }
 
 // A carry is what rounding has dropped from a level so far.
-pub spec data Tank { level: Pair, carry: Pair }
+pub spec data Stock { level: Pair, carry: Pair }
 
 // What the lane is given during one minute.
 pub spec data Setting { flow: F32, recycled: F32, feed: Pair, has_air: Bool, has_doubt: Bool }
@@ -64,33 +64,33 @@ spec fn added(level: F32, carry: F32, both_guesses: F32) -> (F32, F32) {
   (level + amount, amount - ((level + amount) - level))
 }
 
-pub spec fn Tank.advanced(self, both_guesses: Pair) -> Tank {
+pub spec fn Stock.advanced(self, both_guesses: Pair) -> Stock {
   opaque
 
   ammonia = added(@level.ammonia, @carry.ammonia, both_guesses.ammonia)
   nitrate = added(@level.nitrate, @carry.nitrate, both_guesses.nitrate)
-  Tank {
+  Stock {
     level: Pair { ammonia: ammonia.0, nitrate: nitrate.0 },
     carry: Pair { ammonia: ammonia.1, nitrate: nitrate.1 },
   }
 }
 
 // Heun's method: guess each tank's change, and then correct it from where the guesses lead.
-pub spec fn guess(machine: Machine, now: Setting, tanks: [Tank], i: Int) -> Pair {
+pub spec fn guess(machine: Machine, now: Setting, tanks: [Stock], i: Int) -> Pair {
   require 0 <= i < tanks.size, tanks.size == machine.vessels.size
 
   upstream = if i == 0 { now.mix(tanks[tanks.size - 1].level) } else { tanks[i - 1].level }
   change(machine, now, machine.vessels[i], tanks[i].level, upstream)
 }
 
-pub spec fn ahead(machine: Machine, now: Setting, tanks: [Tank], i: Int) -> Pair {
+pub spec fn ahead(machine: Machine, now: Setting, tanks: [Stock], i: Int) -> Pair {
   require 0 <= i < tanks.size, tanks.size == machine.vessels.size
 
   tanks[i].level.plus(guess(machine, now, tanks, i))
 }
 
 // Returns what flows into a tank, where the guesses lead.
-pub spec fn feed_ahead(machine: Machine, now: Setting, tanks: [Tank], i: Int) -> Pair {
+pub spec fn feed_ahead(machine: Machine, now: Setting, tanks: [Stock], i: Int) -> Pair {
   require 0 <= i <= tanks.size, 0 < tanks.size, tanks.size == machine.vessels.size
 
   if i == 0 {
@@ -100,7 +100,7 @@ pub spec fn feed_ahead(machine: Machine, now: Setting, tanks: [Tank], i: Int) ->
   }
 }
 
-pub spec fn corrected(machine: Machine, now: Setting, tanks: [Tank], i: Int) -> Tank {
+pub spec fn corrected(machine: Machine, now: Setting, tanks: [Stock], i: Int) -> Stock {
   require 0 <= i < tanks.size, tanks.size == machine.vessels.size
 
   own = ahead(machine, now, tanks, i)
@@ -108,7 +108,7 @@ pub spec fn corrected(machine: Machine, now: Setting, tanks: [Tank], i: Int) -> 
   tanks[i].advanced(second.plus(guess(machine, now, tanks, i)))
 }
 
-pub spec fn stepped(machine: Machine, now: Setting, tanks: [Tank]) -> [Tank] {
+pub spec fn stepped(machine: Machine, now: Setting, tanks: [Stock]) -> [Stock] {
   opaque
 
   claim result.size == tanks.size
@@ -124,10 +124,10 @@ pub spec fn stepped(machine: Machine, now: Setting, tanks: [Tank]) -> [Tank] {
 pub spec fn after(
   machine: Machine,
   day: [Setting],
-  tanks: [Tank],
+  tanks: [Stock],
   minutes: Int,
   steps: Int,
-) -> [Tank] {
+) -> [Stock] {
   claim result.size == tanks.size
   decreases (max(minutes, 0), max(steps, 0))
 
@@ -145,7 +145,7 @@ spec fn is_sound(level: F32, carry: F32) -> Bool {
   level >= 0.0 and F64(carry).abs() <= 1e-5 * F64(level)
 }
 
-pub spec fn are_sound(tanks: [Tank]) -> Bool {
+pub spec fn are_sound(tanks: [Stock]) -> Bool {
   every tank in tanks {
     is_sound(tank.level.ammonia, tank.carry.ammonia)
       and is_sound(tank.level.nitrate, tank.carry.nitrate)
@@ -153,7 +153,7 @@ pub spec fn are_sound(tanks: [Tank]) -> Bool {
 }
 
 // No inflow has over 2e9 mg/L, but the proof doesn't show that the tanks stay below their inflow.
-spec fn are_far_from_overflow(tanks: [Tank]) -> Bool {
+spec fn are_far_from_overflow(tanks: [Stock]) -> Bool {
   every tank in tanks { tank.level.ammonia <= 1e20 and tank.level.nitrate <= 1e20 }
 }
 
@@ -165,7 +165,7 @@ pub spec fn Setting.is_gentle(self, machine: Machine) -> Bool {
     and every vessel in machine.vessels { 0.0 <= @flow * vessel.turnover <= 0.2 }
 }
 
-spec fn stays_finite(machine: Machine, day: [Setting], tanks: [Tank]) -> Bool {
+spec fn stays_finite(machine: Machine, day: [Setting], tanks: [Stock]) -> Bool {
   every minutes in 0..day.size + 1 {
     every steps in 0..machine.steps_per_minute + 1 {
       are_far_from_overflow(after(machine, day, tanks, minutes, steps))
@@ -174,7 +174,7 @@ spec fn stays_finite(machine: Machine, day: [Setting], tanks: [Tank]) -> Bool {
 }
 
 // No tank is negative after any step of the day, unless one has come near to overflowing.
-pub spec fn never_goes_negative(machine: Machine, day: [Setting], tanks: [Tank]) -> Bool {
+pub spec fn never_goes_negative(machine: Machine, day: [Setting], tanks: [Stock]) -> Bool {
   opaque
 
   if stays_finite(machine, day, tanks) {
@@ -186,7 +186,7 @@ pub spec fn never_goes_negative(machine: Machine, day: [Setting], tanks: [Tank])
   }
 }
 
-pub proof fn gentle_days_are_safe(machine: Machine, day: [Setting], tanks: [Tank]) {
+pub proof fn gentle_days_are_safe(machine: Machine, day: [Setting], tanks: [Stock]) {
   require are_sound(tanks), every now in day { now.is_gentle(machine) }
 
   claim never_goes_negative(machine, day, tanks)

@@ -144,14 +144,14 @@ proof fn carries_stay_small(level: F32, amount: F32) {
   prove F64(next - level - amount).abs() <= 1e-6 * F64(next) by { cases amount >= 0.0 }
 }
 
-spec fn can_step(machine: Machine, now: Setting, tanks: [Tank]) -> Bool {
+spec fn can_step(machine: Machine, now: Setting, tanks: [Stock]) -> Bool {
   tanks.size == machine.vessels.size
     and now.is_gentle(machine)
     and are_sound(tanks)
     and are_far_from_overflow(tanks)
 }
 
-proof fn guesses_are_safe(machine: Machine, now: Setting, tanks: [Tank], i: Int) {
+proof fn guesses_are_safe(machine: Machine, now: Setting, tanks: [Stock], i: Int) {
   require can_step(machine, now, tanks), 0 <= i < tanks.size
 
   claim ahead(machine, now, tanks, i).is_up_to(1e21)
@@ -165,7 +165,7 @@ proof fn guesses_are_safe(machine: Machine, now: Setting, tanks: [Tank], i: Int)
   guessing_is_safe(tanks[i].level.nitrate, guess(machine, now, tanks, i).nitrate, upstream.nitrate)
 }
 
-proof fn corrections_are_safe(machine: Machine, now: Setting, tanks: [Tank], i: Int) {
+proof fn corrections_are_safe(machine: Machine, now: Setting, tanks: [Stock], i: Int) {
   require can_step(machine, now, tanks), 0 <= i < tanks.size
 
   claim are_sound([corrected(machine, now, tanks, i)])
@@ -186,7 +186,7 @@ proof fn corrections_are_safe(machine: Machine, now: Setting, tanks: [Tank], i: 
   adding_is_sound(tanks[i].level.nitrate, tanks[i].carry.nitrate, first.nitrate, second.nitrate)
 }
 
-proof fn steps_are_safe(machine: Machine, now: Setting, tanks: [Tank]) {
+proof fn steps_are_safe(machine: Machine, now: Setting, tanks: [Stock]) {
   require now.is_gentle(machine), are_sound(tanks), are_far_from_overflow(tanks)
 
   claim are_sound(stepped(machine, now, tanks))
@@ -198,7 +198,7 @@ proof fn steps_are_safe(machine: Machine, now: Setting, tanks: [Tank]) {
   }
 }
 
-proof fn stays_sound(machine: Machine, day: [Setting], tanks: [Tank], minutes: Int, steps: Int) {
+proof fn stays_sound(machine: Machine, day: [Setting], tanks: [Stock], minutes: Int, steps: Int) {
   require are_sound(tanks),
     stays_finite(machine, day, tanks),
     every now in day { now.is_gentle(machine) }
