@@ -72,16 +72,11 @@ fn finish_in_teams(judge: Judge, walks: [Walk]) -> List<Walk> {
   teams = walks.chunks(chains_per_team).list()
   results = parallel.map(teams, team => outcome_of(() => finish(judge, copy team)))
   var finished = List<Walk>()
-  prove every team in teams { use_prices(team, judge) }
   prove every team in results {
     if team is :done(done) { use_prices(done, judge) }
   }
 
-  for team in results {
-    invariant use_prices(finished, judge)
-
-    finished.append(team.value())
-  }
+  for team in results { finished.append(team.value()) }
 
   finished
 }

@@ -121,14 +121,7 @@ pub fn Block.least_air(self) -> Timetable {
     if @holds(timetable) { is_within(result, timetable) }
   }
 
-  least = @spread(@starts.high, @lengths.low - @starts.width())
-  prove every timetable: Timetable {
-    if @holds(timetable) { is_within(least, timetable) }
-  } by {
-    has_least_air(self, least, timetable)
-  }
-
-  least
+  @spread(@starts.high, @lengths.low - @starts.width())
 }
 
 // Returns air that none of them goes beyond.

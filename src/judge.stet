@@ -3,7 +3,7 @@ import ./bounds { Bounds }
 import ./lanes { Simulator }
 import ./limits { Limit }
 import ./plant { Blower, Plant, Prices }
-import ./timetable { Cost, Tariff, Timetable, is_orderly, minimums_keep_order, true_cost }
+import ./timetable { Cost, Tariff, Timetable, is_orderly, true_cost }
 
 // How far a timetable is over the limits, as `limits.excess` measures it.
 pub type Excess = F64 where it >= 0.0
@@ -111,9 +111,7 @@ pub fn Judge.try_batch(self, timetables: [Timetable]) -> List<Trial> {
     }
   }
 
-  prove every timetable in timetables { is_orderly(timetable) } by {
-    minimums_keep_order(timetable, @blower)
-  }
+  prove every timetable in timetables { is_orderly(timetable) }
 
   outflows = @simulator.run(timetables)
   List.filled_by(timetables.size, k => Trial {

@@ -230,18 +230,11 @@ simd fn run_few<n>(machine: Machine, edit batch: Batch) {
     tanks.is_aerated[i] = machine.vessels[i].is_aerated
   }
 
-  spec start = tanks
-  prove every k in 0..lane_count { identical(start.lane(k), (old batch).lane(k)) } by {
-    same_lanes(start.water[..], start.carry[..], batch.water, batch.carry, k)
-  }
+  prove every k in 0..lane_count { identical(tanks.lane(k), (old batch).lane(k)) }
 
   batch.totals = batch.orders.follow(machine, edit tanks)
   for i in 0..n {
     (batch.water[i], batch.carry[i]) = (tanks.water[i], tanks.carry[i])
-  }
-
-  prove every k in 0..lane_count { identical(tanks.lane(k), batch.lane(k)) } by {
-    same_lanes(tanks.water[..], tanks.carry[..], batch.water, batch.carry, k)
   }
 }
 

@@ -9,7 +9,7 @@ import ./limits { Limit, Outflow }
 import ./machine { dry }
 import ./screen { Screen }
 import ./threats { Threat }
-import ./timetable { Timetable, is_orderly, is_within, minimums_keep_order, true_cost }
+import ./timetable { Timetable, is_orderly, is_within, true_cost }
 
 // `rise` is how far the tanks rose on the full run's latest dry day.
 type Stage = waiting | screening(Screen) | screened | running(FullRun, rise: Gap) | known
@@ -30,7 +30,6 @@ pub fn Probe.new(judge: Judge, take timetable: Timetable) -> Probe {
   claim result.trial.timetable == timetable and result.trial.is_priced(judge.tariff.prices)
   claim result.trial.passes()
 
-  proof minimums_keep_order(timetable, judge.blower)
   Probe { trial: Trial { cost: judge.tariff.cost(timetable), timetable, excess: 0.0 } }
 }
 

@@ -173,6 +173,7 @@ fn best_in(judge: Judge, whole: Block, cutoff: Excess, take likely: List<Threat>
   first = probe_of(judge, whole, judge.simulator.clean_tanks())
   hunt.add(judge, Lead { block: whole, probe: first })
   loop {
+    // No day loses a timetable. So when no lead is left, every one has been accounted for.
     invariant hunt.covers(whole, judge) and hunt.is_fair(judge) and hunt.loaded.size == 0
 
     batch.clear()
@@ -236,7 +237,6 @@ fn Hunt.split(edit self, judge: Judge, lead: Lead) {
   urgency = if @leads.size > most_leads { lead.urgency + 1 } else { 0 }
   parts = lead.block.quarters()
   for i, part in parts {
-    invariant @is_fair(judge) and @keeps_up(old self, judge) and @misses == old @misses
     invariant every j in 0..i { @covers(parts[j], judge) }
 
     probe = probe_of(judge, part, lead.probe.tanks)

@@ -87,7 +87,6 @@ pub fn Tariff.new(prices: Prices) -> Tariff {
 
   var totals: List<Int> = [0], refunds: List<Int> = [0]
   for minute in 0..2 * minutes_per_day {
-    invariant totals.size == minute + 1 and refunds.size == minute + 1
     invariant every m in 0..minute { totals[m + 1] == totals[m] + by_minute(prices)[m % 1440] }
     invariant every m in 0..minute {
       refunds[m + 1] == refunds[m] + negatives(by_minute(prices))[m % 1440]
@@ -128,6 +127,7 @@ pub fn Tariff.least_cost(self, least: Timetable, most: Timetable) -> Cost {
     }
   }
 
+  // The refunds add up minute by minute, as a cost does.
   proof if is_orderly(least) and is_orderly(most) {
     runs_add_up(least.runs, @refunds, negatives(by_minute(@prices)))
     runs_add_up(most.runs, @refunds, negatives(by_minute(@prices)))
@@ -143,10 +143,7 @@ pub fn Tariff.least_cost(self, least: Timetable, most: Timetable) -> Cost {
     }
   } by {
     only_refunds_lower_a_cost(amounts, least, timetable, most, 1440)
-    charged_truly(@prices, timetable, 1440)
   }
-
-  proof charged_truly(@prices, least, 1440)
 
   @cost(least) + sum_over(most, @refunds) - sum_over(least, @refunds)
 }

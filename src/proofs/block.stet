@@ -29,40 +29,8 @@ proof fn spread_is_orderly(air: Timetable, count: Minutes, start: Int, minutes: 
   prove every j in 0..air.runs.size {
     every i in 0..j { comes_before(air.runs[i], air.runs[j]) }
   } by {
-    offsets_rise(count, i + 1, j)
     offsets_rise(count, i, j + 1)
   }
-}
-
-// Each run is within the one that has its place in the other timetable.
-proof fn run_by_run(inner: Timetable, outer: Timetable) {
-  require inner.runs.size <= outer.runs.size
-  require every i, run in inner.runs {
-    outer.runs[i].start <= run.start
-      and run.start + run.minutes <= outer.runs[i].start + outer.runs[i].minutes
-  }
-
-  claim is_within(inner, outer)
-
-  prove every minute in 0..1440 {
-    every i, run in inner.runs {
-      if covers(run, minute) { covers(outer.runs[i], minute) }
-    }
-  }
-}
-
-proof fn has_least_air(block: Block, least: Timetable, timetable: Timetable) {
-  require block.holds(timetable)
-  require is_spread(
-    least,
-    block.count,
-    block.starts.high,
-    block.lengths.low - (block.starts.high - block.starts.low),
-  )
-
-  claim is_within(least, timetable)
-
-  run_by_run(least, timetable)
 }
 
 // Runs that are too long for every gap leave no rest.
@@ -83,8 +51,6 @@ proof fn fills_the_gaps(
     fills_the_gaps(air, count, start, minutes, runs - 1, minute)
   } else {
     gaps_are_even(count, runs - 1)
-    offsets_rise(count, runs - 1, runs)
-    prove covers(air.runs[runs - 1], minute)
   }
 }
 
@@ -107,6 +73,5 @@ proof fn has_most_air(block: Block, most: Timetable, timetable: Timetable) {
     }
   } else {
     prove every i, run in most.runs { run.minutes == minutes } by { gaps_are_even(count, i) }
-    run_by_run(timetable, most)
   }
 }

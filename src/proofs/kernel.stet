@@ -25,21 +25,6 @@ spec fn lane_of(water: [Water], carry: [Water], k: Lane) -> [Stock] {
   range_list(0, min(water.size, carry.size)).map(i => tank_of(water[i], carry[i], k))
 }
 
-proof fn same_lanes(
-  water: [Water],
-  carry: [Water],
-  other_water: [Water],
-  other_carry: [Water],
-  k: Lane,
-) {
-  require water.size == carry.size == other_water.size == other_carry.size
-  require every i in 0..water.size {
-    identical(water[i], other_water[i]) and identical(carry[i], other_carry[i])
-  }
-
-  claim identical(lane_of(water, carry, k), lane_of(other_water, other_carry, k))
-}
-
 spec fn Batch.lane(self, k: Lane) -> [Stock] { lane_of(@water, @carry, k) }
 
 spec fn Batch.fits(self, machine: Machine) -> Bool {
@@ -204,7 +189,6 @@ proof fn is_on_schedule(
   }
 
   time = period * (1440 / machine.periods) + minute
-  prove time / (1440 / machine.periods) == period
   if not orders.has_doubt { flips_stay_low(orders.switches[..], time + 1) }
 }
 

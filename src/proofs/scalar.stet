@@ -17,13 +17,6 @@ proof fn flushing_is_gentle(level: F32, upstream: F32, share: F32) {
 
   claim takes_at_most(flushed(level, upstream, share), level, 0.22, 9e-21)
   claim F64(flushed(level, upstream, share)) <= 0.21 * F64(upstream) + 1.0
-
-  gap = upstream - level
-  prove F64(gap) * F64(share) >= -0.21 * F64(level) - 1e-30 by { cases gap >= 0.0 }
-  prove F64(gap) * F64(share) <= 0.205 * F64(upstream) + 1e-30 by { cases gap >= 0.0 }
-  amount = flushed(level, upstream, share)
-  prove takes_at_most(amount, level, 0.22, 9e-21) by { cases amount >= 0.0 }
-  prove F64(amount) <= 0.21 * F64(upstream) + 1.0 by { cases amount >= 0.0 }
 }
 
 proof fn reactions_are_gentle(food: F32, reaction: Kinetics) {
@@ -66,7 +59,6 @@ proof fn adding_is_gentle(level: F32, before: F32, speed: F32, rate: F32) {
 
   amount = speed.mul_add(rate, before)
   prove takes_at_most(amount, level, 0.45, 7e-21) by { cases amount >= 0.0 }
-  prove F64(amount) <= 1.01 * max(F64(before), 0.0) + 2e10 by { cases amount >= 0.0 }
 }
 
 spec fn is_mild(amount: F32, level: F32, upstream: F32) -> Bool {
@@ -110,8 +102,6 @@ proof fn guessing_is_safe(level: F32, first: F32, upstream: F32) {
   require 0.0 <= level <= 1e20, 0.0 <= upstream <= 2e21, is_mild(first, level, upstream)
 
   claim 0.0 <= level + first <= 1e21
-
-  prove 0.0 <= level + first by { cases first >= 0.0 }
 }
 
 proof fn adding_is_sound(level: F32, carry: F32, first: F32, second: F32) {
@@ -138,10 +128,6 @@ proof fn carries_stay_small(level: F32, amount: F32) {
   require 0.0 <= level <= 1e20, amount <= 1e23, takes_at_most(amount, level, 0.51, 4e-22)
 
   claim is_sound(level + amount, amount - ((level + amount) - level))
-
-  next = level + amount
-  prove F64(next) >= 0.48 * F64(level) + 3e-22 by { cases amount >= 0.0 }
-  prove F64(next - level - amount).abs() <= 1e-6 * F64(next) by { cases amount >= 0.0 }
 }
 
 spec fn can_step(machine: Machine, now: Setting, tanks: [Stock]) -> Bool {

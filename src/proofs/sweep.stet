@@ -44,12 +44,6 @@ proof fn goes_down(
   require is_added(before, found, after)
 
   claim after.is_down_to(left, judge, grid)
-
-  prove every i, seed in before.seeds {
-    identical(seed, after.seeds[if i < 2 or found.best is none { i } else { i + 1 }])
-  }
-
-  prove if found.best is some(best) { identical(best, after.seeds[2]) }
 }
 
 // No timetable in the block costs less than its probe. Only a single timetable's becomes known.

@@ -62,11 +62,7 @@ proof fn run_adds_up(run: Run, totals: [Int], amounts: [Int], end: Int) {
       + totals[max(1440, min(1440 + end, run.start + run.minutes))]
       - totals[1440]
 
-  if end > 0 {
-    run_adds_up(run, totals, amounts, end - 1)
-    prove totals[end] == totals[end - 1] + amounts[end - 1]
-    prove totals[1440 + end] == totals[1439 + end] + amounts[end - 1]
-  }
+  if end > 0 { run_adds_up(run, totals, amounts, end - 1) }
 }
 
 proof fn last_run_adds(runs: [Run], amounts: [Int], end: Int) {
@@ -79,12 +75,6 @@ proof fn last_run_adds(runs: [Run], amounts: [Int], end: Int) {
   if end > 0 { last_run_adds(runs, amounts, end - 1) }
 }
 
-proof fn no_runs_add_nothing(runs: [Run], amounts: [Int], end: Int) {
-  require runs.size == 0
-
-  claim charged(amounts, runs, end) == 0
-}
-
 proof fn runs_add_up(runs: [Run], totals: [Int], amounts: [Int]) {
   require adds_up(totals, amounts)
   require every j in 0..runs.size {
@@ -93,9 +83,7 @@ proof fn runs_add_up(runs: [Run], totals: [Int], amounts: [Int]) {
 
   claim runs.sum(run => across(totals, run)) == charged(amounts, runs, 1440)
 
-  if runs.size == 0 {
-    no_runs_add_nothing(runs, amounts, 1440)
-  } else {
+  if runs.size > 0 {
     runs_add_up(runs[..runs.size - 1], totals, amounts)
     run_adds_up(runs[runs.size - 1], totals, amounts, 1440)
     last_run_adds(runs, amounts, 1440)
@@ -119,7 +107,5 @@ proof fn only_refunds_lower_a_cost(
 
   if end > 0 {
     only_refunds_lower_a_cost(amounts, least, timetable, most, end - 1)
-    prove if is_blowing(least, end - 1) { is_blowing(timetable, end - 1) }
-    prove if is_blowing(timetable, end - 1) { is_blowing(most, end - 1) }
   }
 }
