@@ -34,5 +34,7 @@
   ruled out without a full run.
 - The command only stops for tanks that never settle if that happens in a full run. A timetable
   that's ruled out sooner isn't checked for it.
+- A plant that's beyond 32-bit floats gets exit code 4 and no timetable. A recycle of 100,000 times
+  the inflow can do that, and so can tanks that hold years of it.
 - A plant that needs over 20 steps a minute, or holds over 20 days of inflow, gets a warning on
   standard error that the search will be slow. It's still simulated, however long that takes.
