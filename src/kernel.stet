@@ -216,18 +216,11 @@ simd fn run_few<n>(machine: Machine, edit batch: Batch) {
   claim batch.has_run(old batch, machine)
 
   simd512.enable()
-  var tanks = FewTanks<n> {
-    water: [clean; n],
-    carry: [clean; n],
-    guess: [clean; n],
-    turnover: [0.0; n],
-    is_aerated: [false; n],
-  }
+  var tanks = FewTanks<n> { water: [clean; n], carry: [clean; n], vessels: [machine.vessels[0]; n] }
 
   for i in 0..n {
     (tanks.water[i], tanks.carry[i]) = (batch.water[i], batch.carry[i])
-    tanks.turnover[i] = machine.vessels[i].turnover
-    tanks.is_aerated[i] = machine.vessels[i].is_aerated
+    tanks.vessels[i] = machine.vessels[i]
   }
 
   prove every k in 0..lane_count { identical(tanks.lane(k), (old batch).lane(k)) }
@@ -298,22 +291,16 @@ AnyTanks is Tanks {
 }
 
 // This is AnyTanks on arrays, with no doubt. Sharing its step through slices would put them back in
-// memory.
-data FewTanks<n> {
-  water: [Water; n],
-  carry: [Water; n],
-  guess: [Water; n],
-  turnover: [F32; n],
-  is_aerated: [Bool; n],
-}
+// memory. The vessels are kept whole, since making one at each step would run its guard each time.
+data FewTanks<n> { water: [Water; n], carry: [Water; n], vessels: [Vessel; n] }
 
 FewTanks<n> is Tanks {
   spec fn lane(self, k: Lane) -> [Stock] { lane_of(@water[..], @carry[..], k) }
 
   spec fn fits(self, machine: Machine, has_doubt: Bool) -> Bool {
-    0 < n == machine.vessels.size and not has_doubt and every i, vessel in machine.vessels {
-      identical(vessel, Vessel { turnover: @turnover[i], is_aerated: @is_aerated[i] })
-    }
+    0 < n == machine.vessels.size
+      and not has_doubt
+      and every i, vessel in machine.vessels { identical(vessel, @vessels[i]) }
   }
 
   inline fn step(
@@ -324,25 +311,25 @@ FewTanks<n> is Tanks {
   ) -> (Water, Water) {
     spec start = Start { machine, now, water: @water[..], carry: @carry[..] }
     before = @water[n - 1]
-    var upstream = now.mix(before)
+    var guess = [clean; n], upstream = now.mix(before)
     for i in 0..n {
-      invariant start.has_guessed(@guess[..], upstream, i)
+      invariant start.has_guessed(guess[..], upstream, i)
 
-      vessel = Vessel { turnover: @turnover[i], is_aerated: @is_aerated[i] }
-      @guess[i] = now.change(vessel, @water[i], upstream, proof_only(machine))
+      vessel = @vessels[i]
+      guess[i] = now.change(vessel, @water[i], upstream, proof_only(machine))
       upstream = @water[i]
     }
 
-    upstream = now.mix(before.plus(@guess[n - 1]))
+    upstream = now.mix(before.plus(guess[n - 1]))
     for i in 0..n {
       invariant start.has_corrected(@water[..], @carry[..], upstream, i)
 
-      vessel = Vessel { turnover: @turnover[i], is_aerated: @is_aerated[i] }
-      ahead = @water[i].plus(@guess[i])
+      vessel = @vessels[i]
+      ahead = @water[i].plus(guess[i])
       advance(
         edit @water[i],
         edit @carry[i],
-        now.change(vessel, ahead, upstream, proof_only(machine)).plus(@guess[i]),
+        now.change(vessel, ahead, upstream, proof_only(machine)).plus(guess[i]),
       )
       upstream = ahead
     }
