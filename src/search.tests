@@ -1,5 +1,5 @@
-import ./plant { Ceilings, Permit, Storm }
-import ./samples { steady, village }
+import ./plant { Blower, Ceilings, Inflow, Permit, Storm, Tank }
+import ./samples { reaction, steady, village }
 import ./timetable { Run, always_on, never_on }
 
 const quick = Effort { grid: 120, rounds: 0 }
@@ -33,6 +33,30 @@ test "the blower runs when it's paid to" {
 test "when nothing passes, the nearest miss is given" {
   expect search(with_ammonia_peak(0.9), quick).verdict is :none_passed(nearest)
     and nearest[0].ammonia.peak.is_near(1.0, 0.001)
+}
+
+// Five minutes of strong inflow, into a tank that holds 6.3 minutes of it. Without air, the ammonia
+// peaks at 100 (1 - e^(-5 / 6.3)) = 54.781, and air takes about 0.17 off that.
+fn with_slug(peak: F64) -> Plant {
+  Plant {
+    ..with_ammonia_peak(peak),
+    tanks: [Tank { volume_m3: 10.5, aerated: true }],
+    nitrification: reaction(4.0, 10.0),
+    denitrification: reaction(0.0, 1.0),
+    blower: Blower { kilowatts: 10.0, min_run_minutes: 1440, min_rest_minutes: 1440 },
+    dry: Inflow {
+      flow_m3_per_hour: [100.0],
+      ammonia_mg_per_l: List.filled_by(288, i => if i == 0 { 100.0 } else { 0.0 }),
+    },
+  }
+}
+
+test "a peak that comes and goes in minutes is held to its limit" {
+  expect recommended(with_slug(54.7)) == always_on()
+  expect recommended(with_slug(54.6)) is none
+  expect search(with_slug(55.0), quick).verdict is :recommended(choice)
+    and choice.timetable == never_on()
+    and choice.outflows[0].ammonia.peak.is_near(54.781, 0.005)
 }
 
 test "a wrong proposal is never recommended" {
