@@ -1,0 +1,110 @@
+// Solves README.md's equations by Runge-Kutta, in short steps and until nothing moves. The lanes and
+// the plain run share a method, so they can agree and both be wrong. This shares neither's code.
+import /src/limits { Level, Outflow }
+import /src/plant { Inflow, Minute, Plant, Reaction, Series, minutes_per_day }
+import /src/timetable { Timetable }
+
+// Each tank's ammonia, and then its nitrate.
+type State = List<F64>
+
+// Returns the outflow on a dry day, and then in each storm.
+pub fn solve(works: Plant, timetable: Timetable) -> List<Outflow> {
+  var cycle = List.filled(2 * works.tanks.size, 0.0)
+  dry_days = settle(works, timetable, edit cycle)
+  var outflows: List<Outflow> = [dry_days[dry_days.size - 1]]
+  for storm in works.storms {
+    var state = copy cycle, worst = Outflow {}
+    for _ in 0..storm.days { worst = worst.worst(day(works, timetable, storm.inflow, edit state)) }
+    for later in settle(works, timetable, edit state) { worst = worst.worst(later) }
+    outflows.push(worst)
+  }
+
+  outflows
+}
+
+fn settle(works: Plant, timetable: Timetable, edit state: State) -> List<Outflow> {
+  var days = List<Outflow>()
+  loop {
+    before = copy state
+    days.push(day(works, timetable, works.dry, edit state))
+    if moved(state, before, -1.0).all(change => change.abs() < 1e-6) { return days }
+  }
+}
+
+fn day(works: Plant, timetable: Timetable, inflow: Inflow, edit state: State) -> Outflow {
+  var peaks = [0.0; 3], loads = [0.0; 3], water = 0.0
+  for minute in 0..minutes_per_day {
+    flow = at(inflow.flow_m3_per_hour, minute)
+    has_air = timetable.is_on(minute)
+    steps = steps_in_minute(works, flow)
+    for _ in 0..steps {
+      hours = 1.0 / 60.0 / F64(steps)
+      before = outflow_of(state)
+      state = step(state, hours, levels => slope(works, inflow, minute, has_air, levels))
+      for i, level in outflow_of(state) {
+        peaks[i] = max(peaks[i], level)
+        loads[i] += flow * hours * (before[i] + level) / 2.0
+      }
+
+      water += flow * hours
+    }
+  }
+
+  Outflow {
+    ammonia: Level { peak: peaks[0], mean: loads[0] / water },
+    nitrate: Level { peak: peaks[1], mean: loads[1] / water },
+    total_nitrogen: Level { peak: peaks[2], mean: loads[2] / water },
+  }
+}
+
+// A step takes at most a hundredth of any level.
+fn steps_in_minute(works: Plant, flow: F64) -> Int {
+  per_hour = works.tanks.sum(tank => (flow + works.recycle_m3_per_hour) / tank.volume_m3)
+    + [works.nitrification, works.denitrification]
+      .sum(reaction => reaction.mg_per_l_per_hour / reaction.half_saturation_mg_per_l)
+  2 + ((100.0 * per_hour / 60.0).to_int() else panic("a plant's numbers have ranges"))
+}
+
+fn outflow_of(state: State) -> [F64; 3] {
+  (ammonia, nitrate) = (state[state.size - 2], state[state.size - 1])
+  [ammonia, nitrate, ammonia + nitrate]
+}
+
+fn step(state: State, hours: F64, slope_at: fn(State) -> State) -> State {
+  a = slope_at(state)
+  b = slope_at(moved(state, a, hours / 2.0))
+  c = slope_at(moved(state, b, hours / 2.0))
+  d = slope_at(moved(state, c, hours))
+  List.filled_by(state.size, i => state[i] + hours * (a[i] + 2.0 * (b[i] + c[i]) + d[i]) / 6.0)
+}
+
+fn moved(state: State, direction: State, distance: F64) -> State {
+  List.filled_by(state.size, i => state[i] + distance * direction[i])
+}
+
+// Returns how fast each level changes, in mg/L an hour.
+fn slope(works: Plant, inflow: Inflow, minute: Minute, has_air: Bool, state: State) -> State {
+  (fresh, recycle) = (at(inflow.flow_m3_per_hour, minute), works.recycle_m3_per_hour)
+  last = outflow_of(state)
+  var ammonia_in = fresh * at(inflow.ammonia_mg_per_l, minute) + recycle * last[0]
+  var nitrate_in = fresh * at(inflow.nitrate_mg_per_l, minute) + recycle * last[1]
+  var rates = List.filled(state.size, 0.0)
+  for i, tank in works.tanks {
+    (ammonia, nitrate) = (state[2 * i], state[2 * i + 1])
+    (ammonia_out, nitrate_out) = ((fresh + recycle) * ammonia, (fresh + recycle) * nitrate)
+    is_aerobic = has_air and tank.aerated
+    made = if is_aerobic { monod(works.nitrification, ammonia) } else { 0.0 }
+    removed = if is_aerobic { 0.0 } else { monod(works.denitrification, nitrate) }
+    rates[2 * i] = (ammonia_in - ammonia_out) / tank.volume_m3 - made
+    rates[2 * i + 1] = (nitrate_in - nitrate_out) / tank.volume_m3 + made - removed
+    (ammonia_in, nitrate_in) = (ammonia_out, nitrate_out)
+  }
+
+  rates
+}
+
+fn monod(reaction: Reaction, level: F64) -> F64 {
+  reaction.mg_per_l_per_hour * level / (reaction.half_saturation_mg_per_l + level)
+}
+
+fn at(series: Series, minute: Minute) -> F64 { series[minute / (minutes_per_day / series.size)] }

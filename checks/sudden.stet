@@ -1,0 +1,110 @@
+// Tries whole searches on plants whose levels change within minutes, where a step's error is
+// largest: pumped inflows, slugs of strong water, small tanks and short runs. model.stet judges
+// each answer. test/sudden.sh runs the first 200. To try others, build it and give it a first seed
+// and a count.
+import parallel
+import random { Rng }
+import ./model
+import /src/limits { Limit, Measure, Outflow, Pollutant, tolerance }
+import /src/plant { Blower, Ceilings, Inflow, Permit, Plant, Reaction, Series, Storm, Tank }
+import /src/search { Effort }
+import /src/timetable { Run, evenly_spaced }
+
+// Every order of magnitude is as likely as any other.
+fn scale(low: F64, high: F64, edit rng: Rng) -> F64 { low * (high / low).pow(rng.float()) }
+
+// Returns a series that's at `high` for some spells of 1 to 15 minutes, and far lower in between.
+fn any_bursts(high: F64, edit rng: Rng) -> Series {
+  count = [1440, 720, 288, 96][rng.below(4)]
+  spacing = rng.between(1, 48)
+  low = high * [0.0, 0.01, 0.3][rng.below(3)]
+  List.filled_by(count, i => if i % spacing == 0 { high } else { low })
+}
+
+fn any_inflow(flow: F64, edit rng: Rng) -> Inflow {
+  Inflow {  // allow(slow-guard): it runs once for each plant
+    flow_m3_per_hour: if rng.chance(0.5) { [flow] } else { any_bursts(flow, edit rng) },
+    ammonia_mg_per_l: any_bursts(scale(10.0, 1000.0, edit rng), edit rng),
+    nitrate_mg_per_l: any_bursts(scale(0.1, 100.0, edit rng), edit rng),
+  }
+}
+
+fn any_reaction(edit rng: Rng) -> Reaction {
+  half = scale(0.2, 20.0, edit rng)
+  Reaction { mg_per_l_per_hour: half * scale(0.05, 10.0, edit rng), half_saturation_mg_per_l: half }
+}
+
+fn any_plant(edit rng: Rng) -> Plant {
+  flow = scale(200.0, 2000.0, edit rng)
+  minimum = [2, 5, 20, 120][rng.below(4)]
+  Plant {
+    tanks: List.filled_by(rng.between(1, 3), _ => {
+      Tank { volume_m3: scale(100.0, 300.0, edit rng), aerated: rng.chance(0.7) }
+    }),
+    recycle_m3_per_hour: if rng.chance(0.7) { 0.0 } else { flow * scale(0.1, 2.0, edit rng) },
+    nitrification: any_reaction(edit rng),
+    denitrification: any_reaction(edit rng),
+    blower: Blower { kilowatts: 1.0, min_run_minutes: minimum, min_rest_minutes: minimum },
+    prices_per_kwh: [0.1, 0.3, 0.2],
+    dry: any_inflow(flow, edit rng),
+    storms: List.filled_by(rng.below(2), _ => {
+      Storm { name: "storm", inflow: any_inflow(flow * scale(1.0, 3.0, edit rng), edit rng) }
+    }),
+    limits_mg_per_l: Permit { ammonia: Ceilings { peak: 1.0, mean: none } },
+  }
+}
+
+// Returns limits that these outflows clear with some room, so that the search has a timetable to
+// find and can then press it against them.
+fn permit_above(outflows: [Outflow]) -> Permit {
+  ceilings = Pollutant.all.map(pollutant => {
+    above = Measure.all.map(measure => {
+      0.01 + 1.02 * Limit { pollutant, measure, mg_per_l: 1.0 }.highest(outflows)
+    })
+
+    Ceilings { peak: above[0], mean: above[1] }
+  })
+
+  Permit { ammonia: ceilings[0], nitrate: ceilings[1], total_nitrogen: ceilings[2] }
+}
+
+data Flaw { what: Text }
+
+// The recommended timetable really meets every limit, and the levels that are printed are its own.
+fn check(seed: Int) {
+  var rng = random.new(seed)
+  var works = any_plant(edit rng)
+  minutes = works.blower.min_run_minutes
+  known = evenly_spaced(720 / minutes, Run(0, minutes))
+  works.limits_mg_per_l = permit_above(model.solve(works, known))
+
+  finding = search.search(works, Effort { grid: 240, rounds: 10 })
+  :recommended(choice) = finding.verdict else fail Flaw { what: "nothing was recommended" }
+  for i, outflow in model.solve(works, choice.timetable) {
+    for limit in limits.supplied(works.limits_mg_per_l) {
+      (level, printed) = (limit.level(outflow), limit.level(choice.outflows[i]))
+      name = "the {limit.pollutant} {limit.measure}"
+      if not (level <= limit.mg_per_l) {
+        fail Flaw { what: "{name} is {level}, which is over its limit of {limit.mg_per_l}" }
+      }
+
+      if not printed.is_near(level, tolerance(level) / 2.0) {
+        fail Flaw { what: "{name} is {level}, but it's printed as {printed}" }
+      }
+    }
+  }
+}
+
+fn flaw_in(seed: Int) -> Text? {
+  check(seed) catch e { return "seed {seed}: {e}" }
+  none
+}
+
+fn main() -> u8 {
+  args = Env.args().map(arg => arg.to_int() else panic("an argument is a number"))
+  (first, count) = (args.get(0) else 0, args.get(1) else 200)
+  flaws = parallel.filled_by(count, i => flaw_in(first + i)).filter_map(flaw => flaw)
+  for flaw in flaws { Console.print(flaw) }
+  Console.print("{flaws.size} of {count} plants showed a flaw")
+  u8(not flaws.is_empty())
+}
