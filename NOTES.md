@@ -31,7 +31,9 @@
   It may show no limit as `over`, if it only missed by the tolerance.
 - No timetable can clear a limit of 0.001 mg/L or less, as that's within the tolerance of zero.
 - The count of timetables tried includes any that were tried more than once, and those that were
-  ruled out without a full run.
+  ruled out without a full run. If the search starts again with shorter steps, so does the count.
+- Only the winner's steps are checked for being too long. Another timetable may be passed over
+  because long steps overstated its levels. If steps 64 times shorter won't do, the exit code is 4.
 - The command only stops for tanks that never settle if that happens in a full run. A timetable
   that's ruled out sooner isn't checked for it.
 - A plant that's beyond 32-bit floats gets exit code 4 and no timetable. A recycle of 100,000 times

@@ -1,5 +1,5 @@
-// Solves README.md's equations by Runge-Kutta, in short steps and until nothing moves. The lanes and
-// the plain run share a method, so they can agree and both be wrong. This shares neither's code.
+// Solves README.md's equations by Runge-Kutta, in short steps and until nothing moves. The lanes
+// and the plain run share a method, so they can agree and both be wrong.
 import /src/limits { Level, Outflow }
 import /src/plant { Inflow, Minute, Plant, Reaction, Series, minutes_per_day }
 import /src/timetable { Timetable }
@@ -14,7 +14,10 @@ pub fn solve(works: Plant, timetable: Timetable) -> List<Outflow> {
   var outflows: List<Outflow> = [dry_days[dry_days.size - 1]]
   for storm in works.storms {
     var state = copy cycle, worst = Outflow {}
-    for _ in 0..storm.days { worst = worst.worst(day(works, timetable, storm.inflow, edit state)) }
+    for _ in 0..storm.days {
+      worst = worst.worst(day(works, timetable, storm.inflow, edit state))
+    }
+
     for later in settle(works, timetable, edit state) { worst = worst.worst(later) }
     outflows.push(worst)
   }
@@ -60,8 +63,9 @@ fn day(works: Plant, timetable: Timetable, inflow: Inflow, edit state: State) ->
 // A step takes at most a hundredth of any level.
 fn steps_in_minute(works: Plant, flow: F64) -> Int {
   per_hour = works.tanks.sum(tank => (flow + works.recycle_m3_per_hour) / tank.volume_m3)
-    + [works.nitrification, works.denitrification]
-      .sum(reaction => reaction.mg_per_l_per_hour / reaction.half_saturation_mg_per_l)
+    + [works.nitrification, works.denitrification].sum(
+      reaction => reaction.mg_per_l_per_hour / reaction.half_saturation_mg_per_l
+    )
   2 + ((100.0 * per_hour / 60.0).to_int() else panic("a plant's numbers have ranges"))
 }
 

@@ -1,5 +1,5 @@
 #!/bin/sh
-# Checks that whole searches print what they did when every timetable was simulated in full.
+# Checks that whole searches find what they did when every timetable was simulated in full.
 # PROGRAM is the full path of an optimized build.
 set -eu
 cd "$(dirname "$0")"

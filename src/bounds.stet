@@ -44,8 +44,7 @@ pub type Bounds {
   rounding: F64,   // how far 32 bits may stray, as a share of 1 mg/L more than the level
 }
 
-pub fn Bounds.new(works: Plant, lanes: Machine) -> Bounds {
-  pace = Pace(works)
+pub fn Bounds.new(works: Plant, pace: Pace, lanes: Machine) -> Bounds {
   flows = works.dry.flow_m3_per_hour
   passes = 1.0 + works.recycle_m3_per_hour * F64(flows.size) / flows.sum()
   var strongest = strength(works.dry)

@@ -13,7 +13,7 @@ fn pond() -> Plant {
   }
 }
 
-fn bounds_of(works: Plant) -> Bounds { Bounds(works, Machine(works, Pace(works))) }
+fn bounds_of(works: Plant) -> Bounds { Bounds(works, Pace(works), Machine(works, Pace(works))) }
 
 // The sum of 1/e, 1/e² and so on.
 fn pond_lingering() -> F64 { 1.0 / ((1.0).exp() - 1.0) }

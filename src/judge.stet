@@ -2,6 +2,7 @@
 import ./bounds { Bounds }
 import ./lanes { Simulator }
 import ./limits { Limit }
+import ./pace { Fineness }
 import ./plant { Blower, Plant, Prices }
 import ./timetable { Cost, Tariff, Timetable, is_orderly, true_cost }
 
@@ -88,12 +89,12 @@ pub data Judge {
   blower: Blower,
 }
 
-pub fn Judge.new(works: Plant) -> Judge {
+pub fn Judge.new(works: Plant, fineness: Fineness = 1) -> Judge {
   claim result.tariff.prices == works.prices_per_kwh and identical(result.blower, works.blower)
 
-  simulator = Simulator(works)
+  simulator = Simulator(works, fineness)
   Judge {
-    bounds: Bounds(works, simulator.machine),
+    bounds: Bounds(works, simulator.pace, simulator.machine),
     simulator,
     tariff: Tariff(works.prices_per_kwh),
     limits: limits.supplied(works.limits_mg_per_l),

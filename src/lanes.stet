@@ -4,17 +4,18 @@ import ./fault { Fault }
 import ./kernel { Batch, Contents, Lane }
 import ./limits { Outflow }
 import ./machine { Machine, Weather, dry }
-import ./pace { Pace }
+import ./pace { Fineness, Pace }
 import ./plant { Plant }
 import ./timetable { Timetable }
 
 // `storm_days` says how long each weather lasts before the dry days come, so its first is 0.
 pub data Simulator { pace: Pace, machine: Machine, storm_days: List<Int> }
 
-pub fn Simulator.new(works: Plant) -> Simulator {
+pub fn Simulator.new(works: Plant, fineness: Fineness = 1) -> Simulator {
+  pace = Pace(works, fineness)
   Simulator {
-    pace: Pace(works),
-    machine: Machine(works, Pace(works)),
+    pace,
+    machine: Machine(works, pace),
     storm_days: [0] + works.storms.map(storm => Int(storm.days)),
   }
 }

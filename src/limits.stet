@@ -93,10 +93,11 @@ fn Level.is_under(self, ceilings: Ceilings) -> Bool {
 // How far a lane's level may be from the plain run's: 0.1%, and 0.001 mg/L more.
 pub fn tolerance(level: F64) -> F64 { 0.001 + 0.001 * level }
 
-pub fn Outflow.agrees_with(self, plain: Outflow) -> Bool {
+// Says whether every level is within that share of its tolerance.
+pub fn Outflow.agrees_with(self, plain: Outflow, share: F64 = 1.0) -> Bool {
   Pollutant.all.all(pollutant => Measure.all.all(measure => {
     level = @level(pollutant, measure)
-    (level - plain.level(pollutant, measure)).abs() <= tolerance(level)
+    (level - plain.level(pollutant, measure)).abs() <= share * tolerance(level)
   }))
 }
 

@@ -6,13 +6,17 @@ pub data Pace {
   residence_days: F64,  // how long dry weather's water stays in the plant, on average
 } where steps_per_minute >= 1
 
-pub fn Pace.new(works: Plant) -> Pace {
+// How many times shorter the steps are than the longest that a plant allows.
+pub type Fineness = Int where 1 <= it <= 256
+
+pub fn Pace.new(works: Plant, fineness: Fineness = 1) -> Pace {
   var flow = highest(works.dry.flow_m3_per_hour)
   for storm in works.storms { flow = max(flow, highest(storm.inflow.flow_m3_per_hour)) }
   smallest = works.tanks.map(tank => tank.volume_m3).min() else panic("a plant has a tank")
 
   // This is the fastest that anything can leave a tank, as a share of what's there. A step takes at
-  // most a sixth, which keeps it accurate and can never leave less than nothing.
+  // most a sixth, which can never leave less than nothing. That's accurate enough for most plants,
+  // and the search finds out if it isn't.
   loss_per_hour = (flow + works.recycle_m3_per_hour) / smallest
     + max(steepest(works.nitrification), steepest(works.denitrification))
   steps = (6.0 * loss_per_hour / 60.0).ceil().to_int() else panic("a plant's numbers have ranges")
@@ -20,7 +24,7 @@ pub fn Pace.new(works: Plant) -> Pace {
   dry_flow = works.dry.flow_m3_per_hour
   m3_per_day = 24.0 * dry_flow.sum() / F64(dry_flow.size)
   Pace {
-    steps_per_minute: steps,
+    steps_per_minute: steps * fineness,
     residence_days: works.tanks.sum(tank => tank.volume_m3) / m3_per_day,
   }
 }

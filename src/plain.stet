@@ -2,7 +2,7 @@
 // every recommendation, so it shares none of the lanes' arithmetic.
 import ./fault { Fault }
 import ./limits { Level, Outflow }
-import ./pace { Pace }
+import ./pace { Fineness, Pace }
 import ./plant { Inflow, Minute, Plant, Reaction, at_minute, minutes_per_day }
 import ./timetable { Timetable }
 
@@ -14,10 +14,10 @@ data Water { ammonia: Concentration = 0.0, nitrate: Concentration = 0.0 }
 data Conditions { flow: F64, inflow: Water, has_air: Bool }
 
 // Returns the outflow on a dry day, and then in each storm.
-pub fn run(works: Plant, timetable: Timetable) -> List<Outflow> {
+pub fn run(works: Plant, timetable: Timetable, fineness: Fineness = 1) -> List<Outflow> {
   claim if succeeds { result.size == 1 + works.storms.size }
 
-  pace = Pace(works)
+  pace = Pace(works, fineness)
   var dry_cycle = List.filled(works.tanks.size, Water {})
   (dry_day, _) = settle(works, pace, timetable, edit dry_cycle)
 

@@ -1,5 +1,4 @@
 import random
-import ./bounds { Bounds }
 import ./plant { Blower, Ceilings, Permit, Plant }
 import ./samples { Recipe, steady, village, with_tight_limits }
 import ./timetable { Run, evenly_spaced, never_on }
@@ -54,6 +53,6 @@ test "a full run that comes out below its screen stops the search" {
   expect follow_from_full_tanks(judge).passes()
 
   // These are for a plant that washes out far sooner.
-  bounds = Bounds(village(), Judge(village()).simulator.machine)
+  bounds = Judge(village()).bounds
   expect follow_from_full_tanks(Judge { ..judge, bounds }) fails :wrong_bound
 }

@@ -10,7 +10,7 @@ data Hints { tanks: List<Contents>, likely: List<Threat> }
 // Runs the screens side by side.
 fn screened(works: Plant, jobs: [(Timetable, Hints)], most_air: Timetable? = none) -> List<Screen> {
   simulator = Simulator(works)
-  margins = Bounds(works, simulator.machine)
+  margins = Bounds(works, simulator.pace, simulator.machine)
   var screens = jobs.map(((_, hints)) => Screen(simulator, hints.tanks, most_air))
   var batch = Batch(simulator.machine)
   while not screens.all(screen => screen.is_done()) {

@@ -4,6 +4,7 @@ import ./block { is_on_grid }
 import ./fault { Fault }
 import ./judge { Judge, Trial }
 import ./limits { Outflow }
+import ./pace { Fineness }
 import ./plain
 import ./plant { Minutes, Plant }
 import ./sweep { Misses, is_among }
@@ -20,14 +21,22 @@ pub type Verdict = recommended(Recommendation) | none_passed(nearest: List<Outfl
 pub data Finding {
   verdict: Verdict,
   tried: Int,
+  fineness: ProofOnly<Fineness> = proof_only(1),  // of the lanes that found it
   misses: Misses = proof_only([]),
   trials: ProofOnly<List<Trial>> = proof_only([]),  // the seeds, and then each of the variations
 }
 
+// The search starts again with the next of these, if its steps prove too long for the winner.
+const finenesses: List<Fineness> = [1, 2, 4, 8, 16, 32, 64]
+
+// The winner is judged with steps this many times shorter than the lanes'. That leaves a sixteenth
+// of their error.
+const closer_look = 4
+
 pub fn search(works: Plant, effort: Effort) -> Finding {
   claim if succeeds and result.verdict is :recommended(choice) { is_sound(works, choice) }
   claim if succeeds and result.verdict is :recommended(choice) {
-    identical(choice.outflows, plain.run(works, choice.timetable))
+    identical(choice.outflows, plain.run(works, choice.timetable, closer_look * result.fineness))
   }
 
   // Nothing that was tried is cheaper, unless a lane found it over a limit. So if nothing is
@@ -52,21 +61,27 @@ pub fn search(works: Plant, effort: Effort) -> Finding {
       and result.trials[1].timetable == always_on()
   }
 
-  judge = Judge(works)
-  swept = sweep.sweep(judge, effort.grid, wanted: anneal.chain_count)
-  standing = anneal.anneal(judge, swept.seeds, effort.rounds)
-  timetable = standing.best.timetable
-  outflows = confirm(works, timetable, judge.simulator.run([timetable])[0])
-  Finding {
-    verdict: if standing.best.passes() {
-      :recommended(recommend(works, timetable, outflows))
-    } else {
-      :none_passed(outflows)
-    },
-    tried: swept.tried + standing.tried,
-    misses: swept.misses,
-    trials: proof_only(swept.seeds + standing.trials),
+  for fineness in finenesses {
+    judge = Judge(works, fineness)
+    swept = sweep.sweep(judge, effort.grid, wanted: anneal.chain_count)
+    standing = anneal.anneal(judge, swept.seeds, effort.rounds)
+    timetable = standing.best.timetable
+    from_lane = judge.simulator.run([timetable])[0]
+    outflows = confirm(works, timetable, from_lane, fineness) else continue
+    return Finding {
+      verdict: if standing.best.passes() {
+        :recommended(recommend(works, timetable, outflows))
+      } else {
+        :none_passed(outflows)
+      },
+      tried: swept.tried + standing.tried,
+      fineness: proof_only(fineness),
+      misses: swept.misses,
+      trials: proof_only(swept.seeds + standing.trials),
+    }
   }
+
+  fail Fault.unconfirmed
 }
 
 spec fn is_sound(works: Plant, choice: Recommendation) -> Bool {
@@ -80,11 +95,23 @@ spec fn Verdict.rules_out(self, other: Timetable, works: Plant) -> Bool {
     and true_cost(works.prices_per_kwh, choice.timetable) <= true_cost(works.prices_per_kwh, other)
 }
 
-// Returns the plain run's outflows, if the lane's agree with them.
-fn confirm(works: Plant, timetable: Timetable, from_lane: [Outflow]) -> List<Outflow> {
-  outflows = plain.run(works, timetable)
-  for i, outflow in outflows {
+// Returns the outflows of a plain run with shorter steps, or none if the lane's were too long.
+fn confirm(
+  works: Plant,
+  timetable: Timetable,
+  from_lane: [Outflow],
+  fineness: Fineness,
+) -> List<Outflow>? {
+  same_steps = plain.run(works, timetable, fineness)
+  for i, outflow in same_steps {
     if not from_lane[i].agrees_with(outflow) { fail Fault.unconfirmed }
+  }
+
+  // That run shares the error of the lane's steps. They may use half of the tolerance, which leaves
+  // the rest for what this one still has.
+  outflows = plain.run(works, timetable, closer_look * fineness)
+  for i, outflow in outflows {
+    if not same_steps[i].agrees_with(outflow, share: 0.5) { return none }
   }
 
   outflows

@@ -59,11 +59,22 @@ test "a peak that comes and goes in minutes is held to its limit" {
     and choice.outflows[0].ammonia.peak.is_near(54.781, 0.005)
 }
 
+fn is_confirmed(works: Plant, fineness: Fineness) -> Bool {
+  from_lane = Judge(works, fineness).simulator.run([always_on()])[0]
+  confirm(works, always_on(), from_lane, fineness) is not none
+}
+
+test "the steps are only made shorter for a plant that needs it" {
+  expect is_confirmed(village(), 1)
+  expect not is_confirmed(with_slug(55.0), 1)
+  expect is_confirmed(with_slug(55.0), 4)
+}
+
 test "a wrong proposal is never recommended" {
   clean = plain.run(village(), always_on())
   dirty = plain.run(village(), never_on())
   blip = Timetable { runs: [Run { start: 0, minutes: 5 }] }
-  expect confirm(village(), never_on(), clean) fails :unconfirmed
+  expect confirm(village(), never_on(), clean, 1) fails :unconfirmed
   expect recommend(village(), never_on(), dirty) fails :unconfirmed
   expect recommend(village(), blip, clean) fails :unconfirmed
 }

@@ -43,6 +43,6 @@ Each day: 556 min of air, 3706.7 kWh, costing 598.09 (nonstop would cost 1562.00
 mg/L                   dry  cloudburst  night storm  wet spell   thaw  limit   used
 ammonia peak         4.541       4.541        4.686      4.672  4.598      5  93.7%
 ammonia mean         2.251       2.475        2.251      2.272  2.251    2.5  99.0%
-nitrate peak         6.462       6.463        6.463      6.463  6.463      8  80.8%
+nitrate peak         6.462       6.462        6.462      6.462  6.462      8  80.8%
 total nitrogen peak  8.425       8.646        8.425      8.425  8.425     10  86.5%
 total nitrogen mean  5.541       5.666        5.541      5.541  5.546   6.35  89.2%

@@ -32,7 +32,7 @@ mv out one-core
 expect_exit 0 env STET_CORES=4 "$PROGRAM" "$town" --grid 50 --rounds 2
 diff one-core out
 
-# This was printed by a search that gave every timetable a full run.
+# This timetable was found by a search that gave every timetable a full run.
 expect_exit 0 "$PROGRAM" "$(dirname "$0")/../examples/city.json" --grid 50 --rounds 4
 diff "$(dirname "$0")/city-short.txt" out
 

@@ -18,7 +18,7 @@ on     off       run    rest
 Each day: 564 min of air, 1034.0 kWh, costing 179.57 (nonstop would cost 495.00).
 
 mg/L                   dry  cloudburst  wet spell  limit   used
-ammonia peak         4.972       4.992      4.972      5  99.8%
+ammonia peak         4.971       4.992      4.971      5  99.8%
 ammonia mean         2.422       2.995      2.422      3  99.8%
 nitrate peak         7.977       7.977      7.977      8  99.7%
-total nitrogen mean  6.444       6.978      6.443      7  99.7%
+total nitrogen mean  6.443       6.978      6.443      7  99.7%

@@ -21,4 +21,4 @@ mg/L                   dry  cloudburst  wet spell  limit   used
 ammonia peak         4.973       4.987      4.973      5  99.7%
 ammonia mean         2.423       2.995      2.423      3  99.8%
 nitrate peak         7.982       7.982      7.982      8  99.8%
-total nitrogen mean  6.476       6.992      6.475      7  99.9%
+total nitrogen mean  6.475       6.991      6.475      7  99.9%
