@@ -3,10 +3,18 @@
 ## Open questions
 - **Cheapest of which timetables?** There are too many to try them all. The command tries every
   evenly spaced timetable on a grid, and then varies the best ones minute by minute. It prints the
-  cheapest passing one that it tried, which may not be the cheapest that exists.
+  cheapest passing one that it tried, which may not be the cheapest that exists. One huge price
+  blunts the search: with 1000 for 03:00, examples/town.json's answer costs 5% more than with 1,
+  though neither runs then.
 - **What comes before and after a storm?** The spec doesn't say. Each storm arrives at midnight on
   tanks that have settled into their dry cycle, and the dry days that follow count as part of it.
   Two different storms never follow each other.
+- **Should a timetable hold for a storm at any hour?** It only holds for the hours that were
+  supplied, and is fitted tightly to them. Shift examples/town.json's cloudburst day by 16 hours, and
+  its timetable lets ammonia reach 8.6 mg/L, against a limit of 5. An operator has to list each
+  timing as a storm of its own.
+- **Should a timetable that only just meets a limit pass?** It has to clear it by the tolerance. So
+  a plant whose best peak is 1.000 mg/L is told that nothing passes a limit of 1.001.
 - **Is a limit on the peak or on the average?** Permits use both, so an operator may give either.
 - **One blower or several?** One timetable switches the air for every aerated tank.
 
