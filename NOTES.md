@@ -1,42 +1,45 @@
 # Notes
 
 ## Open questions
-- **Cheapest of which timetables?** There are too many to try them all. The command tries every
-  evenly spaced timetable on a grid, and then varies the best ones minute by minute. It prints the
-  cheapest passing one that it tried, which may not be the cheapest that exists. One huge price
-  blunts the search: with 1000 for 03:00, examples/town.json's answer costs 5% more than with 1,
-  though neither runs then.
-- **What comes before and after a storm?** The spec doesn't say. Each storm arrives at midnight on
-  tanks that have settled into their dry cycle, and the dry days that follow count as part of it.
-  Two different storms never follow each other.
-- **Should a timetable hold for a storm at any hour?** It only holds for the hours that were
-  supplied, and is fitted tightly to them. Shift examples/town.json's cloudburst day by 16 hours, and
-  its timetable lets ammonia reach 8.6 mg/L, against a limit of 5. An operator has to list each
-  timing as a storm of its own.
-- **Should a timetable that only just meets a limit pass?** It has to clear it by the tolerance. So
-  a plant whose best peak is 1.000 mg/L is told that nothing passes a limit of 1.001.
-- **Is a limit on the peak or on the average?** Permits use both, so an operator may give either.
-- **One blower or several?** One timetable switches the air for every aerated tank.
+None.
 
 ## Rules that must always hold
-1. A recommended timetable meets every limit that I supplied, on dry days and on storm days.
+1. A recommended timetable meets every limit that I supplied, on dry days and on storm days, at
+   whichever of my start times the rain begins.
 2. My blower runs and rests for whole minutes, and never for less than its minimums, even across
    midnight.
 3. No concentration ever goes negative.
 4. Each lane agrees with a plain run of its timetable, within tolerance.
-5. No timetable that was tried and passed is cheaper than the one that I'm given.
+5. No timetable that was tried, and passes at every start, is cheaper than the one that I'm given.
 6. If nothing passes, or my file has a mistake, I'm told so and given no timetable.
+7. Every start in my window is tried, and none outside it, and at each one all of the rain's water
+   and nitrogen reaches the tanks exactly once.
 
 ## Other rules
+- The cheapest of the timetables tried will do. One huge price blunts the search: with 1000 for
+  03:00, examples/town.json's answer costs 5% more than with 1, though neither runs then.
+- A timetable has to clear each limit by the tolerance. So a plant whose best peak is 1.000 mg/L is
+  told that nothing passes a limit of 1.001.
+- One blower switches the air for every aerated tank.
+- Storms never follow each other. Each start of each storm finds the tanks in their dry cycle.
+- Rain is added to the dry inflow of each minute that it falls in, and runs on past midnight. A
+  storm with `inflow` replaces the dry inflow from midnight, and holds only for its own hours.
+- The steps of `every_minutes` count from the window's first time, and don't start again at
+  midnight. The second time is only tried if a step lands on it.
+- A time has two digits on each side of its colon, so `7:00` and `24:00` are refused.
+- `from` goes by the printed levels. It's the window's first start whose level prints as the worst
+  does, or `-` if that prints no higher than the dry level. `used` and `over` go by the exact ones.
 - Of two passing timetables that cost the same, the one with fewer starts wins. Starting the blower
   costs nothing extra.
 - A blower that's always on or never on keeps any minimums. A minimum is from 1 to 1440 minutes.
 - A file is refused if it has an unknown or repeated name, no limit, or a day with no flow at all.
+  A storm's field may be left out, but can't be `null`.
 - A quantity is from 0.000001 to 1,000,000,000, so that the lanes' floats can hold it. A flow, a
   concentration or a reaction's rate may also be 0. A price is within 1,000,000,000 of 0.
 - A peak is taken from the last tank all day, even during hours when nothing flows out.
 - The nearest miss is the timetable whose overshoots, each as a share of its limit, add up to least.
-  It may show no limit as `over`, if it only missed by the tolerance.
+  Each is taken at its worst storm and start. It may show no limit as `over`, if it only missed by
+  the tolerance.
 - No timetable can clear a limit of 0.001 mg/L or less, as that's within the tolerance of zero.
 - The count of timetables tried includes any that were tried more than once, and those that were
   ruled out without a full run. If the search starts again with shorter steps, so does the count.
