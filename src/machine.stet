@@ -1,6 +1,7 @@
 // A plant in 32-bit floats, with everything worked out that doesn't depend on the timetable.
+import ./feed { Day, Feed, day_of }
 import ./pace { Pace }
-import ./plant { Inflow, Minute, Plant, Reaction, at_minute, minutes_per_day }
+import ./plant { Plant, Reaction, minutes_per_day }
 
 // Says which inflow a day has: the dry one, and then each storm's.
 pub type Weather = Size
@@ -40,17 +41,9 @@ pub fn is_gentle(intakes: [List<Intake>], vessels: [Vessel]) -> Bool {
 
 pub fn Machine.new(works: Plant, pace: Pace) -> Machine {
   hours = pace.step_hours()
-  inflows = [works.dry] + works.storms.map(storm => storm.inflow)
+  days = [day_of(works.dry)] + works.storms.map(storm => day_of(storm.inflow))
   var period_minutes = minutes_per_day
-  for inflow in inflows {
-    for parts in [
-      inflow.flow_m3_per_hour.size,
-      inflow.ammonia_mg_per_l.size,
-      inflow.nitrate_mg_per_l.size,
-    ] {
-      period_minutes = period_minutes.gcd(minutes_per_day / parts)
-    }
-  }
+  for day in days { period_minutes = period_minutes.gcd(steady_minutes(day)) }
 
   Machine {
     vessels: works.tanks.map(tank => Vessel {
@@ -61,8 +54,18 @@ pub fn Machine.new(works: Plant, pace: Pace) -> Machine {
     denitrification: kinetics(works.denitrification, hours),
     steps_per_minute: pace.steps_per_minute,
     periods: minutes_per_day / period_minutes,
-    intakes: inflows.map(inflow => intakes(inflow, works.recycle_m3_per_hour, period_minutes)),
+    intakes: days.map(day => intakes(day, works.recycle_m3_per_hour, period_minutes)),
   }
+}
+
+// Returns the length of the longest equal parts of the day in which its feed doesn't change.
+fn steady_minutes(day: Day) -> Int {
+  var length = minutes_per_day
+  for minute in 1..minutes_per_day {
+    if day[minute] != day[minute - 1] { length = length.gcd(minute) }
+  }
+
+  length
 }
 
 fn kinetics(reaction: Reaction, hours: F64) -> Kinetics {
@@ -72,18 +75,16 @@ fn kinetics(reaction: Reaction, hours: F64) -> Kinetics {
   }
 }
 
-fn intakes(inflow: Inflow, recycle: F64, period_minutes: Int) -> List<Intake> {
-  flows = inflow.flow_m3_per_hour
-  mean_flow = flows.sum() / F64(flows.size)
+fn intakes(day: Day, recycle: F64, period_minutes: Int) -> List<Intake> {
+  mean_flow = day.sum(feed => feed.flow) / F64(minutes_per_day)
   List.filled_by(minutes_per_day / period_minutes, period => {
-    minute: Minute = period * period_minutes
-    fresh = at_minute(flows, minute)
+    Feed { flow: fresh, ammonia, nitrate } = day[period * period_minutes]
     fresh_share = if fresh > 0.0 { fresh / (fresh + recycle) } else { 0.0 }
     Intake {
       flow: F32(fresh + recycle),
       recycled: F32(1.0 - fresh_share),
-      ammonia_feed: F32(fresh_share * at_minute(inflow.ammonia_mg_per_l, minute)),
-      nitrate_feed: F32(fresh_share * at_minute(inflow.nitrate_mg_per_l, minute)),
+      ammonia_feed: F32(fresh_share * ammonia),
+      nitrate_feed: F32(fresh_share * nitrate),
       weight: F32(fresh / mean_flow / F64(minutes_per_day)),
     }
   })

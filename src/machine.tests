@@ -1,4 +1,4 @@
-import ./plant { Amount, Positive, Storm, Tank }
+import ./plant { Amount, Inflow, Positive, Storm, Tank }
 import ./samples { steady, village }
 
 // A Machine's types check that its steps are gentle, so this would panic if one weren't.
@@ -40,4 +40,13 @@ test "so does one at the ends of the ranges" {
     each(0.0, 1e9),
     each([slow, quick], [quick, slow], [slow, slow]),
   )
+}
+
+test "a period is as long as it can be, with no change of inflow inside it" {
+  expect Machine(village(), Pace(village())).periods == 1
+
+  dry = Inflow { flow_m3_per_hour: [1.0, 1.0, 2.0, 2.0], ammonia_mg_per_l: [5.0] }
+  inflow = Inflow { ..steady(1.0, 5.0, 0.0), nitrate_mg_per_l: [0.0, 0.0, 1.0] }
+  works = Plant { ..village(), dry, storms: [Storm { name: "storm", inflow }] }
+  expect Machine(works, Pace(works)).periods == 6
 }

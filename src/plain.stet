@@ -1,9 +1,10 @@
 // The plain run: one timetable at a time, in 64-bit floats. It defines the model, and it confirms
 // every recommendation, so it shares none of the lanes' arithmetic.
 import ./fault { Fault }
+import ./feed { Day, Feed, day_of }
 import ./limits { Level, Outflow }
 import ./pace { Fineness, Pace }
-import ./plant { Inflow, Minute, Plant, Reaction, at_minute, minutes_per_day }
+import ./plant { Plant, Reaction }
 import ./timetable { Timetable }
 
 type Concentration = F64 where it >= 0.0
@@ -25,7 +26,7 @@ pub fn run(works: Plant, timetable: Timetable, fineness: Fineness = 1) -> List<O
   for storm in works.storms {
     var tanks = copy dry_cycle, worst = Outflow {}
     for _ in 0..storm.days {
-      worst = worst.worst(run_day(works, pace, timetable, storm.inflow, edit tanks))
+      worst = worst.worst(run_day(works, pace, timetable, day_of(storm.inflow), edit tanks))
     }
 
     // What a storm washes in may only reach the outflow after it's over.
@@ -43,10 +44,11 @@ fn settle(
   timetable: Timetable,
   edit tanks: List<Water>,
 ) -> (Outflow, Outflow) {
+  dry_day = day_of(works.dry)
   var worst = Outflow {}, days = 0
   while not pace.is_overdue(days) {
     before = copy tanks
-    today = run_day(works, pace, timetable, works.dry, edit tanks)
+    today = run_day(works, pace, timetable, dry_day, edit tanks)
     worst = worst.worst(today)
     if is_repeat(pace, before, tanks) { return (today, worst) }
     days += 1
@@ -68,12 +70,12 @@ fn run_day(
   works: Plant,
   pace: Pace,
   timetable: Timetable,
-  inflow: Inflow,
+  day: Day,
   edit tanks: List<Water>,
 ) -> Outflow {
   var ammonia = Level {}, nitrate = Level {}, total = Level {}, weight = 0.0
-  for minute in 0..minutes_per_day {
-    now = conditions(inflow, timetable, minute)
+  for minute, feed in day {
+    now = conditions(feed, timetable.is_on(minute))
     for _ in 0..pace.steps_per_minute {
       before = tanks[tanks.size - 1]
       step(works, now, pace.step_hours(), edit tanks)
@@ -99,14 +101,11 @@ fn record(edit level: Level, flow: F64, before: F64, after: F64) {
   level.mean += flow * (before + after) / 2.0
 }
 
-fn conditions(inflow: Inflow, timetable: Timetable, minute: Minute) -> Conditions {
+fn conditions(feed: Feed, has_air: Bool) -> Conditions {
   Conditions {
-    flow: at_minute(inflow.flow_m3_per_hour, minute),
-    inflow: Water {
-      ammonia: at_minute(inflow.ammonia_mg_per_l, minute),
-      nitrate: at_minute(inflow.nitrate_mg_per_l, minute),
-    },
-    has_air: timetable.is_on(minute),
+    flow: feed.flow,
+    inflow: Water { ammonia: feed.ammonia, nitrate: feed.nitrate },
+    has_air,
   }
 }
 

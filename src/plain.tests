@@ -1,5 +1,5 @@
 // The expected levels here come from solving the equations by hand.
-import ./plant { Storm, Tank }
+import ./plant { Inflow, Storm, Tank }
 import ./samples { reaction, steady, village }
 import ./timetable { Run, always_on, never_on }
 
