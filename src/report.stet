@@ -4,6 +4,7 @@ import ./limits { Limit, Outflow }
 import ./plant { Plant, minutes_per_day }
 import ./search { Finding }
 import ./timetable { Tariff, Timetable, always_on, bill }
+import ./window { ClockTime }
 
 pub fn report(works: Plant, finding: Finding) -> Text {
   tried = finding.tried.with_commas()
@@ -40,9 +41,7 @@ fn runs_table(timetable: Timetable) -> Text {
   unicode.format_table(rows, [:left, :left, :right, :right])
 }
 
-fn clock(minute: Int) -> Text {
-  "{(minute % minutes_per_day / 60).zero_pad(2)}:{(minute % 60).zero_pad(2)}"
-}
+fn clock(minute: Int) -> Text { "{ClockTime { minute: minute % minutes_per_day }}" }
 
 fn summary(works: Plant, timetable: Timetable) -> Text {
   tariff = Tariff(works.prices_per_kwh)
