@@ -1,5 +1,5 @@
 // What flows into the plant in each minute of a day.
-import ./plant { Inflow, Minute, at_minute, minutes_per_day }
+import ./plant { Amount, Inflow, Minute, Rain, at_minute, minutes_per_day }
 
 // The flow is in m3 an hour, and the concentrations are in mg/L.
 pub data Feed { flow: F64, ammonia: F64, nitrate: F64 }
@@ -17,4 +17,45 @@ fn feed_at(inflow: Inflow, minute: Minute) -> Feed {
 
 pub fn day_of(inflow: Inflow) -> Day {
   List.filled_by(minutes_per_day, minute => feed_at(inflow, minute))
+}
+
+// Returns how many days have some of the rain's minutes, if it starts at that time on the first.
+pub fn days_of_rain(rain: Rain, start: Minute) -> Int {
+  (start + rain.minutes).ceil_div(minutes_per_day)
+}
+
+// Returns one of those days, counted from 0. The sewage keeps its own clock.
+pub fn rainy_day(dry: Day, rain: Rain, start: Minute, day: Int) -> Day {
+  List.filled_by(minutes_per_day, minute => {
+    elapsed = day * minutes_per_day + minute - start
+    if 0 <= elapsed < rain.minutes {
+      dry[minute].mixed_with(rain_at(rain, elapsed))
+    } else {
+      dry[minute]
+    }
+  })
+}
+
+fn rain_at(rain: Rain, elapsed: Int) -> Feed {
+  require 0 <= elapsed < rain.minutes
+
+  Feed {
+    flow: part_at(rain.flow_m3_per_hour, elapsed, rain.minutes),
+    ammonia: part_at(rain.ammonia_mg_per_l, elapsed, rain.minutes),
+    nitrate: part_at(rain.nitrate_mg_per_l, elapsed, rain.minutes),
+  }
+}
+
+fn part_at(parts: [Amount], elapsed: Int, minutes: Int) -> F64 {
+  parts[elapsed * parts.size / minutes]
+}
+
+fn Feed.mixed_with(self, rain: Feed) -> Feed {
+  if rain.flow == 0.0 { return self }
+  flow = @flow + rain.flow
+  Feed {
+    flow,
+    ammonia: (@flow * @ammonia + rain.flow * rain.ammonia) / flow,
+    nitrate: (@flow * @nitrate + rain.flow * rain.nitrate) / flow,
+  }
 }

@@ -18,7 +18,8 @@ pub type Price = Money where -1_000_000_000 <= it <= 1_000_000_000
 pub type Series = List<Amount> where divides_day(it.size), "needs a count that divides 1440"
 pub type Prices = List<Price> where divides_day(it.size), "needs a count that divides 1440"
 
-fn divides_day(count: Size) -> Bool { count > 0 and minutes_per_day % count == 0 }
+fn divides(count: Size, minutes: Int) -> Bool { count > 0 and minutes % count == 0 }
+fn divides_day(count: Size) -> Bool { divides(count, minutes_per_day) }
 
 pub fn at_minute<T: Copy>(series: [T], minute: Minute) -> T {
   require series.size > 0
@@ -39,6 +40,21 @@ pub data Inflow {
   ammonia_mg_per_l: Series,
   nitrate_mg_per_l: Series = [0.0],
 } where flow_m3_per_hour.any(flow => flow > 0.0), "needs some flow during the day"
+
+pub type RainMinutes = Int where 1 <= it <= 10080
+
+// Each list covers the rain's minutes in equal parts.
+pub data Rain {
+  minutes: RainMinutes,
+  flow_m3_per_hour: List<Amount>,
+  ammonia_mg_per_l: List<Amount> = [0.0],
+  nitrate_mg_per_l: List<Amount> = [0.0],
+}
+  where divides(flow_m3_per_hour.size, minutes),
+    "flow_m3_per_hour needs a count that divides minutes",
+    divides(ammonia_mg_per_l.size, minutes), "ammonia_mg_per_l needs a count that divides minutes",
+    divides(nitrate_mg_per_l.size, minutes), "nitrate_mg_per_l needs a count that divides minutes",
+    flow_m3_per_hour.any(flow => flow > 0.0), "flow_m3_per_hour needs a value above 0"
 
 pub type Days = Int where it >= 1
 pub data Storm { name: Text, days: Days = 1, inflow: Inflow }

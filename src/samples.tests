@@ -4,7 +4,8 @@ import ./lanes { Simulator }
 import ./limits { Limit, Measure, Pollutant }
 import ./pace { Pace }
 import ./plant {
-  Blower, Ceilings, Inflow, Permit, Plant, Prices, Reaction, Storm, Tank, minutes_per_day,
+  Amount, Blower, Ceilings, Inflow, Permit, Plant, Prices, Rain, Reaction, Storm, Tank,
+  minutes_per_day,
 }
 import ./timetable { Run, Timetable, always_on, evenly_spaced, never_on }
 
@@ -16,6 +17,10 @@ pub fn town() -> Plant {
 
 pub fn steady(flow: F64, ammonia: F64, nitrate: F64) -> Inflow {
   Inflow { flow_m3_per_hour: [flow], ammonia_mg_per_l: [ammonia], nitrate_mg_per_l: [nitrate] }
+}
+
+pub fn shower(minutes: Int, flow: F64, ammonia: F64) -> Rain {
+  Rain { minutes, flow_m3_per_hour: [flow], ammonia_mg_per_l: [ammonia] }
 }
 
 pub fn reaction(rate: F64, half_saturation: F64) -> Reaction {
@@ -96,6 +101,23 @@ pub fn Recipe.plant(self) -> Plant {
       []
     },
   }
+}
+
+// Returns rain of up to `most` minutes, whose lists have any counts that fit, and some gaps.
+pub fn any_rain(most: Int, edit rng: random.Rng) -> Rain {
+  minutes = rng.between(1, most)
+  Rain {
+    minutes,
+    flow_m3_per_hour: any_parts(minutes, 300.0, edit rng),
+    ammonia_mg_per_l: any_parts(minutes, 60.0, edit rng),
+    nitrate_mg_per_l: any_parts(minutes, 20.0, edit rng),
+  }
+}
+
+fn any_parts(minutes: Int, most: F64, edit rng: random.Rng) -> List<Amount> {
+  List.filled_by(minutes.gcd(rng.between(1, minutes)), i => {
+    if i > 0 and rng.chance(0.2) { 0.0 } else { most * (0.01 + rng.float()) }
+  })
 }
 
 pub fn any_timetable(edit rng: random.Rng) -> Timetable {
