@@ -102,7 +102,7 @@ fn screened(
 ) -> List<Outflow> {
   simulator = judge.simulator
   limit = Limit { pollutant: :ammonia, measure: :peak, mg_per_l: 1e-6 }
-  likely = starts.map(_ => List.filled_by(simulator.storm_days.size - 1, i => {
+  likely = starts.map(_ => List.filled_by(simulator.courses.size - 1, i => {
     Threat { weather: i + 1, limit, lift: 1.0, days: 1 + rng.below(1 << rng.below(6)) }
   }))
 

@@ -4,7 +4,7 @@ part proofs/kernel
 
 import cpu/simd512
 import ./limits { Level, Outflow }
-import ./machine { Kinetics, Machine, Vessel, Weather }
+import ./machine { DayKind, Kinetics, Machine, Vessel }
 import ./plant { minutes_per_day }
 import ./scalar { Pair, Setting, Stock, after, are_sound, never_goes_negative, stepped }
 import ./timetable { Timetable }
@@ -51,8 +51,8 @@ data Totals {
   extra_nitrate: [F64; lane_count] = [0.0; lane_count],
 }
 
-// The lanes that have one kind of weather, as a bit for each.
-data Region { weather: Weather, lanes: u16 }
+// The lanes that have one kind of day, as a bit for each.
+data Region { kind: DayKind, lanes: u16 }
 
 // What the lanes are given during the day.
 type Orders {
@@ -99,7 +99,7 @@ pub fn Batch.clear(edit self) {
 pub fn Batch.is_empty(self) -> Bool { @used == 0 }
 pub fn Batch.is_full(self) -> Bool { @used == lane_count }
 
-pub fn Batch.load(edit self, timetable: Timetable, weather: Weather, tanks: [Contents]) -> Lane {
+pub fn Batch.load(edit self, timetable: Timetable, kind: DayKind, tanks: [Contents]) -> Lane {
   require not @is_full(), tanks.size == @water.size, tanks.size == @carry.size
 
   // The lane starts from these tanks, and no other lane's are touched.
@@ -111,10 +111,10 @@ pub fn Batch.load(edit self, timetable: Timetable, weather: Weather, tanks: [Con
   bit = u16(1) << k
   @used += 1
   @orders.flip(timetable, bit)
-  if edit @orders.regions.first_where(region => region.weather == weather) is some(region) {
+  if edit @orders.regions.first_where(region => region.kind == kind) is some(region) {
     region.lanes |= bit
   } else {
-    @orders.regions.push(Region { weather, lanes: bit })
+    @orders.regions.push(Region { kind, lanes: bit })
   }
 
   for i, tank in tanks {
@@ -414,7 +414,7 @@ inline fn Orders.inlet(self, machine: Machine, period: Size) -> Inlet {
       )
     }
 
-    intake = machine.intakes[region.weather][period]
+    intake = machine.intakes[region.kind][period]
     flow = choose(region.lanes, splat(intake.flow), flow)
     recycled = choose(region.lanes, splat(intake.recycled), recycled)
     ammonia = choose(region.lanes, splat(intake.ammonia_feed), ammonia)

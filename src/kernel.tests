@@ -9,13 +9,13 @@ import ./samples { Recipe, any_timetable }
 fn one_lane(
   machine: Machine,
   timetable: Timetable,
-  weather: Weather,
+  kind: DayKind,
   edit tanks: List<Contents>,
 ) -> Outflow {
   var peaks = [F32(0); 3], means = [F32(0); 2]
   last = tanks.size - 1
   for minute in 0..minutes_per_day {
-    intake = machine.intakes[weather][minute * machine.periods / minutes_per_day]
+    intake = machine.intakes[kind][minute * machine.periods / minutes_per_day]
     has_air = timetable.is_on(minute)
     var sums = [F32(0); 2]
     for _ in 0..machine.steps_per_minute {
@@ -77,7 +77,7 @@ fn add(edit level: F32, edit carry: F32, both_guesses: F32) {
   level += change
 }
 
-// Runs two days with a timetable and a weather drawn for each lane.
+// Runs two days with a timetable and a kind of day drawn for each lane.
 fn check_lanes(works: Plant, seed: Int) {
   lanes = Machine(works, Pace(works))
   var rng = random.new(seed), batch = Batch(lanes)
@@ -85,10 +85,10 @@ fn check_lanes(works: Plant, seed: Int) {
   for _ in 0..2 {
     jobs = List.filled_by(lane_count, _ => (any_timetable(edit rng), rng.below(lanes.intakes.size)))
     batch.clear()
-    for k, (timetable, weather) in jobs { expect batch.load(timetable, weather, tanks[k]) == k }
+    for k, (timetable, kind) in jobs { expect batch.load(timetable, kind, tanks[k]) == k }
     batch.run_day(lanes)
-    for k, (timetable, weather) in jobs {
-      expect batch.outflow(k) == one_lane(lanes, timetable, weather, edit tanks[k])
+    for k, (timetable, kind) in jobs {
+      expect batch.outflow(k) == one_lane(lanes, timetable, kind, edit tanks[k])
       for i, tank in tanks[k] { expect batch.contents(k, i) == tank }
     }
   }

@@ -3,21 +3,30 @@
 import ./fault { Fault }
 import ./kernel { Batch, Contents, Lane }
 import ./limits { Outflow }
-import ./machine { Machine, Weather, dry }
+import ./machine { DayKind, Machine, Weather, dry }
 import ./pace { Fineness, Pace }
 import ./plant { Plant }
 import ./timetable { Timetable }
 
-// `storm_days` says how long each weather lasts before the dry days come, so its first is 0.
-pub data Simulator { pace: Pace, machine: Machine, storm_days: List<Int> }
+// The days that a weather has before the dry ones come. Their kinds go up from `first`, and start
+// again after that many `kinds`.
+pub data Course { days: Int, first: DayKind, kinds: Size }
+
+fn Course.kind_on(self, day: Int) -> DayKind {
+  if day < @days { @first + day % @kinds } else { dry }
+}
+
+pub data Simulator { pace: Pace, machine: Machine, courses: List<Course> }  // one for each weather
 
 pub fn Simulator.new(works: Plant, fineness: Fineness = 1) -> Simulator {
   pace = Pace(works, fineness)
-  Simulator {
-    pace,
-    machine: Machine(works, pace),
-    storm_days: [0] + works.storms.map(storm => Int(storm.days)),
+  var courses: List<Course> = [Course { days: 0, first: dry, kinds: 1 }]
+  for storm in works.storms {
+    Course { first, kinds, .. } = courses[courses.size - 1]
+    courses.push(Course { days: storm.days, first: first + kinds, kinds: 1 })
   }
+
+  Simulator { pace, machine: Machine(works, pace), courses }
 }
 
 pub fn Simulator.clean_tanks(self) -> List<Contents> {
@@ -43,7 +52,7 @@ pub data Leg { weather: Weather, tanks: List<Contents>, days: Int = 0, lane: Lan
 // Takes a lane for the leg's next day, if it has none and one is free.
 pub fn Leg.load(edit self, simulator: Simulator, timetable: Timetable, edit batch: Batch) -> Lane? {
   if @lane is not none or batch.is_full() { return none }
-  @lane = batch.load(timetable, if @dry_days(simulator) < 0 { @weather } else { dry }, @tanks)
+  @lane = batch.load(timetable, simulator.courses[@weather].kind_on(@days), @tanks)
   @lane
 }
 
@@ -55,7 +64,7 @@ pub fn Leg.unload(edit self, batch: Batch, lane: Lane) -> Outflow {
 }
 
 // This is negative until the storm is over.
-pub fn Leg.dry_days(self, simulator: Simulator) -> Int { @days - simulator.storm_days[@weather] }
+pub fn Leg.dry_days(self, simulator: Simulator) -> Int { @days - simulator.courses[@weather].days }
 
 fn Leg.repeats(self, pace: Pace, batch: Batch, lane: Lane) -> Bool {
   for i, before in @tanks {
@@ -76,7 +85,7 @@ pub type FullRun {
 pub fn FullRun.new(simulator: Simulator) -> FullRun {
   FullRun {
     legs: [Leg { weather: dry, tanks: simulator.clean_tanks() }],
-    outflows: List.filled(simulator.storm_days.size, Outflow {}),
+    outflows: List.filled(simulator.courses.size, Outflow {}),
   }
 }
 

@@ -3,10 +3,14 @@ import ./feed { Day, Feed, day_of }
 import ./pace { Pace }
 import ./plant { Plant, Reaction, minutes_per_day }
 
-// Says which inflow a day has: the dry one, and then each storm's.
+// Says which inflow a day has: the dry one, and then each that a storm brings.
+pub type DayKind = Size
+
+// Says which of a run's outflows is meant: a dry day's, and then each storm's.
 pub type Weather = Size
 
-pub const dry: Weather = 0
+// This is the first of both.
+pub const dry: Size = 0
 
 // What enters the first tank during one minute. Its level is `feed + recycled × the last tank's`.
 // `weight` is the minute's share of the day's outflow.
@@ -28,7 +32,7 @@ pub data Machine {
   denitrification: Kinetics,
   steps_per_minute: Steps,
   periods: Size,                // The day has this many equal parts, and no inflow changes in one.
-  intakes: List<List<Intake>>,  // for each weather, and then each period
+  intakes: List<List<Intake>>,  // for each kind of day, and then each period
 } where periods > 0 and minutes_per_day % periods == 0 and is_gentle(intakes, vessels)
 
 // No step replaces more than a fifth of a tank. The pace allows a sixth, which leaves room to

@@ -81,7 +81,7 @@ spec fn Conditions.fits(self, machine: Machine) -> Bool {
   }
 }
 
-// Returns the inflow of the lane's weather, or none at all if it has no weather.
+// Returns the inflow of the lane's kind of day, or none at all if it isn't loaded.
 spec fn intake_of(regions: [Region], machine: Machine, period: Int, k: Lane) -> Setting {
   still = Setting {
     flow: 0.0,
@@ -96,7 +96,7 @@ spec fn intake_of(regions: [Region], machine: Machine, period: Int, k: Lane) -> 
     return intake_of(regions[..regions.size - 1], machine, period, k)
   }
 
-  day = machine.intakes.get(region.weather) else return still
+  day = machine.intakes.get(region.kind) else return still
   intake = day.get(period) else return still
   Setting {
     ..still,
