@@ -14,8 +14,9 @@ pub fn solve(works: Plant, timetable: Timetable) -> List<Outflow> {
   var outflows: List<Outflow> = [dry_days[dry_days.size - 1]]
   for storm in works.storms {
     var state = copy cycle, worst = Outflow {}
-    for _ in 0..storm.days {
-      worst = worst.worst(day(works, timetable, storm.inflow, edit state))
+    inflow = storm.inflow else panic("the checks have no rain")
+    for _ in 0..(storm.days else 1) {
+      worst = worst.worst(day(works, timetable, inflow, edit state))
     }
 
     for later in settle(works, timetable, edit state) { worst = worst.worst(later) }

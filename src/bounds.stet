@@ -10,7 +10,7 @@
 import ./kernel { Batch, Contents, Lane, steps_per_sum }
 import ./limits { Level, Outflow }
 import ./machine { Kinetics, Machine, dry }
-import ./pace { Pace }
+import ./pace { Pace, highest }
 import ./plant { Inflow, Plant, minutes_per_day }
 import ./timetable { never_on }
 
@@ -48,7 +48,14 @@ pub fn Bounds.new(works: Plant, pace: Pace, lanes: Machine) -> Bounds {
   flows = works.dry.flow_m3_per_hour
   passes = 1.0 + works.recycle_m3_per_hour * F64(flows.size) / flows.sum()
   var strongest = strength(works.dry)
-  for storm in works.storms { strongest = max(strongest, strength(storm.inflow)) }
+  for storm in works.storms {
+    if storm.inflow is some(inflow) { strongest = max(strongest, strength(inflow)) }
+
+    // A mix is no stronger than the stronger of its parts.
+    if storm.rain is some(rain) {
+      strongest = max(strongest, highest(rain.ammonia_mg_per_l) + highest(rain.nitrate_mg_per_l))
+    }
+  }
 
   // Each term of a mean's sums can leave two runs a rounding further apart. Water also meets a
   // couple each time that it passes through a tank.
@@ -58,7 +65,7 @@ pub fn Bounds.new(works: Plant, pace: Pace, lanes: Machine) -> Bounds {
 }
 
 fn strength(inflow: Inflow) -> F64 {
-  pace.highest(inflow.ammonia_mg_per_l) + pace.highest(inflow.nitrate_mg_per_l)
+  highest(inflow.ammonia_mg_per_l) + highest(inflow.nitrate_mg_per_l)
 }
 
 // Washes a dye out until little is left. What's left then fades in the same way, over and over.

@@ -1,5 +1,6 @@
 // The fast run: a timetable in each SIMD lane, in 32-bit floats. It follows plain.stet's model. A
 // run takes a lane for a day at a time, so no lane waits for a timetable that's slower to settle.
+import ./arrival { arrivals }
 import ./fault { Fault }
 import ./kernel { Batch, Contents, Lane }
 import ./limits { Outflow }
@@ -21,9 +22,9 @@ pub data Simulator { pace: Pace, machine: Machine, courses: List<Course> }  // o
 pub fn Simulator.new(works: Plant, fineness: Fineness = 1) -> Simulator {
   pace = Pace(works, fineness)
   var courses: List<Course> = [Course { days: 0, first: dry, kinds: 1 }]
-  for storm in works.storms {
+  for arrival in arrivals(works) {
     Course { first, kinds, .. } = courses[courses.size - 1]
-    courses.push(Course { days: storm.days, first: first + kinds, kinds: 1 })
+    courses.push(Course { days: arrival.days(), first: first + kinds, kinds: arrival.kinds() })
   }
 
   Simulator { pace, machine: Machine(works, pace), courses }
@@ -33,7 +34,7 @@ pub fn Simulator.clean_tanks(self) -> List<Contents> {
   List.filled(@machine.vessels.size, Contents {})
 }
 
-// Returns each timetable's outflow on a dry day, and then in each storm.
+// Returns each timetable's outflow on a dry day, and then for each of the storms' arrivals.
 pub fn Simulator.run(self, timetables: [Timetable]) -> List<List<Outflow>> {
   var runs = List.filled(timetables.size, FullRun(self)), batch = Batch(@machine)
   while not runs.all(run => run.is_done()) {
@@ -79,7 +80,7 @@ fn Leg.repeats(self, pace: Pace, batch: Batch, lane: Lane) -> Bool {
 // One timetable's dry days from clean tanks until they repeat, and then all of its storms at once.
 pub type FullRun {
   pub readonly legs: List<Leg>,
-  pub readonly outflows: List<Outflow>,  // the latest dry day's, and each storm's worst so far
+  pub readonly outflows: List<Outflow>,  // the latest dry day's, and each arrival's worst so far
 }
 
 pub fn FullRun.new(simulator: Simulator) -> FullRun {

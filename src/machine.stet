@@ -1,12 +1,13 @@
 // A plant in 32-bit floats, with everything worked out that doesn't depend on the timetable.
+import ./arrival { arrivals }
 import ./feed { Day, Feed, day_of }
 import ./pace { Pace }
 import ./plant { Plant, Reaction, minutes_per_day }
 
-// Says which inflow a day has: the dry one, and then each that a storm brings.
+// Says which inflow a day has: the dry one, and then each arrival's own.
 pub type DayKind = Size
 
-// Says which of a run's outflows is meant: a dry day's, and then each storm's.
+// Says which of a run's outflows is meant: a dry day's, and then each arrival's.
 pub type Weather = Size
 
 // This is the first of both.
@@ -45,9 +46,9 @@ pub fn is_gentle(intakes: [List<Intake>], vessels: [Vessel]) -> Bool {
 
 pub fn Machine.new(works: Plant, pace: Pace) -> Machine {
   hours = pace.step_hours()
-  days = [day_of(works.dry)] + works.storms.map(storm => day_of(storm.inflow))
-  var period_minutes = minutes_per_day
-  for day in days { period_minutes = period_minutes.gcd(steady_minutes(day)) }
+  var period_minutes = minutes_per_day, days = List<List<Intake>>()
+  each_kind_of_day(works, day => period_minutes = period_minutes.gcd(steady_minutes(day)))
+  each_kind_of_day(works, day => days.push(intakes(day, works.recycle_m3_per_hour, period_minutes)))
 
   Machine {
     vessels: works.tanks.map(tank => Vessel {
@@ -58,7 +59,16 @@ pub fn Machine.new(works: Plant, pace: Pace) -> Machine {
     denitrification: kinetics(works.denitrification, hours),
     steps_per_minute: pace.steps_per_minute,
     periods: minutes_per_day / period_minutes,
-    intakes: days.map(day => intakes(day, works.recycle_m3_per_hour, period_minutes)),
+    intakes: days,
+  }
+}
+
+// A long rain with many starts has thousands of these, so they aren't all held at once.
+fn each_kind_of_day(works: Plant, visit: fn(Day)) {
+  dry_day = day_of(works.dry)
+  visit(dry_day)
+  for arrival in arrivals(works) {
+    for day in 0..arrival.kinds() { visit(arrival.day(dry_day, day)) }
   }
 }
 

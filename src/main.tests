@@ -74,3 +74,192 @@ test "a missing file or a mistake in one exits with 2, and prints no timetable" 
     }
   })
 }
+
+// The plants below are the rain ticket's. Each lacks its storms and its limits.
+const basin = """
+  "tanks": [\{ "volume_m3": 600, "aerated": true }],
+  "nitrification": \{ "mg_per_l_per_hour": 0, "half_saturation_mg_per_l": 1 },
+  "denitrification": \{ "mg_per_l_per_hour": 0, "half_saturation_mg_per_l": 1 },
+  "blower": \{ "kilowatts": 10, "min_run_minutes": 720, "min_rest_minutes": 720 },
+  "prices_per_kwh": [0.2],
+  "dry": \{ "flow_m3_per_hour": [100], "ammonia_mg_per_l": [10], "nitrate_mg_per_l": [2] }
+  """
+
+const two_tanks = """
+  "tanks": [\{ "volume_m3": 400, "aerated": false }, \{ "volume_m3": 1600, "aerated": true }],
+  "recycle_m3_per_hour": 240,
+  "nitrification": \{ "mg_per_l_per_hour": 6, "half_saturation_mg_per_l": 1 },
+  "denitrification": \{ "mg_per_l_per_hour": 3, "half_saturation_mg_per_l": 0.5 },
+  "blower": \{ "kilowatts": 30, "min_run_minutes": 120, "min_rest_minutes": 120 },
+  "prices_per_kwh": [0.1, 0.11, 0.13, 0.19, 0.23, 0.2, 0.17, 0.18, 0.35, 0.31, 0.21, 0.14],
+  "dry": \{
+    "flow_m3_per_hour": [60, 70, 140, 110, 130, 90],
+    "ammonia_mg_per_l": [24, 32, 40, 30, 34, 28]
+  }
+  """
+
+const flush = """
+  \{
+    "name": "flush", "between": ["22:00", "02:00"], "every_minutes": 90,
+    "rain": \{ "minutes": 180, "flow_m3_per_hour": [100], "ammonia_mg_per_l": [31] }
+  }
+  """
+
+const cloudburst = """
+  "name": "cloudburst",
+  "rain": \{ "minutes": 180, "flow_m3_per_hour": [300, 420, 100], "ammonia_mg_per_l": [25, 6, 0] }
+  """
+
+const basin_limits = `"ammonia": { "peak": 20, "mean": 15 }, "nitrate": { "peak": 4 }`
+const two_tank_limits = `"ammonia": { "peak": 10 }, "nitrate": { "mean": 14 }`
+
+fn try_storms(works: Str, storms: Str, limits: Str, grid: Int) -> CommandResult {
+  write_file("plant.json", "\{{works}, \"storms\": [{storms}], \"limits_mg_per_l\": \{{limits}}}")
+  run_command("--grid {grid} --rounds 0 plant.json")
+}
+
+test "a window may run through midnight, and each row names its own worst start" with scenarios {
+  with_tool(() => {
+    expect try_storms(basin, flush, basin_limits, grid: 720) == CommandResult {
+      stdout: """
+        The cheapest passing timetable, of 4 tried:
+
+        Leave the blower off all day.
+
+        Each day: 0 min of air, 0.0 kWh, costing 0.00 (nonstop would cost 48.00).
+
+        mg/L             dry   flush   from  limit   used
+        ammonia peak  10.000  16.637  22:00     20  83.2%
+        ammonia mean  10.000  12.304  23:30     15  82.0%
+        nitrate peak   2.000   2.000      -      4  50.0%
+
+        """,
+    }
+  })
+}
+
+test "rain with no window is tried at every half hour" with scenarios {
+  set_time_limit(120s)
+  with_tool(() => {
+    expect try_storms(two_tanks, "\{{cloudburst}}", two_tank_limits, grid: 120) == CommandResult {
+      stdout: """
+        The cheapest passing timetable, of 187 tried:
+
+        on     off        run     rest
+        02:00  04:00  120 min  120 min
+        06:00  08:00  120 min  120 min
+        10:00  12:00  120 min  120 min
+        14:00  16:00  120 min  120 min
+        18:00  20:00  120 min  120 min
+        22:00  00:00  120 min  120 min
+
+        Each day: 720 min of air, 360.0 kWh, costing 67.80 (nonstop would cost 139.20).
+
+        mg/L            dry  cloudburst   from  limit   used
+        ammonia peak  6.331       9.590  12:00     10  95.9%
+        nitrate mean  3.957       4.330  02:30     14  30.9%
+
+        """,
+    }
+  })
+}
+
+test "equal times give one start, and a storm with an inflow has no from" with scenarios {
+  set_time_limit(120s)
+  with_tool(() => {
+    storms = """
+      \{ {cloudburst}, "between": ["05:15", "05:15"] },
+      \{ "name": "damp", "inflow": \{ "flow_m3_per_hour": [150], "ammonia_mg_per_l": [27] } }
+      """
+
+    expect try_storms(two_tanks, storms, two_tank_limits, grid: 120) == CommandResult {
+      stdout: """
+        The cheapest passing timetable, of 187 tried:
+
+        on     off        run     rest
+        00:00  02:00  120 min  168 min
+        04:48  06:48  120 min  168 min
+        09:36  11:36  120 min  168 min
+        14:24  16:24  120 min  168 min
+        19:12  21:12  120 min  168 min
+
+        Each day: 600 min of air, 300.0 kWh, costing 55.44 (nonstop would cost 139.20).
+
+        mg/L            dry  cloudburst   from   damp  limit   used
+        ammonia peak  8.107       8.798  05:15  8.126     10  88.0%
+        nitrate mean  3.283       3.604  05:15  3.623     14  25.9%
+
+        """,
+    }
+  })
+}
+
+test "rain may last for days, and fall while no sewage flows" with scenarios {
+  with_tool(() => {
+    works = basin.replace(
+      `[100], "ammonia_mg_per_l": [10], "nitrate_mg_per_l": [2]`,
+      `[0, 150, 100, 0], "ammonia_mg_per_l": [5, 12, 8, 5]`,
+    )
+
+    thaw = """
+      \{
+        "name": "thaw", "between": ["06:00", "18:00"], "every_minutes": 240,
+        "rain": \{
+          "minutes": 2100,
+          "flow_m3_per_hour": [20, 0, 40, 60, 80, 120, 52],
+          "nitrate_mg_per_l": [1, 3, 6, 14]
+        }
+      }
+      """
+
+    limits = `"nitrate": { "peak": 12, "mean": 8 }, "total_nitrogen": { "mean": 15 }`
+    expect try_storms(works, thaw, limits, grid: 720) == CommandResult {
+      stdout: """
+        The cheapest passing timetable, of 4 tried:
+
+        Leave the blower off all day.
+
+        Each day: 0 min of air, 0.0 kWh, costing 0.00 (nonstop would cost 48.00).
+
+        mg/L                    dry    thaw   from  limit   used
+        nitrate peak          0.000  10.778  18:00     12  89.8%
+        nitrate mean          0.000   4.845  18:00      8  60.6%
+        total nitrogen mean  10.400  11.424  14:00     15  76.2%
+
+        """,
+    }
+  })
+}
+
+test "the nearest miss is shown at its worst starts" with scenarios {
+  set_time_limit(120s)
+  with_tool(() => {
+    works = two_tanks.replace("240", "200")
+    storm = "\{{cloudburst}, \"every_minutes\": 100}".replace("420", "440")
+    expect try_storms(works, storm, `"ammonia": { "peak": 3, "mean": 2 }`, grid: 240)
+      == CommandResult {
+        exit_code: 1,
+        stdout: """
+          No timetable passed, of 56 tried. This is the outflow of the nearest miss:
+
+          mg/L            dry  cloudburst   from  limit    used
+          ammonia peak  1.176       4.150  10:00      3  138.3%  over
+          ammonia mean  0.613       1.528  10:00      2   76.4%
+
+          """,
+      }
+  })
+}
+
+test "a mistake in a rain storm exits with 2, and names its field" with scenarios {
+  with_tool(() => {
+    (from, to, field) = each(
+      (`"flush",`, `"flush", "days": 1,`, "days"),
+      ("[100]", "[100, 100, 100, 100, 100, 100, 100, 100]", "rain"),
+      ("02:00", "24:00", "between"),
+    )
+
+    result = try_storms(basin, flush.replace(from, to), basin_limits, grid: 10)
+    expect result.exit_code == 2 and result.stdout == "" and result.stderr.contains(field)
+  })
+}

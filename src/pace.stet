@@ -1,5 +1,5 @@
 // How finely a plant has to be integrated, and for how long.
-import ./plant { Plant, Reaction, Series }
+import ./plant { Amount, Plant, Reaction }
 
 pub data Pace {
   steps_per_minute: Int,
@@ -10,8 +10,13 @@ pub data Pace {
 pub type Fineness = Int where 1 <= it <= 256
 
 pub fn Pace.new(works: Plant, fineness: Fineness = 1) -> Pace {
-  var flow = highest(works.dry.flow_m3_per_hour)
-  for storm in works.storms { flow = max(flow, highest(storm.inflow.flow_m3_per_hour)) }
+  sewage = highest(works.dry.flow_m3_per_hour)
+  var flow = sewage
+  for storm in works.storms {
+    if storm.inflow is some(inflow) { flow = max(flow, highest(inflow.flow_m3_per_hour)) }
+    if storm.rain is some(rain) { flow = max(flow, sewage + highest(rain.flow_m3_per_hour)) }
+  }
+
   smallest = works.tanks.map(tank => tank.volume_m3).min() else panic("a plant has a tank")
 
   // This is the fastest that anything can leave a tank, as a share of what's there. A step takes at
@@ -29,7 +34,7 @@ pub fn Pace.new(works: Plant, fineness: Fineness = 1) -> Pace {
   }
 }
 
-pub fn highest(series: Series) -> F64 { series.max() else panic("a series isn't empty") }
+pub fn highest(series: [Amount]) -> F64 { series.max() else panic("a series isn't empty") }
 
 fn steepest(reaction: Reaction) -> F64 {
   reaction.mg_per_l_per_hour / reaction.half_saturation_mg_per_l

@@ -1,5 +1,6 @@
 // The plain run: one timetable at a time, in 64-bit floats. It defines the model, and it confirms
 // every recommendation, so it shares none of the lanes' arithmetic.
+import ./arrival { Arrival, arrivals }
 import ./fault { Fault }
 import ./feed { Day, Feed, day_of }
 import ./limits { Level, Outflow }
@@ -14,27 +15,34 @@ data Water { ammonia: Concentration = 0.0, nitrate: Concentration = 0.0 }
 // What the plant is given during one minute.
 data Conditions { flow: F64, inflow: Water, has_air: Bool }
 
-// Returns the outflow on a dry day, and then in each storm.
+// Returns the outflow on a dry day, and then for each of the storms' arrivals.
 pub fn run(works: Plant, timetable: Timetable, fineness: Fineness = 1) -> List<Outflow> {
-  claim if succeeds { result.size == 1 + works.storms.size }
+  claim if succeeds { result.size == 1 + arrivals(works).size }
 
   pace = Pace(works, fineness)
   var dry_cycle = List.filled(works.tanks.size, Water {})
   (dry_day, _) = settle(works, pace, timetable, edit dry_cycle)
 
-  var outflows: List<Outflow> = [dry_day]
-  for storm in works.storms {
-    var tanks = copy dry_cycle, worst = Outflow {}
-    for _ in 0..storm.days {
-      worst = worst.worst(run_day(works, pace, timetable, day_of(storm.inflow), edit tanks))
-    }
+  [dry_day]
+    + arrivals(works).map(arrival => run_storm(works, pace, timetable, arrival, copy dry_cycle))
+}
 
-    // What a storm washes in may only reach the outflow after it's over.
-    (_, aftermath) = settle(works, pace, timetable, edit tanks)
-    outflows.push(worst.worst(aftermath))
+fn run_storm(
+  works: Plant,
+  pace: Pace,
+  timetable: Timetable,
+  arrival: Arrival,
+  take tanks: List<Water>,
+) -> Outflow {
+  dry_day = day_of(works.dry)
+  var worst = Outflow {}
+  for day in 0..arrival.days() {
+    worst = worst.worst(run_day(works, pace, timetable, arrival.day(dry_day, day), edit tanks))
   }
 
-  outflows
+  // What a storm washes in may only reach the outflow after it's over.
+  (_, aftermath) = settle(works, pace, timetable, edit tanks)
+  worst.worst(aftermath)
 }
 
 // Runs dry days until one repeats, and returns that day's outflow and the worst of all of them.

@@ -1,5 +1,6 @@
 // The operator's description of a plant. Every range is checked here, as the file is read.
 import json { Json }
+import ./window { ClockTime, Window }
 
 pub const minutes_per_day = 1440
 
@@ -57,7 +58,33 @@ pub data Rain {
     flow_m3_per_hour.any(flow => flow > 0.0), "flow_m3_per_hour needs a value above 0"
 
 pub type Days = Int where it >= 1
-pub data Storm { name: Text, days: Days = 1, inflow: Inflow }
+
+// An `inflow` takes the place of the dry one for whole days, and `rain` is added to it.
+pub data Storm {
+  name: Text,
+  inflow: Inflow? = none,
+  days: Days? = none,
+  rain: Rain? = none,
+  between: [ClockTime; 2]? = none,
+  every_minutes: Minutes? = none,
+}
+  where inflow is not none or rain is not none, "needs either rain or inflow",
+    inflow is none or rain is none, "can't have both rain and inflow",
+    days is none or rain is none, "can't have days with rain",
+    between is none or inflow is none, "can't have between with inflow",
+    every_minutes is none or inflow is none, "can't have every_minutes with inflow"
+
+pub Storm is Json { null_is_none = false }
+
+// A storm with an inflow only starts at midnight.
+pub fn Storm.window(self) -> Window {
+  step = @every_minutes else 30
+  if @between is some([first, last]) {
+    return Window { first: first.minute, last: last.minute, step }
+  }
+
+  Window { first: 0, last: if @rain is none { 0 } else { minutes_per_day - 1 }, step }
+}
 
 pub data Ceilings { peak: Positive?, mean: Positive? }
 

@@ -1,3 +1,5 @@
+import ./arrival
+
 const town: [u8] = embed "../examples/town.json"
 
 fn refusal(from: Str, to: Str) -> Text {
@@ -8,7 +10,7 @@ fn refusal(from: Str, to: Str) -> Text {
 test "the example is read, with its defaults" {
   plant = parse(town)
   expect plant.tanks.map(tank => tank.aerated) == [false, true, true]
-  expect plant.storms.map(storm => storm.days) == [1, 2]
+  expect arrival.arrivals(plant).map(storm => storm.days()) == [1, 2]
   expect plant.dry.nitrate_mg_per_l == [0.0]
   expect plant.limits_mg_per_l.nitrate == Ceilings { peak: 8.0, mean: none }
 }
@@ -45,4 +47,60 @@ test "a plant needs a tank and a limit" {
     path: "limits_mg_per_l",
     ..,
   }
+}
+
+// Reads a storm with these fields. RAIN and INFLOW stand for ones with no mistake.
+fn storm_with(fields: Str) -> Storm {
+  whole = fields
+    .replace("RAIN", `"rain": {"minutes": 60, "flow_m3_per_hour": [5]}`)
+    .replace("INFLOW", `"inflow": {"flow_m3_per_hour": [5], "ammonia_mg_per_l": [9]}`)
+  parse(town.replace(`"storms": [`, `"storms": [{"name": "x", ` + whole + "},")).storms[0]
+}
+
+test "rain is clean, and starts every half hour of the day, unless the file says otherwise" {
+  storm = storm_with("RAIN")
+  expect storm.rain is some(rain)
+    and rain.ammonia_mg_per_l == [0.0]
+    and rain.nitrate_mg_per_l == [0.0]
+  expect storm.window() == Window { first: 0, last: 1439, step: 30 }
+  expect storm_with(`RAIN, "between": ["22:00", "02:05"], "every_minutes": 7`).window()
+    == Window { first: 1320, last: 125, step: 7 }
+  expect storm_with("INFLOW").window().starts() == [0]
+}
+
+fn storm_refusal(fields: Str) -> Text {
+  _ = storm_with(fields) catch e { return "{e}".replace("storms[0]", "…") }
+  "accepted"
+}
+
+test storm_refusal {
+  `RAIN, INFLOW`                                 => `"…": can't have both rain and inflow`
+  `"days": 2`                                    => `"…": needs either rain or inflow`
+  `RAIN, "days": 1`                              => `"…": can't have days with rain`
+  `INFLOW, "every_minutes": 30`                  => `"…": can't have every_minutes with inflow`
+  `INFLOW, "between": ["00:00", "00:00"]`        => `"…": can't have between with inflow`
+  `INFLOW, "days": null`                         => `"….days": is null`
+  `INFLOW, "rain": null`                         => `"….rain": is null`
+  `RAIN, "every_minutes": 0`                     => `"….every_minutes": must be 1 to 1440`
+  `RAIN, "every_minutes": 1441`                  => `"….every_minutes": must be 1 to 1440`
+  `RAIN, "every_minutes": 1440`                  => "accepted"
+  `RAIN, "between": ["22:00", "24:00"]`          => `"….between[1]": must be a time from 00:00 to 23:59`
+  `RAIN, "between": ["22:00"]`                   => `"….between": has the wrong number of items`
+  `RAIN, "between": ["22:00", "23:00", "23:30"]` => `"….between[2]": has the wrong number of items`
+}
+
+fn rain_refusal(minutes: Int, flows: Str, more: Str) -> Text {
+  storm_refusal("\"rain\": \{\"minutes\": {minutes}, \"flow_m3_per_hour\": {flows} {more}}")
+}
+
+test rain_refusal {
+  10080, "[0, 1e9]", ""                    => "accepted"
+  10081, "[1]", ""                         => `"….rain.minutes": must be 1 to 10080`
+  0, "[1]", ""                             => `"….rain.minutes": must be 1 to 10080`
+  7, "[1, 2]", ""                          => `"….rain": flow_m3_per_hour needs a count that divides minutes`
+  7, "[]", ""                              => `"….rain": flow_m3_per_hour needs a count that divides minutes`
+  2, "[0, 0]", ""                          => `"….rain": flow_m3_per_hour needs a value above 0`
+  2, "[1, -1]", ""                         => `"….rain.flow_m3_per_hour[1]": must be 0, or from 0.000001 to 1e9`
+  1, "[1]", `, "ammonia_mg_per_l": [1, 2]` => `"….rain": ammonia_mg_per_l needs a count that divides minutes`
+  1, "[1]", `, "nitrate_mg_per_l": []`     => `"….rain": nitrate_mg_per_l needs a count that divides minutes`
 }

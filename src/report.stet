@@ -1,7 +1,7 @@
 // What the operator reads.
 import unicode { Align }
 import ./limits { Limit, Outflow }
-import ./plant { Plant, minutes_per_day }
+import ./plant { Minute, Plant, minutes_per_day }
 import ./search { Finding }
 import ./timetable { Tariff, Timetable, always_on, bill }
 import ./window { ClockTime }
@@ -54,16 +54,43 @@ fn summary(works: Plant, timetable: Timetable) -> Text {
 
 fn limits_table(works: Plant, outflows: [Outflow]) -> Text {
   var heading: List<Text> = ["mg/L", "dry"]
-  heading += works.storms.map(storm => storm.name) + ["limit", "used"]
-  rows = [heading] + limits.supplied(works.limits_mg_per_l).map(limit => limit_row(limit, outflows))
+  for storm in works.storms {
+    heading.push(storm.name)
+    if storm.rain is not none { heading.push("from") }
+  }
+
+  heading += ["limit", "used"]
+  rows = [heading]
+    + limits.supplied(works.limits_mg_per_l).map(limit => limit_row(works, limit, outflows))
   unicode.format_table(rows, [Align.left] + List.filled(heading.size - 1, Align.right))
 }
 
-fn limit_row(limit: Limit, outflows: [Outflow]) -> List<Text> {
+fn limit_row(works: Plant, limit: Limit, outflows: [Outflow]) -> List<Text> {
+  levels = outflows.map(outflow => limit.level(outflow))
+  var row: List<Text> = ["{limit.pollutant.title} {limit.measure.name}", printed(levels[0])]
+  var next = 1
+  for storm in works.storms {
+    starts = storm.window().starts()
+    own = levels[next..next + starts.size]
+    next += starts.size
+    worst = own.max() else panic("a storm has a start")
+    row.push(printed(worst))
+    if storm.rain is not none {
+      row.push(start_that_gives(worst, starts, own, dry: levels[0]))
+    }
+  }
+
   highest = limit.highest(outflows)
-  var row: List<Text> = ["{limit.pollutant.title} {limit.measure.name}"]
-  row += outflows.map(outflow => outflow.level(limit.pollutant, limit.measure).to_fixed(3))
   row += [limit.mg_per_l.without_exponent(), "{(100.0 * highest / limit.mg_per_l).to_fixed(1)}%"]
   if highest > limit.mg_per_l { row.push("over") }
   row
+}
+
+fn printed(level: F64) -> Text { level.to_fixed(3) }
+
+// This goes by what's printed, so that digits that the operator can't see don't choose the start.
+fn start_that_gives(worst: F64, starts: [Minute], levels: [F64], dry: F64) -> Text {
+  if worst <= dry or printed(worst) == printed(dry) { return "-" }
+  first = levels.find_where(level => printed(level) == printed(worst))
+  clock(starts[first else panic("the worst is one of the levels")])
 }

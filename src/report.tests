@@ -1,5 +1,6 @@
 import ./limits { Level }
-import ./samples { town, village }
+import ./plant { Storm }
+import ./samples { shower, town, village }
 import ./search { Recommendation }
 import ./timetable { Run, never_on }
 
@@ -48,4 +49,28 @@ test "a miss shows which limit is broken, and no timetable" {
 test runs_table {
   never_on()  => "Leave the blower off all day.\n"
   always_on() => "Run the blower all day.\n"
+}
+
+// Returns the cells of a rain that starts at 23:00, 00:00 and 01:00.
+fn rain_cells(dry: F64, levels: [F64; 3]) -> Text {
+  storm = Storm {
+    name: "rain",
+    rain: shower(60, 1.0, 0.0),
+    between: [ClockTime { minute: 1380 }, ClockTime { minute: 60 }],
+    every_minutes: 60,
+  }
+
+  limit = Limit { pollutant: :ammonia, measure: :peak, mg_per_l: 50.0 }
+  outflows = [outflow(dry)] + levels.map(level => outflow(level))
+  limit_row(Plant { ..village(), storms: [storm] }, limit, outflows)[2..4].join(" ")
+}
+
+test rain_cells {
+  2.0, [3.0, 4.0, 5.0]       => "5.000 01:00"
+  2.0, [3.0, 4.9996, 5.0004] => "5.000 00:00"
+  2.0, [5.0, 5.0, 5.0]       => "5.000 23:00"
+  1.9996, [2.0, 2.0004, 2.0] => "2.000 -"
+  2.0004, [2.0, 2.0006, 2.0] => "2.001 00:00"
+  10.0, [9.999, 9.0, 9.0]    => "9.999 -"
+  9.999, [9.0, 9.0, 10.0]    => "10.000 01:00"
 }

@@ -1,5 +1,6 @@
 // The lanes propose a timetable, and a plain run decides whether it's recommended.
 import ./anneal
+import ./arrival { arrivals }
 import ./block { is_on_grid }
 import ./fault { Fault }
 import ./judge { Judge, Trial }
@@ -12,7 +13,7 @@ import ./timetable { Timetable, always_on, never_on, true_cost }
 
 pub data Effort { grid: Minutes, rounds: Size }
 
-// A timetable that's fit to recommend. `outflows` has a dry day's, and then each storm's.
+// A timetable that's fit to recommend. `outflows` has a dry day's, and then each arrival's.
 pub data Recommendation { timetable: Timetable, outflows: List<Outflow> }
 
 // The nearest miss comes without its timetable, so that nobody mistakes it for an answer.
@@ -86,7 +87,7 @@ pub fn search(works: Plant, effort: Effort) -> Finding {
 
 spec fn is_sound(works: Plant, choice: Recommendation) -> Bool {
   choice.timetable.keeps_minimums(works.blower)
-    and choice.outflows.size == 1 + works.storms.size
+    and choice.outflows.size == 1 + arrivals(works).size
     and every outflow in choice.outflows { outflow.meets(works.limits_mg_per_l) }
 }
 
