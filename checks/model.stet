@@ -1,50 +1,98 @@
 // Solves README.md's equations by Runge-Kutta, in short steps and until nothing moves. The lanes
 // and the plain run share a method, so they can agree and both be wrong.
 import /src/limits { Level, Outflow }
-import /src/plant { Inflow, Minute, Plant, Reaction, Series, minutes_per_day }
+import /src/plant { Amount, Inflow, Plant, Reaction, Storm, minutes_per_day }
 import /src/timetable { Timetable }
 
 // Each tank's ammonia, and then its nitrate.
 type State = List<F64>
 
-// Returns the outflow on a dry day, and then in each storm.
+// What enters the plant in one minute: water in m3 an hour, and nitrogen in grams an hour.
+data Load { water: F64 = 0.0, ammonia: F64 = 0.0, nitrate: F64 = 0.0 }
+
+fn Load.add(edit self, flow: F64, ammonia: F64, nitrate: F64) {
+  @water += flow
+  @ammonia += flow * ammonia
+  @nitrate += flow * nitrate
+}
+
+// Returns the outflow on a dry day, and then at each start of each storm.
 pub fn solve(works: Plant, timetable: Timetable) -> List<Outflow> {
   var cycle = List.filled(2 * works.tanks.size, 0.0)
   dry_days = settle(works, timetable, edit cycle)
   var outflows: List<Outflow> = [dry_days[dry_days.size - 1]]
   for storm in works.storms {
-    var state = copy cycle, worst = Outflow {}
-    inflow = storm.inflow else panic("the checks have no rain")
-    for _ in 0..(storm.days else 1) {
-      worst = worst.worst(day(works, timetable, inflow, edit state))
-    }
+    for loads in spells(works, storm) {
+      var state = copy cycle, worst = Outflow {}
+      for today in loads.chunks(minutes_per_day) {
+        worst = worst.worst(day(works, timetable, today, edit state))
+      }
 
-    for later in settle(works, timetable, edit state) { worst = worst.worst(later) }
-    outflows.push(worst)
+      for later in settle(works, timetable, edit state) { worst = worst.worst(later) }
+      outflows.push(worst)
+    }
   }
 
   outflows
+}
+
+// Returns the loads of some whole days, for each way that the storm can come.
+fn spells(works: Plant, storm: Storm) -> List<List<Load>> {
+  if storm.inflow is some(inflow) { return [days_of(inflow, storm.days else 1)] }
+  rain = storm.rain else panic("a storm has rain or an inflow")
+  (first, last) = if storm.between is some([a, b]) { (a.minute, b.minute) } else { (0, 1439) }
+  var found = List<List<Load>>()
+  for time in first..=(if last < first { last + 1440 } else { last }) by (storm.every_minutes
+      else 30) {
+    var loads = List<Load>()
+    for fallen in 0..rain.minutes {
+      now = time % 1440 + fallen
+      if now >= loads.size { loads += days_of(works.dry, 1) }
+      loads[now].add(
+        at(rain.flow_m3_per_hour, fallen, rain.minutes),
+        at(rain.ammonia_mg_per_l, fallen, rain.minutes),
+        at(rain.nitrate_mg_per_l, fallen, rain.minutes),
+      )
+    }
+
+    found.push(loads)
+  }
+
+  found
+}
+
+fn days_of(inflow: Inflow, days: Int) -> List<Load> {
+  List.filled_by(days * minutes_per_day, time => {
+    var load = Load {}
+    load.add(
+      at(inflow.flow_m3_per_hour, time % 1440, 1440),
+      at(inflow.ammonia_mg_per_l, time % 1440, 1440),
+      at(inflow.nitrate_mg_per_l, time % 1440, 1440),
+    )
+
+    load
+  })
 }
 
 fn settle(works: Plant, timetable: Timetable, edit state: State) -> List<Outflow> {
   var days = List<Outflow>()
   loop {
     before = copy state
-    days.push(day(works, timetable, works.dry, edit state))
+    days.push(day(works, timetable, days_of(works.dry, 1), edit state))
     if moved(state, before, -1.0).all(change => change.abs() < 1e-6) { return days }
   }
 }
 
-fn day(works: Plant, timetable: Timetable, inflow: Inflow, edit state: State) -> Outflow {
+fn day(works: Plant, timetable: Timetable, today: [Load], edit state: State) -> Outflow {
   var peaks = [0.0; 3], loads = [0.0; 3], water = 0.0
-  for minute in 0..minutes_per_day {
-    flow = at(inflow.flow_m3_per_hour, minute)
+  for minute, load in today {
+    flow = load.water
     has_air = timetable.is_on(minute)
     steps = steps_in_minute(works, flow)
     for _ in 0..steps {
       hours = 1.0 / 60.0 / F64(steps)
       before = outflow_of(state)
-      state = step(state, hours, levels => slope(works, inflow, minute, has_air, levels))
+      state = step(state, hours, levels => slope(works, load, has_air, levels))
       for i, level in outflow_of(state) {
         peaks[i] = max(peaks[i], level)
         loads[i] += flow * hours * (before[i] + level) / 2.0
@@ -88,11 +136,11 @@ fn moved(state: State, direction: State, distance: F64) -> State {
 }
 
 // Returns how fast each level changes, in mg/L an hour.
-fn slope(works: Plant, inflow: Inflow, minute: Minute, has_air: Bool, state: State) -> State {
-  (fresh, recycle) = (at(inflow.flow_m3_per_hour, minute), works.recycle_m3_per_hour)
+fn slope(works: Plant, load: Load, has_air: Bool, state: State) -> State {
+  (fresh, recycle) = (load.water, works.recycle_m3_per_hour)
   last = outflow_of(state)
-  var ammonia_in = fresh * at(inflow.ammonia_mg_per_l, minute) + recycle * last[0]
-  var nitrate_in = fresh * at(inflow.nitrate_mg_per_l, minute) + recycle * last[1]
+  var ammonia_in = load.ammonia + recycle * last[0]
+  var nitrate_in = load.nitrate + recycle * last[1]
   var rates = List.filled(state.size, 0.0)
   for i, tank in works.tanks {
     (ammonia, nitrate) = (state[2 * i], state[2 * i + 1])
@@ -112,4 +160,4 @@ fn monod(reaction: Reaction, level: F64) -> F64 {
   reaction.mg_per_l_per_hour * level / (reaction.half_saturation_mg_per_l + level)
 }
 
-fn at(series: Series, minute: Minute) -> F64 { series[minute / (minutes_per_day / series.size)] }
+fn at(parts: [Amount], minute: Int, minutes: Int) -> F64 { parts[minute / (minutes / parts.size)] }

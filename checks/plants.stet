@@ -1,8 +1,10 @@
 // Tries the lanes and the bounds on plants that are too slow for `stet test`'s unoptimized code.
 // They have up to 14 tanks and 4 storms, and hold from half an hour to over a month of inflow.
-// test/plants.sh runs the first 400. To try others, build it and give it a first seed and a count.
+// test/plants.sh runs the first 400, and every eighth again with rain. To try others, build it and
+// give it a first seed and a count.
 import parallel
 import random { Rng }
+import ./rains { any_rain_storm }
 import /src/judge { Judge }
 import /src/kernel { Batch, Contents }
 import /src/limits { Limit, Measure, Outflow, Pollutant }
@@ -207,9 +209,18 @@ fn check_sweep(works: Plant) {
   if found.min() != expected.min() { fail Flaw { what: "the sweep lost the cheapest timetable" } }
 }
 
-fn check(seed: Int) {
+// Adds up to a week of rain, which may be far weaker than the sewage or far stronger.
+fn add_rain(edit works: Plant, edit rng: Rng) {
+  flow = works.dry.flow_m3_per_hour[0] * scale(0.1, 4.0, edit rng)
+  mg_per_l = works.dry.ammonia_mg_per_l[0] * scale(0.01, 30.0, edit rng)
+  rain = any_rain_storm(10080, flow, mg_per_l, edit rng)
+  works.storms.insert(rng.between(0, works.storms.size), rain)
+}
+
+fn check(seed: Int, has_rain: Bool) {
   var rng = random.new(seed)
-  works = any_plant(edit rng)
+  var works = any_plant(edit rng)
+  if has_rain { add_rain(edit works, edit rng) }
   judge = Judge(works)
 
   // The first and the last of these have the least and the most air.
@@ -267,7 +278,9 @@ fn check_stiff_plant() {
 }
 
 fn flaw_in(seed: Int) -> Text? {
-  check(seed) catch e { return "seed {seed}: {e}" }
+  check(seed, has_rain: false) catch e { return "seed {seed}: {e}" }
+  if seed % 8 != 0 { return none }
+  check(seed, has_rain: true) catch e { return "seed {seed}, with rain: {e}" }
   none
 }
 

@@ -1,10 +1,11 @@
 // Tries whole searches on plants whose levels change within minutes, where a step's error is
 // largest: pumped inflows, slugs of strong water, small tanks and short runs. model.stet judges
-// each answer. test/sudden.sh runs the first 200. To try others, build it and give it a first seed
-// and a count.
+// each answer. test/sudden.sh runs the first 200, each without rain and with it. To try others,
+// build it and give it a first seed and a count.
 import parallel
 import random { Rng }
 import ./model
+import ./rains { any_rain_storm }
 import /src/limits { Limit, Measure, Outflow, Pollutant, tolerance }
 import /src/plant { Blower, Ceilings, Inflow, Permit, Plant, Reaction, Series, Storm, Tank }
 import /src/search { Effort }
@@ -71,16 +72,24 @@ fn permit_above(outflows: [Outflow]) -> Permit {
 data Flaw { what: Text }
 
 // The recommended timetable really meets every limit, and the levels that are printed are its own.
-fn check(seed: Int) {
+fn check(seed: Int, has_rain: Bool) {
   var rng = random.new(seed)
   var works = any_plant(edit rng)
+  if has_rain {
+    rain =
+      any_rain_storm(3000, scale(200.0, 2000.0, edit rng), scale(1.0, 1000.0, edit rng), edit rng)
+    works.storms.insert(rng.between(0, works.storms.size), rain)
+  }
+
   minutes = works.blower.min_run_minutes
   known = evenly_spaced(720 / minutes, Run(0, minutes))
   works.limits_mg_per_l = permit_above(model.solve(works, known))
 
   finding = search.search(works, Effort { grid: 240, rounds: 10 })
   :recommended(choice) = finding.verdict else fail Flaw { what: "nothing was recommended" }
-  for i, outflow in model.solve(works, choice.timetable) {
+  solved = model.solve(works, choice.timetable)
+  if solved.size != choice.outflows.size { fail Flaw { what: "the wrong starts were tried" } }
+  for i, outflow in solved {
     for limit in limits.supplied(works.limits_mg_per_l) {
       (level, printed) = (limit.level(outflow), limit.level(choice.outflows[i]))
       name = "the {limit.pollutant} {limit.measure}"
@@ -96,7 +105,8 @@ fn check(seed: Int) {
 }
 
 fn flaw_in(seed: Int) -> Text? {
-  check(seed) catch e { return "seed {seed}: {e}" }
+  check(seed, has_rain: false) catch e { return "seed {seed}: {e}" }
+  check(seed, has_rain: true) catch e { return "seed {seed}, with rain: {e}" }
   none
 }
 
