@@ -2,7 +2,7 @@ import random
 import ./lanes { Simulator }
 import ./plant { Blower, Ceilings, Inflow, Permit, Plant, Storm, Tank }
 import ./round { variations_per_round }
-import ./samples { Recipe, town, village, with_tight_limits }
+import ./samples { Recipe, rain_between, shower, town, village, with_tight_limits }
 import ./timetable { Run, Timetable, always_on, evenly_spaced, never_on }
 import ./vary { Scratch, vary }
 
@@ -98,6 +98,13 @@ test "a chain takes the same path as one that gives every timetable a full run" 
 test "so does a chain in the example, from a timetable that passes and one that doesn't" {
   set_time_limit(120s)
   check_walks(town(), evenly_spaced(13, Run(0, each(40, 50))), 15, 5e-4, 1)
+}
+
+test "so does a chain that has to pass at every start of some rain" {
+  set_time_limit(120s)
+  start = evenly_spaced(2, Run { start: 100, minutes: 400 })
+  works = Plant { ..village(), storms: [rain_between(1000, 900, 73, shower(200, 150.0, 40.0))] }
+  check_walks(with_tight_limits(works, start, each(1, 2)), start, 4, hottest, 1)
 }
 
 test "the chains are compared between stages as they are in the plain search" {

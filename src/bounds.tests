@@ -1,6 +1,6 @@
 // With one tank and no reactions, the expected bounds can be worked out by hand.
 import ./plant { Storm }
-import ./samples { reaction, steady, village }
+import ./samples { rain_between, reaction, shower, steady, village }
 
 // The tank holds a day's inflow, so a dry day leaves 1/e of any difference.
 fn pond() -> Plant {
@@ -57,4 +57,10 @@ test "the margin for rounding grows with the times that water goes round" {
   expect bounds_of(pond()).rounding > 1440.0 * F64(F32.epsilon())
   looped = Plant { ..pond(), recycle_m3_per_hour: 1000.0 * 400.0 / 24.0 }
   expect bounds_of(looped).rounding > bounds_of(pond()).rounding + 2000.0 * F64(F32.epsilon())
+}
+
+test "rain that's stronger than the sewage can fill the tanks further" {
+  (ammonia, strongest) = each((5.0, 20.0), (300.0, 300.0))
+  storms: List<Storm> = [rain_between(0, 0, 1, shower(60, 10.0, ammonia))]
+  expect bounds_of(Plant { ..pond(), storms }).strongest == strongest
 }

@@ -1,7 +1,7 @@
 import ./kernel { lane_count }
 import ./plain
 import ./plant { Minute, Storm, minutes_per_day }
-import ./samples { Recipe, hasty, lagoon, reaction, steady, town, village }
+import ./samples { Recipe, hasty, lagoon, rain_between, reaction, shower, steady, town, village }
 import ./timetable { Run, always_on, evenly_spaced, never_on }
 
 // Returns a different timetable for each lane.
@@ -32,6 +32,15 @@ test "a lane agrees with a plain run of any plant" (recipe: Recipe, shift: Minut
   set_time_limit(120s)
   timetables = assortment(shift)
   expect agrees(recipe.plant(), timetables[k], Simulator(recipe.plant()).run(timetables)[k])
+}
+
+test "a lane agrees at each start, when there are more starts than lanes" {
+  set_time_limit(120s)
+  var works = town()
+  works.storms.insert(1, rain_between(1200, 600, 47, shower(1500, 500.0, 30.0)))
+  timetable = assortment(500)[9]
+  outflows = Simulator(works).run([timetable])[0]
+  expect outflows.size == 21 and agrees(works, timetable, outflows)
 }
 
 test "a lane agrees when its steps are too small for 32 bits to add up plainly" {

@@ -1,5 +1,5 @@
 import ./plant { Amount, Inflow, Positive, Storm, Tank }
-import ./samples { steady, village }
+import ./samples { rain_between, shower, steady, village }
 
 // A Machine's types check that its steps are gentle, so this would panic if one weren't.
 fn check_machine(
@@ -18,8 +18,11 @@ fn check_machine(
     storms: [Storm { name: "storm", inflow: steady(flows[1], 1e-6, 1e9) }],
   }
 
-  Machine { intakes, vessels, .. } = Machine(works, Pace(works))
-  expect is_gentle(intakes, vessels)
+  rainy = Plant { ..works, storms: [rain_between(0, 0, 1, shower(720, flows[1], 1e9))] }
+  for stormy in [works, rainy] {
+    Machine { intakes, vessels, .. } = Machine(stormy, Pace(stormy))
+    expect is_gentle(intakes, vessels)
+  }
 }
 
 test "any plant that can be read has gentle steps" (
@@ -49,4 +52,10 @@ test "a period is as long as it can be, with no change of inflow inside it" {
   inflow = Inflow { ..steady(1.0, 5.0, 0.0), nitrate_mg_per_l: [0.0, 0.0, 1.0] }
   works = Plant { ..village(), dry, storms: [Storm { name: "storm", inflow }] }
   expect Machine(works, Pace(works)).periods == 6
+}
+
+test "the lanes get each minute of a rain once, on whichever day it falls" {
+  works = Plant { ..village(), storms: [rain_between(1433, 7, 7, shower(10, 50.0, 0.0))] }
+  wet = Machine(works, Pace(works)).intakes.map(day => day.count(intake => intake.flow == 150.0))
+  expect wet == [0, 7, 3, 10, 10]
 }

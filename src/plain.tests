@@ -1,6 +1,6 @@
 // The expected levels here come from solving the equations by hand.
 import ./plant { Inflow, Storm, Tank }
-import ./samples { reaction, steady, village }
+import ./samples { rain_between, reaction, shower, steady, village }
 import ./timetable { Run, always_on, never_on }
 
 fn is_close(level: F64, exact: F64) -> Bool { level.is_near(exact, 2e-4 * (1.0 + exact)) }
@@ -79,6 +79,24 @@ test "a storm is charged with what leaves on the day after it" {
 
   exact = 100.0 * (1.0 - (-0.25).exp()) * (1.0 - (-6.0).exp()) / 6.0
   expect is_close(run(works, never_on())[1].ammonia.mean, exact)
+}
+
+test "each start finds the dry cycle, and its rain carries on past midnight" {
+  // For two hours the flow is doubled, so the level closes in on 41 for one residence time.
+  storms: List<Storm> = [rain_between(1320, 60, 60, shower(120, 100.0, 61.0))]
+  outflows = run(Plant { ..without_reactions(), storms }, never_on())
+  expect outflows.size == 5
+  expect outflows[1..].all(outflow => is_close(outflow.ammonia.peak, 41.0 - 20.0 * (-1.0).exp()))
+}
+
+test "a mean runs from midnight to midnight, and is weighted by the rain's flow too" {
+  // The rain brings 12,000 g. From 00:00, all but what's left after 22 dry hours leaves that day,
+  // in 2,600 m3. From 22:00, the next day has what's in the tank, in 2,400 m3.
+  storms: List<Storm> = [rain_between(1320, 0, 120, shower(120, 100.0, 60.0))]
+  outflows = run(Plant { ..without_reactions(), dry: steady(100.0, 0.0, 0.0), storms }, never_on())
+  held = 400.0 * 30.0 * (1.0 - (-1.0).exp())
+  expect is_close(outflows[1].ammonia.mean, held * (1.0 - (-6.0).exp()) / 2400.0)
+  expect is_close(outflows[2].ammonia.mean, (12000.0 - held * (-5.5).exp()) / 2600.0)
 }
 
 test "a slow plant isn't taken to have settled while it still drifts" {

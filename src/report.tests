@@ -1,6 +1,5 @@
 import ./limits { Level }
-import ./plant { Storm }
-import ./samples { shower, town, village }
+import ./samples { rain_between, shower, town, village }
 import ./search { Recommendation }
 import ./timetable { Run, never_on }
 
@@ -53,13 +52,7 @@ test runs_table {
 
 // Returns the cells of a rain that starts at 23:00, 00:00 and 01:00.
 fn rain_cells(dry: F64, levels: [F64; 3]) -> Text {
-  storm = Storm {
-    name: "rain",
-    rain: shower(60, 1.0, 0.0),
-    between: [ClockTime { minute: 1380 }, ClockTime { minute: 60 }],
-    every_minutes: 60,
-  }
-
+  storm = rain_between(1380, 60, 60, shower(60, 1.0, 0.0))
   limit = Limit { pollutant: :ammonia, measure: :peak, mg_per_l: 50.0 }
   outflows = [outflow(dry)] + levels.map(level => outflow(level))
   limit_row(Plant { ..village(), storms: [storm] }, limit, outflows)[2..4].join(" ")

@@ -4,10 +4,11 @@ import ./lanes { Simulator }
 import ./limits { Limit, Measure, Pollutant }
 import ./pace { Pace }
 import ./plant {
-  Amount, Blower, Ceilings, Inflow, Permit, Plant, Prices, Rain, Reaction, Storm, Tank,
-  minutes_per_day,
+  Amount, Blower, Ceilings, Inflow, Minute, Minutes, Permit, Plant, Prices, Rain, Reaction, Storm,
+  Tank, minutes_per_day,
 }
 import ./timetable { Run, Timetable, always_on, evenly_spaced, never_on }
+import ./window { ClockTime }
 
 const town_file: [u8] = embed "../examples/town.json"
 
@@ -21,6 +22,11 @@ pub fn steady(flow: F64, ammonia: F64, nitrate: F64) -> Inflow {
 
 pub fn shower(minutes: Int, flow: F64, ammonia: F64) -> Rain {
   Rain { minutes, flow_m3_per_hour: [flow], ammonia_mg_per_l: [ammonia] }
+}
+
+pub fn rain_between(first: Minute, last: Minute, every_minutes: Minutes, take rain: Rain) -> Storm {
+  between = [ClockTime { minute: first }, ClockTime { minute: last }]
+  Storm { name: "rain", rain, between, every_minutes }
 }
 
 pub fn reaction(rate: F64, half_saturation: F64) -> Reaction {

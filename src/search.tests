@@ -1,6 +1,6 @@
-import ./plant { Blower, Ceilings, Inflow, Permit, Storm, Tank }
-import ./samples { reaction, steady, village }
-import ./timetable { Run, always_on, never_on }
+import ./plant { Blower, Ceilings, Inflow, Minute, Permit, Rain, Storm, Tank }
+import ./samples { rain_between, reaction, shower, steady, village }
+import ./timetable { Cost, Run, Tariff, always_on, never_on }
 
 const quick = Effort { grid: 120, rounds: 0 }
 
@@ -23,6 +23,41 @@ test "a storm can rule out a timetable that passes on dry days" {
   expect recommended(Plant { ..with_ammonia_peak(22.0), storms }) is some(timetable)
     and timetable != never_on()
   expect recommended(Plant { ..with_ammonia_peak(1.1), storms }) is none
+}
+
+// Tries every timetable on the grid with a plain run, and with each start as a plant of its own.
+fn cheapest_at_each(works: Plant, rain: Rain, starts: [Minute]) -> Cost? {
+  var timetables: List<Timetable> = [never_on(), always_on()]
+  for minutes in [720, 960, 1200] {
+    for start in 0..1440 by 240 { timetables.push(Timetable { runs: [Run(start, minutes)] }) }
+  }
+
+  passing = timetables.filter(timetable => starts.all(start => {
+    single = Plant { ..works, storms: [rain_between(start, start, 1, rain)] }
+    limits.excess(limits.supplied(works.limits_mg_per_l), plain.run(single, timetable)) == 0.0
+  }))
+
+  passing.map(timetable => Tariff(works.prices_per_kwh).cost(timetable)).min()
+}
+
+test "the answer is the cheapest that passes at every start, and a wider window costs more" {
+  set_time_limit(120s)
+  blower = Blower { kilowatts: 10.0, min_run_minutes: 720, min_rest_minutes: 240 }
+  works = Plant { ..with_ammonia_peak(21.5), blower }
+  rain = shower(120, 100.0, 40.0)
+  times: List<Minute> = [1380, 420, 900]
+  var costs = List<Cost>()
+  for count in [1, 2, 3] {
+    starts = times[..count]
+    storms: List<Storm> = [rain_between(1380, starts[count - 1], 480, rain)]
+    finding = search(Plant { ..works, storms }, Effort { grid: 240, rounds: 0 })
+    :recommended(choice) = finding.verdict else panic("always on passes")
+    costs.push(Tariff(works.prices_per_kwh).cost(choice.timetable))
+    expect costs.last() == cheapest_at_each(works, rain, starts)
+    expect finding.tried == 20
+  }
+
+  expect costs[0] <= costs[1] <= costs[2] and costs[0] < costs[2]
 }
 
 test "the blower runs when it's paid to" {
