@@ -39,6 +39,10 @@ pub fn rainy_day(dry: Day, rain: Rain, start: Minute, day: Int) -> Day {
 fn rain_at(rain: Rain, elapsed: Int) -> Feed {
   require 0 <= elapsed < rain.minutes
 
+  claim is_part(result.flow, rain.flow_m3_per_hour, elapsed, rain.minutes)
+  claim is_part(result.ammonia, rain.ammonia_mg_per_l, elapsed, rain.minutes)
+  claim is_part(result.nitrate, rain.nitrate_mg_per_l, elapsed, rain.minutes)
+
   Feed {
     flow: part_at(rain.flow_m3_per_hour, elapsed, rain.minutes),
     ammonia: part_at(rain.ammonia_mg_per_l, elapsed, rain.minutes),
@@ -47,7 +51,7 @@ fn rain_at(rain: Rain, elapsed: Int) -> Feed {
 }
 
 fn part_at(parts: [Amount], elapsed: Int, minutes: Int) -> F64 {
-  parts[elapsed * parts.size / minutes]
+  parts[elapsed / (minutes / parts.size)]
 }
 
 fn Feed.mixed_with(self, rain: Feed) -> Feed {
@@ -58,4 +62,29 @@ fn Feed.mixed_with(self, rain: Feed) -> Feed {
     ammonia: (@flow * @ammonia + rain.flow * rain.ammonia) / flow,
     nitrate: (@flow * @nitrate + rain.flow * rain.nitrate) / flow,
   }
+}
+
+// Each of the parts lasts for an equal share of the minutes.
+spec fn is_part(value: F64, parts: [Amount], elapsed: Int, minutes: Int) -> Bool {
+  length = minutes / max(parts.size, 1)
+  any i, part in parts { i * length <= elapsed < (i + 1) * length and value == part }
+}
+
+// Each minute of the rain falls in one of its days, on the sewage of that time of day.
+pub proof fn no_rain_is_lost(dry: Day, rain: Rain, start: Minute, elapsed: Int) {
+  require 0 <= elapsed < rain.minutes
+
+  claim (start + elapsed) / 1440 < days_of_rain(rain, start)
+  claim identical(
+    rainy_day(dry, rain, start, (start + elapsed) / 1440)[(start + elapsed) % 1440],
+    dry[(start + elapsed) % 1440].mixed_with(rain_at(rain, elapsed)),
+  )
+}
+
+// Every other minute of those days is dry.
+pub proof fn no_rain_falls_twice(dry: Day, rain: Rain, start: Minute, day: Int, minute: Minute) {
+  require 0 <= day < days_of_rain(rain, start)
+  require not (start <= 1440 * day + minute < start + rain.minutes)
+
+  claim identical(rainy_day(dry, rain, start, day)[minute], dry[minute])
 }

@@ -19,12 +19,32 @@ data Conditions { flow: F64, inflow: Water, has_air: Bool }
 pub fn run(works: Plant, timetable: Timetable, fineness: Fineness = 1) -> List<Outflow> {
   claim if succeeds { result.size == 1 + arrivals(works).size }
 
-  pace = Pace(works, fineness)
-  var dry_cycle = List.filled(works.tanks.size, Water {})
-  (dry_day, _) = settle(works, pace, timetable, edit dry_cycle)
+  // Each arrival has a run of its own, from the dry cycle.
+  claim if succeeds {
+    every i, arrival in arrivals(works) {
+      identical(
+        result[1 + i],
+        run_storm(
+          works,
+          Pace(works, fineness),
+          timetable,
+          arrival,
+          dry_cycle(works, Pace(works, fineness), timetable).1,
+        ),
+      )
+    }
+  }
 
-  [dry_day]
-    + arrivals(works).map(arrival => run_storm(works, pace, timetable, arrival, copy dry_cycle))
+  pace = Pace(works, fineness)
+  (dry_day, tanks) = dry_cycle(works, pace, timetable)
+  [dry_day] + arrivals(works).map(arrival => run_storm(works, pace, timetable, arrival, copy tanks))
+}
+
+// Returns a settled dry day's outflow, and what it leaves in the tanks.
+fn dry_cycle(works: Plant, pace: Pace, timetable: Timetable) -> (Outflow, List<Water>) {
+  var tanks = List.filled(works.tanks.size, Water {})
+  (dry_day, _) = settle(works, pace, timetable, edit tanks)
+  (dry_day, tanks)
 }
 
 fn run_storm(

@@ -1,13 +1,13 @@
 // The lanes propose a timetable, and a plain run decides whether it's recommended.
 import ./anneal
-import ./arrival { arrivals }
+import ./arrival { arrivals, may_start }
 import ./block { is_on_grid }
 import ./fault { Fault }
 import ./judge { Judge, Trial }
 import ./limits { Outflow }
 import ./pace { Fineness }
 import ./plain
-import ./plant { Minutes, Plant }
+import ./plant { Minute, Minutes, Plant }
 import ./sweep { Misses, is_among }
 import ./timetable { Timetable, always_on, never_on, true_cost }
 
@@ -38,6 +38,21 @@ pub fn search(works: Plant, effort: Effort) -> Finding {
   claim if succeeds and result.verdict is :recommended(choice) { is_sound(works, choice) }
   claim if succeeds and result.verdict is :recommended(choice) {
     identical(choice.outflows, plain.run(works, choice.timetable, closer_look * result.fineness))
+  }
+
+  // Whichever of the operator's start times a storm has, the outflow meets every limit.
+  claim if succeeds and result.verdict is :recommended(choice) {
+    every storm in works.storms {
+      every start: Minute {
+        if may_start(storm, start) {
+          any i, arrival in arrivals(works) {
+            identical(arrival.storm, storm)
+              and arrival.start == start
+              and choice.outflows[1 + i].meets(works.limits_mg_per_l)
+          }
+        }
+      }
+    }
   }
 
   // Nothing that was tried is cheaper, unless a lane found it over a limit. So if nothing is

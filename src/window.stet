@@ -28,6 +28,27 @@ pub data Window { first: Minute, last: Minute, step: Minutes }
 // Returns how long after the window's beginning this time of day next comes.
 fn Window.wait(self, minute: Minute) -> Minute { (minute - @first).floor_mod(minutes_per_day) }
 
+// The time is inside the window, and a whole number of steps from its beginning.
+pub spec fn Window.has_start(self, minute: Minute) -> Bool {
+  if minute >= @first {
+    (minute <= @last or @last < @first) and (minute - @first) % @step == 0
+  } else {
+    minute <= @last < @first and (minute + 1440 - @first) % @step == 0
+  }
+}
+
 pub fn Window.starts(self) -> List<Minute> {
-  List.filled_by(@wait(@last) / @step + 1, i => (@first + i * @step) % minutes_per_day)
+  claim every minute: Minute { result.has(minute) == @has_start(minute) }
+
+  // They're in order from the window's beginning, so none comes twice.
+  claim result.size > 0 and result[0] == @first
+  claim every i in 1..result.size { @wait(result[i - 1]) < @wait(result[i]) }
+
+  starts: List<Minute> =
+    List.filled_by(@wait(@last) / @step + 1, i => (@first + i * @step) % minutes_per_day)
+  prove every minute: Minute {
+    if @has_start(minute) { starts.get(@wait(minute) / @step) == minute }
+  }
+
+  starts
 }
