@@ -14,10 +14,11 @@ import subprocess
 import sys
 
 DRY_DAYS = 15
+SERIES = ["flow_m3_per_hour", "ammonia_mg_per_l", "nitrate_mg_per_l"]
 
 
-def at(series, minute):
-    return series[minute * len(series) // 1440]
+def at(series, minute, minutes=1440):
+    return series[minute * len(series) // minutes]
 
 
 def monod(reaction, level):
@@ -71,6 +72,30 @@ def run_days(plant, inflows, air, state):
     return state, days
 
 
+def rainy_days(dry, rain, start):
+    """Returns an inflow for each day that the rain falls on."""
+    days = [{name: [at(dry.get(name, [0]), minute) for minute in range(1440)] for name in SERIES}
+            for _ in range(0, start + rain["minutes"], 1440)]
+    for elapsed in range(rain["minutes"]):
+        day, minute = divmod(start + elapsed, 1440)
+        flow, *levels = (at(rain.get(name, [0]), elapsed, rain["minutes"]) for name in SERIES)
+        days[day][SERIES[0]][minute] += flow
+        for name, level in zip(SERIES[1:], levels):
+            days[day][name][minute] += (level - days[day][name][minute]) * flow / days[day][SERIES[0]][minute]
+    return days
+
+
+def arrivals(plant, storm):
+    """Returns the inflows of the storm's days, for each of its starts."""
+    if "inflow" in storm:
+        return {None: [storm["inflow"]] * storm.get("days", 1)}
+    times = [f"{hour:02}:{minute:02}" for hour in range(24) for minute in range(60)] * 2
+    first, last = storm.get("between", ["00:00", "23:59"])
+    window = times[times.index(first):times.index(last, times.index(first)) + 1]
+    return {time: rainy_days(plant["dry"], storm["rain"], times.index(time))
+            for time in window[::storm.get("every_minutes", 30)]}
+
+
 def read_air(report):
     air = [False] * 1440
     for times in re.findall(r"^(\d\d):(\d\d)  (\d\d):(\d\d)", report, re.M):
@@ -99,22 +124,29 @@ def check(plant, *options):
 
     dry = [plant["dry"]] * DRY_DAYS
     cycle, days = run_days(plant, dry, air, [10.0] * 2 * len(plant["tanks"]))
-    weathers = [days[-1:]]
+    weathers = [{None: days[-1:]}]
     for storm in plant["storms"]:
-        weathers.append(run_days(plant, [storm["inflow"]] * storm.get("days", 1) + dry, air, cycle)[1])
+        weathers.append({start: run_days(plant, inflows + dry, air, cycle)[1]
+                         for start, inflows in arrivals(plant, storm).items()})
 
     for pollutant, ceilings in plant["limits_mg_per_l"].items():
         for measure, limit in ceilings.items():
             name = f"{pollutant.replace('_', ' ')} {measure}"
-            printed = re.search(f"^{name}(.*)", report, re.M)[1].split()
-            for days, shown in zip(weathers, printed):
-                level = max(day[name] for day in days)
+            printed = iter(re.search(f"^{name}(.*)", report, re.M)[1].split())
+            for starts, shown in zip(weathers, printed):
+                levels = {start: max(day[name] for day in days) for start, days in starts.items()}
+                level = max(levels.values())
                 assert level <= limit, (name, level)
                 assert abs(level - float(shown)) <= 0.001 + 0.001 * level, (name, level, shown)
+                if None not in starts:
+                    start = next(printed)
+                    named = weathers[0][None][0][name] if start == "-" else levels[start]
+                    assert level - named <= 0.002, (name, level, start, named)
     return cost
 
 
 town = json.loads((pathlib.Path(__file__).parent / "../examples/town.json").read_text())
+rainy = json.loads((pathlib.Path(__file__).parent / "../examples/rainy-town.json").read_text())
 
 if sys.argv[1:] == ["--full"]:
     # The best evenly spaced timetable costs 213.47, and longer searches get no lower than 179.3.
@@ -125,5 +157,10 @@ if sys.argv[1:] == ["--full"]:
     town["blower"].update(min_run_minutes=60, min_rest_minutes=45)
     town["limits_mg_per_l"] = {"ammonia": {"peak": 3}, "nitrate": {"peak": 13}}
     assert check(town) < 223
+    assert check(rainy) < 205
 else:
     assert check(town, "--grid", "50", "--rounds", "12") < 213.47
+
+    # Two of these starts carry the rain past midnight, and the third comes after it.
+    rainy["storms"] = [dict(rainy["storms"][0], between=["18:10", "01:00"], every_minutes=185)]
+    check(rainy, "--grid", "50", "--rounds", "12")
