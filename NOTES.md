@@ -33,7 +33,7 @@ None.
   costs nothing extra.
 - A blower that's always on or never on keeps any minimums. A minimum is from 1 to 1440 minutes.
 - A file is refused if it has an unknown or repeated name, no limit, or a day with no flow at all.
-  A storm's field may be left out, but can't be `null`.
+  None of a storm's fields can be `null`.
 - A quantity is from 0.000001 to 1,000,000,000, so that the lanes' floats can hold it. A flow, a
   concentration or a reaction's rate may also be 0. A price is within 1,000,000,000 of 0.
 - A peak is taken from the last tank all day, even during hours when nothing flows out.
