@@ -1,4 +1,3 @@
-import arrays
 import random
 import ./samples { Recipe, any_rain, shower, steady }
 
@@ -43,11 +42,9 @@ test "the days bring all of the rain's water and nitrogen, just once" (
 ) {
   var rng = random.new(seed)
   rain = any_rain([3, 1440, 10080][rng.below(3)], edit rng)
-  [flows, ammonia, nitrate] = arrays.map(
-    [rain.flow_m3_per_hour, rain.ammonia_mg_per_l, rain.nitrate_mg_per_l],
-    parts => stretched(parts, rain.minutes),
-  )
-
+  flows = stretched(rain.flow_m3_per_hour, rain.minutes)
+  ammonia = stretched(rain.ammonia_mg_per_l, rain.minutes)
+  nitrate = stretched(rain.nitrate_mg_per_l, rain.minutes)
   fallen = loads(List.filled_by(rain.minutes, i => Feed {
     flow: flows[i],
     ammonia: ammonia[i],
