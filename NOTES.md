@@ -1,7 +1,13 @@
 # Notes
 
 ## Open questions
-None.
+- **What if my current timetable breaks a limit or a minimum, and nothing cheaper passes?** The
+  ticket says to keep it, but rules 1 and 2 forbid that, and they win. I get the report and the exit
+  code that I'd get without `current_timetable`, so I may be offered a dearer timetable, or none.
+  A line on standard error says why mine can't be kept. Should that be in the report itself?
+- **Does my current timetable have to clear each limit by the tolerance?** It does, like any other,
+  since that margin is what makes rule 1 safe. So one that peaks at 4.998 isn't kept under a limit
+  of 5.
 
 ## Rules that must always hold
 1. A recommended timetable meets every limit that I supplied, on dry days and on storm days, at
@@ -14,6 +20,9 @@ None.
 6. If nothing passes, or my file has a mistake, I'm told so and given no timetable.
 7. Every start in my window is tried, and none outside it, and at each one all of the rain's water
    and nitrogen reaches the tanks exactly once.
+8. The saving that I'm shown is my timetable's cost less the recommended one's.
+9. When I'm told to keep my timetable, the report shows exactly the minutes that I gave, with their
+   own cost and levels.
 
 ## Other rules
 - The cheapest of the timetables tried will do. One huge price blunts the search: with 1000 for
@@ -29,11 +38,17 @@ None.
 - A time has two digits on each side of its colon, so `7:00` and `24:00` are refused.
 - `from` goes by the printed levels. It's the window's first start whose level prints as the worst
   does, or `-` if that prints no higher than the dry level. `used` and `over` go by the exact ones.
-- Of two passing timetables that cost the same, the one with fewer starts wins. Starting the blower
-  costs nothing extra.
+- Of two passing timetables that cost the same, my current one wins, and otherwise the one with
+  fewer starts. Starting the blower costs nothing extra.
+- Being told to keep my current timetable is a recommendation, so rules 1 to 5 cover it. If it
+  passes, it's kept even when nothing that the search tried does.
+- If a cheaper timetable passes, mine is only costed. I'm shown the saving, but not whether mine
+  breaks a limit or a minimum.
+- Costs are compared exactly, so a saving may print as 0.00, or differ by 0.01 from the difference
+  of the printed costs.
 - A blower that's always on or never on keeps any minimums. A minimum is from 1 to 1440 minutes.
 - A file is refused if it has an unknown or repeated name, no limit, or a day with no flow at all.
-  None of a storm's fields can be `null`.
+  None of a storm's fields can be `null`, and nor can `current_timetable`.
 - A quantity is from 0.000001 to 1,000,000,000, so that the lanes' floats can hold it. A flow, a
   concentration or a reaction's rate may also be 0. A price is within 1,000,000,000 of 0.
 - A peak is taken from the last tank all day, even during hours when nothing flows out.
@@ -43,8 +58,10 @@ None.
 - No timetable can clear a limit of 0.001 mg/L or less, as that's within the tolerance of zero.
 - The count of timetables tried includes any that were tried more than once, and those that were
   ruled out without a full run. If the search starts again with shorter steps, so does the count.
-- Only the winner's steps are checked for being too long. Another timetable may be passed over
-  because long steps overstated its levels. If steps 64 times shorter won't do, the exit code is 4.
+  My current timetable isn't counted.
+- Only the winner's steps are checked for being too long, and my current timetable's if it might be
+  kept. Another timetable may be passed over because long steps overstated its levels. If steps 64
+  times shorter won't do for either of those two, the exit code is 4.
 - The command only stops for tanks that never settle if that happens in a full run. A timetable
   that's ruled out sooner isn't checked for it.
 - A plant that's beyond 32-bit floats gets exit code 4 and no timetable. A recycle of 100,000 times
