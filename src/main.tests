@@ -263,3 +263,26 @@ test "a mistake in a rain storm exits with 2, and names its field" with scenario
     expect result.exit_code == 2 and result.stdout == "" and result.stderr.contains(field)
   })
 }
+
+// The plants below are the comparison ticket's.
+const morning_and_damp = """
+  \{ {cloudburst}, "between": ["05:15", "05:15"] },
+  \{ "name": "damp", "inflow": \{ "flow_m3_per_hour": [150], "ammonia_mg_per_l": [27] } }
+  """
+
+fn running(works: Str, runs: Str) -> Text { "{works}, \"current_timetable\": {runs}" }
+
+test "current runs that overlap or touch exit with 2, even across midnight" with scenarios {
+  with_tool(() => {
+    runs = each(
+      `[["05:00", "09:00"], ["13:00", "17:00"], ["22:00", "05:30"]]`,
+      `[["00:00", "03:00"], ["12:00", "15:00"], ["21:00", "00:00"]]`,
+    )
+
+    expect try_storms(running(two_tanks, runs), morning_and_damp, two_tank_limits, grid: 10)
+      == CommandResult {
+        exit_code: 2,
+        stderr: "blower: \"current_timetable\": has runs that overlap or touch\n",
+      }
+  })
+}

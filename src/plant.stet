@@ -1,5 +1,6 @@
 // The operator's description of a plant. Every range is checked here, as the file is read.
 import json { Json }
+import ./current { Listing }
 import ./window { ClockTime, Window }
 
 pub const minutes_per_day = 1440
@@ -106,9 +107,10 @@ pub data Plant {
   dry: Inflow,
   storms: List<Storm> = [],
   limits_mg_per_l: Permit,
+  current_timetable: Listing? = none,
 }
 
-Plant is Json
+Plant is Json { null_is_none = false }
 
 // An unknown name is refused, since a misspelled limit would otherwise go unenforced.
 pub fn parse(source: [u8]) -> Plant { json.decode_strict<Plant>(source) }

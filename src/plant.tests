@@ -104,3 +104,31 @@ test rain_refusal {
   1, "[1]", `, "ammonia_mg_per_l": [1, 2]` => `"….rain": ammonia_mg_per_l needs a count that divides minutes`
   1, "[1]", `, "nitrate_mg_per_l": []`     => `"….rain": nitrate_mg_per_l needs a count that divides minutes`
 }
+
+fn current_refusal(runs: Str) -> Text {
+  refusal(`"dry":`, `"current_timetable": ` + runs + `, "dry":`).replace("current_timetable", "…")
+}
+
+test current_refusal {
+  `[]`                                       => "accepted"
+  `[["07:00", "07:00"]]`                     => "accepted"
+  `[["07:01", "07:00"]]`                     => "accepted"
+  `[["22:30", "01:00"], ["01:01", "22:29"]]` => "accepted"
+  `[["22:30", "01:00"], ["01:00", "02:00"]]` => `"…": has runs that overlap or touch`
+  `[["22:30", "01:00"], ["00:10", "00:20"]]` => `"…": has runs that overlap or touch`
+  `[["01:00", "02:00"], ["01:00", "02:00"]]` => `"…": has runs that overlap or touch`
+  `[["01:00", "02:00"], ["02:00", "01:00"]]` => `"…": has runs that overlap or touch`
+  `[["07:00", "07:00"], ["09:00", "10:00"]]` => `"…": has runs that overlap or touch`
+  `[["22:00", "24:00"]]`                     => `"…[0][1]": must be a time from 00:00 to 23:59`
+  `[["7:00", "08:00"]]`                      => `"…[0][0]": must be a time from 00:00 to 23:59`
+  `[["07:00"]]`                              => `"…[0]": has the wrong number of items`
+  `[["07:00", "08:00", "09:00"]]`            => `"…[0][2]": has the wrong number of items`
+  `[[420, 480]]`                             => `"…[0][0]": must be a string`
+  `["07:00", "08:00"]`                       => `"…[0]": must be a list`
+  `"07:00"`                                  => `"…": must be a list`
+  `null`                                     => `"…": is null`
+}
+
+test "a limit may be null, though the current timetable can't" {
+  expect refusal(`"peak": 8`, `"peak": 8, "mean": null`) == "accepted"
+}

@@ -62,6 +62,16 @@ pub fn Timetable.keeps_minimums(self, blower: Blower) -> Bool {
   true
 }
 
+// No run overlaps or touches another, even across midnight.
+pub fn Timetable.has_rests(self) -> Bool {
+  if @is_always_on() { return true }
+  for index in 0..@runs.size {
+    if @rest_after(index) < 1 { return false }
+  }
+
+  true
+}
+
 pub fn Timetable.is_on(self, minute: Minute) -> Bool {
   @runs.any(run => run.start <= minute < run.end() or minute + minutes_per_day < run.end())
 }
