@@ -286,3 +286,61 @@ test "current runs that overlap or touch exit with 2, even across midnight" with
       }
   })
 }
+
+test "the saving is rounded from exact costs, so it needn't match the printed ones" with scenarios {
+  set_time_limit(120s)
+  with_tool(() => {
+    works = running(
+      two_tanks.replace(`"kilowatts": 30`, `"kilowatts": 37`),
+      `[["22:30", "01:00"], ["06:00", "09:15"], ["11:40", "14:40"], ["17:00", "20:00"]]`,
+    )
+
+    expect try_storms(works, morning_and_damp, two_tank_limits, grid: 120) == CommandResult {
+      stdout: """
+        The cheapest passing timetable, of 187 tried:
+
+        on     off        run     rest
+        00:00  02:00  120 min  168 min
+        04:48  06:48  120 min  168 min
+        09:36  11:36  120 min  168 min
+        14:24  16:24  120 min  168 min
+        19:12  21:12  120 min  168 min
+
+        Each day: 600 min of air, 370.0 kWh, costing 68.38 (nonstop would cost 171.68).
+        Your current timetable costs 91.54, so this saves 23.17 a day.
+
+        mg/L            dry  cloudburst   from   damp  limit   used
+        ammonia peak  8.107       8.798  05:15  8.126     10  88.0%
+        nitrate mean  3.283       3.604  05:15  3.623     14  25.9%
+
+        """,
+    }
+  })
+}
+
+test "a lone run with equal times costs what nonstop does" with scenarios {
+  set_time_limit(120s)
+  with_tool(() => {
+    works = running(two_tanks, `[["07:00", "07:00"]]`)
+    expect try_storms(works, morning_and_damp, `"ammonia": { "peak": 10 }`, grid: 120)
+      == CommandResult {
+        stdout: """
+          The cheapest passing timetable, of 187 tried:
+
+          on     off        run     rest
+          00:00  02:00  120 min  168 min
+          04:48  06:48  120 min  168 min
+          09:36  11:36  120 min  168 min
+          14:24  16:24  120 min  168 min
+          19:12  21:12  120 min  168 min
+
+          Each day: 600 min of air, 300.0 kWh, costing 55.44 (nonstop would cost 139.20).
+          Your current timetable costs 139.20, so this saves 83.76 a day.
+
+          mg/L            dry  cloudburst   from   damp  limit   used
+          ammonia peak  8.107       8.798  05:15  8.126     10  88.0%
+
+          """,
+      }
+  })
+}

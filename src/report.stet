@@ -2,8 +2,8 @@
 import unicode { Align }
 import ./limits { Limit, Outflow }
 import ./plant { Minute, Plant, minutes_per_day }
-import ./search { Finding }
-import ./timetable { Tariff, Timetable, always_on, bill }
+import ./search { Comparison, Finding }
+import ./timetable { Cost, Tariff, Timetable, always_on, bill }
 import ./window { ClockTime }
 
 pub fn report(works: Plant, finding: Finding) -> Text {
@@ -12,7 +12,7 @@ pub fn report(works: Plant, finding: Finding) -> Text {
     :recommended(choice) => [
       "The cheapest passing timetable, of {tried} tried:\n",
       runs_table(choice.timetable),
-      summary(works, choice.timetable),
+      summary(works, choice.timetable) + saving_line(works, finding.comparison),
       limits_table(works, choice.outflows),
     ]
     :none_passed(nearest) => [
@@ -47,10 +47,17 @@ fn summary(works: Plant, timetable: Timetable) -> Text {
   tariff = Tariff(works.prices_per_kwh)
   minutes = timetable.minutes_on()
   energy = (works.blower.kilowatts * F64(minutes) / 60.0).to_fixed(1)
-  cost = bill(tariff.cost(timetable), works.blower).to_fixed(2)
-  nonstop = bill(tariff.cost(always_on()), works.blower).to_fixed(2)
+  cost = money(works, tariff.cost(timetable))
+  nonstop = money(works, tariff.cost(always_on()))
   "Each day: {minutes} min of air, {energy} kWh, costing {cost} (nonstop would cost {nonstop}).\n"
 }
+
+fn saving_line(works: Plant, comparison: Comparison?) -> Text {
+  some(:dearer(cost, saving)) = comparison else return ""
+  "Your current timetable costs {money(works, cost)}, so this saves {money(works, saving)} a day.\n"
+}
+
+fn money(works: Plant, cost: Cost) -> Text { bill(cost, works.blower).to_fixed(2) }
 
 fn limits_table(works: Plant, outflows: [Outflow]) -> Text {
   var heading: List<Text> = ["mg/L", "dry"]

@@ -2,6 +2,7 @@
 import ./anneal
 import ./arrival { arrivals, may_start }
 import ./block { is_on_grid }
+import ./current
 import ./fault { Fault }
 import ./judge { Judge, Trial }
 import ./limits { Outflow }
@@ -9,7 +10,7 @@ import ./pace { Fineness }
 import ./plain
 import ./plant { Minute, Minutes, Plant }
 import ./sweep { Misses, is_among }
-import ./timetable { Timetable, always_on, never_on, true_cost }
+import ./timetable { Cost, Tariff, Timetable, always_on, never_on, true_cost }
 
 pub data Effort { grid: Minutes, rounds: Size }
 
@@ -19,9 +20,13 @@ pub data Recommendation { timetable: Timetable, outflows: List<Outflow> }
 // The nearest miss comes without its timetable, so that nobody mistakes it for an answer.
 pub type Verdict = recommended(Recommendation) | none_passed(nearest: List<Outflow>)
 
+// What became of the timetable that the operator runs now.
+pub type Comparison = dearer(cost: Cost, saving: Cost)
+
 pub data Finding {
   verdict: Verdict,
   tried: Int,
+  comparison: Comparison? = none,
   fineness: ProofOnly<Fineness> = proof_only(1),  // of the lanes that found it
   misses: Misses = proof_only([]),
   trials: ProofOnly<List<Trial>> = proof_only([]),  // the seeds, and then each of the variations
@@ -84,7 +89,7 @@ pub fn search(works: Plant, effort: Effort) -> Finding {
     timetable = standing.best.timetable
     from_lane = judge.simulator.run([timetable])[0]
     outflows = confirm(works, timetable, from_lane, fineness) else continue
-    return Finding {
+    finding = Finding {
       verdict: if standing.best.passes() {
         :recommended(recommend(works, timetable, outflows))
       } else {
@@ -95,9 +100,25 @@ pub fn search(works: Plant, effort: Effort) -> Finding {
       misses: swept.misses,
       trials: proof_only(swept.seeds + standing.trials),
     }
+
+    listed = works.current_timetable else return finding
+    return compare(works, current.in_order(listed), finding)
   }
 
   fail Fault.unconfirmed
+}
+
+fn compare(works: Plant, mine: Timetable, take finding: Finding) -> Finding {
+  if finding.verdict is :recommended(choice) {
+    tariff = Tariff(works.prices_per_kwh)
+    cost = tariff.cost(mine)
+    saving = cost - tariff.cost(choice.timetable)
+    if saving > 0 {
+      return Finding { ..finding, comparison: :dearer(cost, saving) }
+    }
+  }
+
+  finding
 }
 
 spec fn is_sound(works: Plant, choice: Recommendation) -> Bool {

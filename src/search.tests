@@ -1,6 +1,7 @@
 import ./plant { Blower, Ceilings, Inflow, Minute, Permit, Rain, Storm, Tank }
 import ./samples { rain_between, reaction, shower, steady, village }
 import ./timetable { Cost, Run, Tariff, always_on, never_on }
+import ./window { ClockTime }
 
 const quick = Effort { grid: 120, rounds: 0 }
 
@@ -112,4 +113,16 @@ test "a wrong proposal is never recommended" {
   expect confirm(village(), never_on(), clean, 1) fails :unconfirmed
   expect recommend(village(), never_on(), dirty) fails :unconfirmed
   expect recommend(village(), blip, clean) fails :unconfirmed
+}
+
+fn running(works: Plant, times: [(Minute, Minute)]) -> Plant {
+  listed = times.map(((on, off)) => [ClockTime { minute: on }, ClockTime { minute: off }])
+  Plant { ..works, current_timetable: listed }
+}
+
+test "the smallest saving counts, and so does one on a cost that's negative" {
+  works = Plant { ..with_ammonia_peak(22.0), prices_per_kwh: [0.000001, -0.1, 0.1] }
+  expect search(running(works, [(479, 960)]), quick).comparison == :dearer(-47_999_999, 1)
+  expect search(running(works, []), quick).comparison == :dearer(0, 48_000_000)
+  expect search(works, quick).comparison is none
 }
