@@ -265,10 +265,8 @@ test "a mistake in a rain storm exits with 2, and names its field" with scenario
 }
 
 // The plants below are the comparison ticket's.
-const morning_and_damp = """
-  \{ {cloudburst}, "between": ["05:15", "05:15"] },
-  \{ "name": "damp", "inflow": \{ "flow_m3_per_hour": [150], "ammonia_mg_per_l": [27] } }
-  """
+const damp = `{ "name": "damp", "inflow": { "flow_m3_per_hour": [150], "ammonia_mg_per_l": [27] } }`
+const morning_and_damp = "\{ {cloudburst}, \"between\": [\"05:15\", \"05:15\"] }, {damp}"
 
 fn running(works: Str, runs: Str) -> Text { "{works}, \"current_timetable\": {runs}" }
 
@@ -342,5 +340,116 @@ test "a lone run with equal times costs what nonstop does" with scenarios {
 
           """,
       }
+  })
+}
+
+test "a cheaper current timetable is kept, with its runs in order" with scenarios {
+  set_time_limit(120s)
+  with_tool(() => {
+    works = running(two_tanks, """
+      [["13:30", "15:40"], ["23:45", "01:45"], ["19:00", "21:00"],
+       ["09:30", "11:30"], ["04:30", "06:30"]]
+      """)
+
+    expect try_storms(works, morning_and_damp, two_tank_limits, grid: 120) == CommandResult {
+      stdout: """
+        Keep your current timetable. Nothing cheaper passed, of 187 tried:
+
+        on     off        run     rest
+        04:30  06:30  120 min  180 min
+        09:30  11:30  120 min  120 min
+        13:30  15:40  130 min  200 min
+        19:00  21:00  120 min  165 min
+        23:45  01:45  120 min  165 min
+
+        Each day: 610 min of air, 305.0 kWh, costing 54.60 (nonstop would cost 139.20).
+
+        mg/L            dry  cloudburst   from   damp  limit   used
+        ammonia peak  8.115       8.549  05:15  8.132     10  85.5%
+        nitrate mean  3.453       3.704  05:15  3.795     14  27.1%
+
+        """,
+    }
+  })
+}
+
+test "a tie goes to the current timetable, though it has more starts" with scenarios {
+  set_time_limit(120s)
+  with_tool(() => {
+    works = running(
+      two_tanks
+        .replace(`120, "min_rest_minutes": 120`, `60, "min_rest_minutes": 180`)
+        .replace("0.1, 0.11, 0.13, 0.19, 0.23, 0.2, 0.17, 0.18, 0.35, 0.31, 0.21, 0.14", "0.2"),
+      `[["02:00", "03:30"], ["08:00", "10:30"], ["13:50", "16:30"], ["19:50", "22:10"]]`,
+    )
+
+    expect try_storms(works, damp, `"ammonia": { "peak": 13 }`, grid: 120) == CommandResult {
+      stdout: """
+        Keep your current timetable. Nothing cheaper passed, of 187 tried:
+
+        on     off        run     rest
+        02:00  03:30   90 min  270 min
+        08:00  10:30  150 min  200 min
+        13:50  16:30  160 min  200 min
+        19:50  22:10  140 min  230 min
+
+        Each day: 540 min of air, 270.0 kWh, costing 54.00 (nonstop would cost 144.00).
+
+        mg/L            dry    damp  limit   used
+        ammonia peak  9.252  10.875     13  83.7%
+
+        """,
+    }
+  })
+}
+
+test "a kept timetable is shown at its own worst starts" with scenarios {
+  set_time_limit(120s)
+  with_tool(() => {
+    works = running(
+      two_tanks,
+      `[["00:30", "03:01"], ["08:15", "10:50"], ["12:50", "16:05"], ["18:45", "21:00"]]`,
+    )
+
+    storm = "\{{cloudburst}, \"every_minutes\": 180}"
+    limits = `"ammonia": { "peak": 9 }, "total_nitrogen": { "mean": 10 }`
+    expect try_storms(works, storm, limits, grid: 240) == CommandResult {
+      stdout: """
+        Keep your current timetable. Nothing cheaper passed, of 56 tried:
+
+        on     off        run     rest
+        00:30  03:01  151 min  314 min
+        08:15  10:50  155 min  120 min
+        12:50  16:05  195 min  160 min
+        18:45  21:00  135 min  210 min
+
+        Each day: 636 min of air, 318.0 kWh, costing 60.48 (nonstop would cost 139.20).
+
+        mg/L                   dry  cloudburst   from  limit   used
+        ammonia peak         6.941       8.811  12:00      9  97.9%
+        total nitrogen mean  8.247       9.506  15:00     10  95.1%
+
+        """,
+    }
+  })
+}
+
+test "an empty list is a blower that's off all day" with scenarios {
+  with_tool(() => {
+    expect try_storms(running(basin, "[]"), flush, basin_limits, grid: 720) == CommandResult {
+      stdout: """
+        Keep your current timetable. Nothing cheaper passed, of 4 tried:
+
+        Leave the blower off all day.
+
+        Each day: 0 min of air, 0.0 kWh, costing 0.00 (nonstop would cost 48.00).
+
+        mg/L             dry   flush   from  limit   used
+        ammonia peak  10.000  16.637  22:00     20  83.2%
+        ammonia mean  10.000  12.304  23:30     15  82.0%
+        nitrate peak   2.000   2.000      -      4  50.0%
+
+        """,
+    }
   })
 }

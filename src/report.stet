@@ -10,7 +10,11 @@ pub fn report(works: Plant, finding: Finding) -> Text {
   tried = finding.tried.with_commas()
   sections: List<Text> = match finding.verdict {
     :recommended(choice) => [
-      "The cheapest passing timetable, of {tried} tried:\n",
+      if finding.comparison is some(:kept) {
+        "Keep your current timetable. Nothing cheaper passed, of {tried} tried:\n"
+      } else {
+        "The cheapest passing timetable, of {tried} tried:\n"
+      },
       runs_table(choice.timetable),
       summary(works, choice.timetable) + saving_line(works, finding.comparison),
       limits_table(works, choice.outflows),

@@ -5,6 +5,7 @@ import ./block { is_on_grid }
 import ./current
 import ./fault { Fault }
 import ./judge { Judge, Trial }
+import ./lanes { Simulator }
 import ./limits { Outflow }
 import ./pace { Fineness }
 import ./plain
@@ -21,7 +22,11 @@ pub data Recommendation { timetable: Timetable, outflows: List<Outflow> }
 pub type Verdict = recommended(Recommendation) | none_passed(nearest: List<Outflow>)
 
 // What became of the timetable that the operator runs now.
-pub type Comparison = dearer(cost: Cost, saving: Cost)
+pub type Comparison =
+  | dearer(cost: Cost, saving: Cost)
+  | kept                          // it's the one that's recommended
+  | breaks_minimums               // nothing cheaper passed, but it isn't fit to recommend
+  | misses_limits(List<Outflow>)  // the same
 
 pub data Finding {
   verdict: Verdict,
@@ -102,13 +107,15 @@ pub fn search(works: Plant, effort: Effort) -> Finding {
     }
 
     listed = works.current_timetable else return finding
-    return compare(works, current.in_order(listed), finding)
+    return compare(works, current.in_order(listed), finding, fineness)
   }
 
   fail Fault.unconfirmed
 }
 
-fn compare(works: Plant, mine: Timetable, take finding: Finding) -> Finding {
+// Recommends the operator's own timetable if nothing cheaper passed, and it passes as any other
+// must.
+fn compare(works: Plant, mine: Timetable, take finding: Finding, searched_at: Fineness) -> Finding {
   if finding.verdict is :recommended(choice) {
     tariff = Tariff(works.prices_per_kwh)
     cost = tariff.cost(mine)
@@ -118,7 +125,28 @@ fn compare(works: Plant, mine: Timetable, take finding: Finding) -> Finding {
     }
   }
 
-  finding
+  if not mine.keeps_minimums(works.blower) {
+    return Finding { ..finding, comparison: :breaks_minimums }
+  }
+
+  // This begins with the search's steps, so that the search's own answer would pass again.
+  for fineness in finenesses {
+    if fineness < searched_at { continue }
+    from_lane = Simulator(works, fineness).run([copy mine])[0]
+    outflows = confirm(works, mine, from_lane, fineness) else continue
+    if limits.excess(limits.supplied(works.limits_mg_per_l), from_lane) > 0.0 {
+      return Finding { ..finding, comparison: :misses_limits(outflows) }
+    }
+
+    return Finding {
+      ..finding,
+      verdict: :recommended(recommend(works, mine, outflows)),
+      comparison: :kept,
+      fineness: proof_only(fineness),
+    }
+  }
+
+  fail Fault.unconfirmed
 }
 
 spec fn is_sound(works: Plant, choice: Recommendation) -> Bool {
