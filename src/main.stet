@@ -46,6 +46,10 @@ fn main() -> u8 {
 
   effort = Effort { grid: options.grid, rounds: options.rounds }
   finding = search.search(works, effort) catch fault { return complain(unreliable, fault.message) }
+  if report.objection(finding.comparison) is some(reason) {
+    io.print_error("blower: your current timetable can't be kept, as {reason}")
+  }
+
   io.write_stdout(report.report(works, finding)) catch e {
     return complain(lost_output, "the output is incomplete: {e}")
   }

@@ -453,3 +453,22 @@ test "an empty list is a blower that's off all day" with scenarios {
     }
   })
 }
+
+test "a timetable that can't be kept gets the usual answer, and the reason" with scenarios {
+  with_tool(() => {
+    (runs, limit, reason) = each(
+      ("[]", "20.5", "its ammonia peak of 21.000 is over the limit of 20.5"),
+      ("[]", "0.5", "its ammonia peak of 21.000 is over the limit of 0.5"),
+      ("[]", "21.01", "its ammonia peak of 21.000 is within the tolerance of the limit of 21.01"),
+      (`[["18:00", "05:59"]]`, "20.5", "a run or a rest is shorter than the blower's minimum"),
+    )
+
+    works = pond.replace("20.5", limit)
+    write_file("usual.json", works)
+    write_file("mine.json", works.replace(`"dry":`, "\"current_timetable\": {runs}, \"dry\":"))
+    expect run_command("mine.json --grid 120 --rounds 0") == CommandResult {
+      ..run_command("usual.json --grid 120 --rounds 0"),
+      stderr: "blower: your current timetable can't be kept, as {reason}\n",
+    }
+  })
+}

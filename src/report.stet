@@ -28,6 +28,18 @@ pub fn report(works: Plant, finding: Finding) -> Text {
   sections.join("\n")
 }
 
+// Says why the current timetable isn't kept, if that's not because a cheaper one passed.
+pub fn objection(comparison: Comparison?) -> Text? {
+  match try comparison {
+    :dearer(_, _) | :kept => none
+    :breaks_minimums => "a run or a rest is shorter than the blower's minimum"
+    :misses(limit, level) => {
+      how = if level > limit.mg_per_l { "over" } else { "within the tolerance of" }
+      "its {title(limit)} of {printed(level)} is {how} the limit of {ceiling(limit)}"
+    }
+  }
+}
+
 fn runs_table(timetable: Timetable) -> Text {
   if timetable.runs.is_empty() { return "Leave the blower off all day.\n" }
   if timetable.is_always_on() { return "Run the blower all day.\n" }
@@ -78,7 +90,7 @@ fn limits_table(works: Plant, outflows: [Outflow]) -> Text {
 
 fn limit_row(works: Plant, limit: Limit, outflows: [Outflow]) -> List<Text> {
   levels = outflows.map(outflow => limit.level(outflow))
-  var row: List<Text> = ["{limit.pollutant.title} {limit.measure.name}", printed(levels[0])]
+  var row: List<Text> = [title(limit), printed(levels[0])]
   var next = 1
   for storm in works.storms {
     starts = storm.window().starts()
@@ -92,11 +104,13 @@ fn limit_row(works: Plant, limit: Limit, outflows: [Outflow]) -> List<Text> {
   }
 
   highest = limit.highest(outflows)
-  row += [limit.mg_per_l.without_exponent(), "{(100.0 * highest / limit.mg_per_l).to_fixed(1)}%"]
+  row += [ceiling(limit), "{(100.0 * highest / limit.mg_per_l).to_fixed(1)}%"]
   if highest > limit.mg_per_l { row.push("over") }
   row
 }
 
+fn title(limit: Limit) -> Text { "{limit.pollutant.title} {limit.measure.name}" }
+fn ceiling(limit: Limit) -> Text { limit.mg_per_l.without_exponent() }
 fn printed(level: F64) -> Text { level.to_fixed(3) }
 
 // This goes by what's printed, so that digits that the operator can't see don't choose the start.

@@ -6,7 +6,7 @@ import ./current
 import ./fault { Fault }
 import ./judge { Judge, Trial }
 import ./lanes { Simulator }
-import ./limits { Outflow }
+import ./limits { Limit, Outflow }
 import ./pace { Fineness }
 import ./plain
 import ./plant { Minute, Minutes, Plant }
@@ -24,9 +24,9 @@ pub type Verdict = recommended(Recommendation) | none_passed(nearest: List<Outfl
 // What became of the timetable that the operator runs now.
 pub type Comparison =
   | dearer(cost: Cost, saving: Cost)
-  | kept                          // it's the one that's recommended
-  | breaks_minimums               // nothing cheaper passed, but it isn't fit to recommend
-  | misses_limits(List<Outflow>)  // the same
+  | kept                       // it's the one that's recommended
+  | breaks_minimums            // nothing cheaper passed, but it isn't fit to recommend
+  | misses(Limit, level: F64)  // the same
 
 pub data Finding {
   verdict: Verdict,
@@ -134,8 +134,10 @@ fn compare(works: Plant, mine: Timetable, take finding: Finding, searched_at: Fi
     if fineness < searched_at { continue }
     from_lane = Simulator(works, fineness).run([copy mine])[0]
     outflows = confirm(works, mine, from_lane, fineness) else continue
-    if limits.excess(limits.supplied(works.limits_mg_per_l), from_lane) > 0.0 {
-      return Finding { ..finding, comparison: :misses_limits(outflows) }
+    for limit in limits.supplied(works.limits_mg_per_l) {
+      if limit.excess(limit.highest(from_lane)) > 0.0 {
+        return Finding { ..finding, comparison: :misses(limit, limit.highest(outflows)) }
+      }
     }
 
     return Finding {
