@@ -2,7 +2,7 @@
 import ./anneal
 import ./arrival { arrivals, may_start }
 import ./block { is_on_grid }
-import ./current
+import ./current { is_as_listed }
 import ./fault { Fault }
 import ./judge { Judge, Trial }
 import ./lanes { Simulator }
@@ -11,7 +11,7 @@ import ./pace { Fineness }
 import ./plain
 import ./plant { Minute, Minutes, Plant }
 import ./sweep { Misses, is_among }
-import ./timetable { Cost, Tariff, Timetable, always_on, never_on, true_cost }
+import ./timetable { Cost, Tariff, Timetable, always_on, is_orderly, never_on, true_cost }
 
 pub data Effort { grid: Minutes, rounds: Size }
 
@@ -87,6 +87,16 @@ pub fn search(works: Plant, effort: Effort) -> Finding {
       and result.trials[1].timetable == always_on()
   }
 
+  // The current timetable is compared if there is one, and the claims above cover it if it's kept.
+  claim if succeeds {
+    (result.comparison is none) == (works.current_timetable is none)
+  }
+
+  claim if succeeds and works.current_timetable is some(listed) {
+    is_as_listed(current.in_order(listed), listed)
+      and result.compares_truly(works, current.in_order(listed))
+  }
+
   for fineness in finenesses {
     judge = Judge(works, fineness)
     swept = sweep.sweep(judge, effort.grid, wanted: anneal.chain_count)
@@ -116,6 +126,35 @@ pub fn search(works: Plant, effort: Effort) -> Finding {
 // Recommends the operator's own timetable if nothing cheaper passed, and it passes as any other
 // must.
 fn compare(works: Plant, mine: Timetable, take finding: Finding, searched_at: Fineness) -> Finding {
+  proved require is_orderly(mine)
+  proved require if finding.verdict is :recommended(choice) { is_orderly(choice.timetable) }
+
+  claim if succeeds { result.compares_truly(works, mine) }
+
+  // The search's own answer stands, unless it's replaced by one that's sound and no dearer.
+  claim if succeeds {
+    if result.comparison is some(:kept) {
+      result.verdict is :recommended(choice)
+        and is_sound(works, choice)
+        and finenesses.has(result.fineness)
+        and identical(
+          choice.outflows,
+          plain.run(works, choice.timetable, closer_look * result.fineness),
+        )
+        and if finding.verdict is :recommended(found) {
+          result.verdict.rules_out(found.timetable, works)
+        }
+    } else {
+      identical(result.verdict, finding.verdict) and identical(result.fineness, finding.fineness)
+    }
+  }
+
+  claim if succeeds {
+    result.tried == finding.tried
+      and identical(result.misses, finding.misses)
+      and identical(result.trials, finding.trials)
+  }
+
   if finding.verdict is :recommended(choice) {
     tariff = Tariff(works.prices_per_kwh)
     cost = tariff.cost(mine)
@@ -162,6 +201,26 @@ spec fn Verdict.rules_out(self, other: Timetable, works: Plant) -> Bool {
     and true_cost(works.prices_per_kwh, choice.timetable) <= true_cost(works.prices_per_kwh, other)
 }
 
+// A saving is shown just when there is one. Otherwise the operator's timetable is kept, unless it
+// breaks a minimum or is said to miss a limit.
+spec fn Finding.compares_truly(self, works: Plant, mine: Timetable) -> Bool {
+  comparison = @comparison else return false
+  own_cost = true_cost(works.prices_per_kwh, mine)
+  if @verdict is :recommended(choice) {
+    gain = own_cost - true_cost(works.prices_per_kwh, choice.timetable)
+    if gain > 0 {
+      return comparison is :dearer(cost, saving) and cost == own_cost and saving == gain
+    }
+  }
+
+  match comparison {
+    :dearer(_, _) => false
+    :kept => @verdict is :recommended(choice) and choice.timetable == mine
+    :breaks_minimums => not mine.keeps_minimums(works.blower)
+    :misses(_, _) => true
+  }
+}
+
 // Returns the outflows of a plain run with shorter steps, or none if the lane's were too long.
 fn confirm(
   works: Plant,
@@ -169,6 +228,11 @@ fn confirm(
   from_lane: [Outflow],
   fineness: Fineness,
 ) -> List<Outflow>? {
+  claim if succeeds and result is some(outflows) {
+    outflows.size == 1 + arrivals(works).size
+      and identical(outflows, plain.run(works, timetable, closer_look * fineness))
+  }
+
   same_steps = plain.run(works, timetable, fineness)
   for i, outflow in same_steps {
     if not from_lane[i].agrees_with(outflow) { fail Fault.unconfirmed }

@@ -64,6 +64,8 @@ pub fn Timetable.keeps_minimums(self, blower: Blower) -> Bool {
 
 // No run overlaps or touches another, even across midnight.
 pub fn Timetable.has_rests(self) -> Bool {
+  claim if result { is_orderly(self) }
+
   if @is_always_on() { return true }
   for index in 0..@runs.size {
     if @rest_after(index) < 1 { return false }
