@@ -1,15 +1,16 @@
 // Tries whole searches on plants whose levels change within minutes, where a step's error is
 // largest: pumped inflows, slugs of strong water, small tanks and short runs. model.stet judges
-// each answer. test/sudden.sh runs the first 200, each without rain and with it. To try others,
-// build it and give it a first seed and a count.
+// each answer. test/sudden.sh runs the first 200, each without rain, with it, and with a current
+// timetable. To try others, build it and give it a first seed and a count.
 import parallel
 import random { Rng }
 import ./model
 import ./rains { any_rain_storm }
 import /src/limits { Limit, Measure, Outflow, Pollutant, tolerance }
 import /src/plant { Blower, Ceilings, Inflow, Permit, Plant, Reaction, Series, Storm, Tank }
-import /src/search { Effort }
-import /src/timetable { Run, evenly_spaced }
+import /src/search { Effort, Recommendation }
+import /src/timetable { Run, Timetable, evenly_spaced }
+import /src/window { ClockTime }
 
 // Every order of magnitude is as likely as any other.
 fn scale(low: F64, high: F64, edit rng: Rng) -> F64 { low * (high / low).pow(rng.float()) }
@@ -87,6 +88,10 @@ fn check(seed: Int, has_rain: Bool) {
 
   finding = search.search(works, Effort { grid: 240, rounds: 10 })
   :recommended(choice) = finding.verdict else fail Flaw { what: "nothing was recommended" }
+  check_levels(works, choice)
+}
+
+fn check_levels(works: Plant, choice: Recommendation) {
   solved = model.solve(works, choice.timetable)
   if solved.size != choice.outflows.size { fail Flaw { what: "the wrong starts were tried" } }
   for i, outflow in solved {
@@ -104,9 +109,45 @@ fn check(seed: Int, has_rain: Bool) {
   }
 }
 
+// Power is free, so nothing is cheaper than the current timetable. It has to be kept if it's well
+// under the limits, which are those of a timetable like it, and is only kept if it meets them.
+fn check_current(seed: Int) {
+  var rng = random.new(seed)
+  var works = any_plant(edit rng)
+  minutes = works.blower.min_run_minutes
+  count = 720 / minutes
+  mine = evenly_spaced(count, Run(rng.below(2 * minutes), minutes))
+  works.limits_mg_per_l = permit_above(model.solve(works, evenly_spaced(count, Run(0, minutes))))
+  works.prices_per_kwh = [0]
+  var listed = mine.runs.map(run => {
+    [ClockTime { minute: run.start }, ClockTime { minute: run.end() % 1440 }]
+  })
+
+  rng.shuffle(edit listed)
+  works.current_timetable = listed
+
+  finding = search.search(works, Effort { grid: 1440, rounds: 0 })
+  if finding.comparison == :kept {
+    :recommended(choice) = finding.verdict else fail Flaw { what: "nothing was recommended" }
+    if choice.timetable != mine { fail Flaw { what: "the wrong timetable was kept" } }
+    check_levels(works, choice)
+  } else if is_well_under(works, mine) {
+    fail Flaw { what: "it passes, but wasn't kept" }
+  }
+}
+
+fn is_well_under(works: Plant, timetable: Timetable) -> Bool {
+  solved = model.solve(works, timetable)
+  limits.supplied(works.limits_mg_per_l).all(limit => {
+    level = limit.highest(solved)
+    level + 2.0 * tolerance(level) <= limit.mg_per_l
+  })
+}
+
 fn flaw_in(seed: Int) -> Text? {
   check(seed, has_rain: false) catch e { return "seed {seed}: {e}" }
   check(seed, has_rain: true) catch e { return "seed {seed}, with rain: {e}" }
+  check_current(seed) catch e { return "seed {seed}, with a current timetable: {e}" }
   none
 }
 

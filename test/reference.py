@@ -12,6 +12,7 @@ import pathlib
 import re
 import subprocess
 import sys
+from fractions import Fraction
 
 DRY_DAYS = 15
 SERIES = ["flow_m3_per_hour", "ammonia_mg_per_l", "nitrate_mg_per_l"]
@@ -106,6 +107,19 @@ def read_air(report):
     return air
 
 
+def check_comparison(plant, report, air):
+    """The plant's current timetable has to be one that passes."""
+    mine = read_air("\n".join("  ".join(times) for times in plant["current_timetable"]))
+    own, offered = (sum(Fraction(str(at(plant["prices_per_kwh"], minute))) for minute in range(1440) if on[minute])
+                    * plant["blower"]["kilowatts"] / 60 for on in [mine, air])
+    if own > offered:
+        line = f"Your current timetable costs {float(own):.2f}, so this saves {float(own - offered):.2f} a day."
+        assert report.startswith("The cheapest") and f").\n{line}\n\n" in report
+    else:
+        assert report.startswith("Keep your current timetable.") and "saves" not in report
+        assert air == mine
+
+
 def check(plant, *options):
     """Returns the daily cost of the program's timetable, once it has passed every check."""
     pathlib.Path("plant.json").write_text(json.dumps(plant))
@@ -121,6 +135,8 @@ def check(plant, *options):
     prices = [at(plant["prices_per_kwh"], minute) for minute in range(1440) if air[minute]]
     cost = float(re.search(r"costing (\S+)", report)[1])
     assert abs(cost - sum(prices) * blower["kilowatts"] / 60) < 0.0051
+    if "current_timetable" in plant:
+        check_comparison(plant, report, air)
 
     dry = [plant["dry"]] * DRY_DAYS
     cycle, days = run_days(plant, dry, air, [10.0] * 2 * len(plant["tanks"]))
@@ -148,10 +164,16 @@ def check(plant, *options):
 town = json.loads((pathlib.Path(__file__).parent / "../examples/town.json").read_text())
 rainy = json.loads((pathlib.Path(__file__).parent / "../examples/rainy-town.json").read_text())
 
+# The town's answer from a whole search, in another order.
+TIMES = """23:02 00:06 12:22 12:55 01:52 02:30 04:00 04:41 06:07 07:00 08:28 09:02 10:00 10:41
+           11:07 11:43 13:48 14:27 15:09 16:00 16:57 17:36 21:00 21:48 19:00 19:46""".split()
+tuned = dict(town, current_timetable=list(zip(TIMES[::2], TIMES[1::2])))
+
 if sys.argv[1:] == ["--full"]:
     # The best evenly spaced timetable costs 213.47, and longer searches get no lower than 179.3.
     assert check(town) < 181
     assert check(town, "--grid", "1", "--rounds", "0") <= 213.47
+    assert check(tuned, "--grid", "1") == 179.37
 
     # With long runs and these limits, no evenly spaced timetable passes.
     town["blower"].update(min_run_minutes=60, min_rest_minutes=45)
@@ -160,6 +182,11 @@ if sys.argv[1:] == ["--full"]:
     assert check(rainy) < 205
 else:
     assert check(town, "--grid", "50", "--rounds", "12") < 213.47
+    assert check(tuned, "--grid", "240", "--rounds", "0") == 179.37
+
+    # Under a looser permit, there's something to save.
+    loose = dict(tuned, limits_mg_per_l={"ammonia": {"peak": 15}})
+    assert check(loose, "--grid", "240", "--rounds", "0") < 179.37
 
     # Two of these starts carry the rain past midnight, and the third comes after it.
     rainy["storms"] = [dict(rainy["storms"][0], between=["18:10", "01:00"], every_minutes=185)]

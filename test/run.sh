@@ -76,3 +76,25 @@ cat > large.json <<END
 END
 expect_exit 0 "$PROGRAM" large.json --grid 1440 --rounds 1
 expect_text out 'ammonia mean'
+
+# The longest current timetable: air in every other minute, listed from the last run to the first.
+runs=$(seq 1439 -2 1 | awk '{
+  printf "[\"%02d:%02d\", \"%02d:%02d\"]\n", $1 / 60, $1 % 60, ($1 + 1) / 60 % 24, ($1 + 1) % 60
+}' | paste -sd,)
+cat > flicker.json <<END
+{
+  "tanks": [{"volume_m3": 400, "aerated": true}],
+  "nitrification": {"mg_per_l_per_hour": 10, "half_saturation_mg_per_l": 1},
+  "denitrification": {"mg_per_l_per_hour": 5, "half_saturation_mg_per_l": 1},
+  "blower": {"kilowatts": 10, "min_run_minutes": 1, "min_rest_minutes": 1},
+  "prices_per_kwh": [$(repeat 720 1000000000,-1000000000)],
+  "dry": {"flow_m3_per_hour": [100], "ammonia_mg_per_l": [21]},
+  "limits_mg_per_l": {"ammonia": {"peak": 25}},
+  "current_timetable": [$runs]
+}
+END
+expect_exit 0 "$PROGRAM" flicker.json --grid 1440 --rounds 0
+expect_text out 'Keep your current timetable.'
+expect_text out '720 min of air, 120.0 kWh, costing -120000000000.00'
+seq 1 2 1439 | awk '{ printf "%02d:%02d\n", $1 / 60, $1 % 60 }' > starts
+grep ' 1 min  1 min$' out | cut -c1-5 | diff starts -
