@@ -62,8 +62,8 @@
 - Only the winner's steps are checked for being too long, and my current timetable's if it might be
   kept. Another timetable may be passed over because long steps overstated its levels. If steps 64
   times shorter won't do for either of those two, the exit code is 4.
-- The command only stops for tanks that never settle if that happens in a full run. A timetable
-  that's ruled out sooner isn't checked for it.
+- The command only stops for tanks that never settle if that happens in a full run, which my current
+  timetable gets if it might be kept. A timetable that's ruled out sooner isn't checked for it.
 - A plant that's beyond 32-bit floats gets exit code 4 and no timetable. A recycle of 100,000 times
   the inflow can do that, and so can tanks that hold years of it.
 - A plant that needs over 20 steps a minute, or holds over 20 days of inflow, gets a warning on
