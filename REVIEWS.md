@@ -49,3 +49,60 @@ Smaller things, on which the documents are silent or unclear:
 - An exact half cent rounds either way: 0.125 and 0.135 both print as 0.13. A tiny negative cost
   prints as -0.00.
 - Two storms may have the same `name`. The "repeated name" that NOTES.md refuses is a field's.
+
+## 2027-01-09, of d5ca908
+**One bug was found.** This review looked where the one above didn't.
+
+### Bug: a timetable is recommended though its daily cycle breaks a limit
+This plant treats strong liquor, such as a landfill's, behind a balancing tank that holds ten days:
+
+```json
+{"tanks": [{"volume_m3": 2400, "aerated": false}, {"volume_m3": 120, "aerated": true}],
+ "nitrification": {"mg_per_l_per_hour": 168, "half_saturation_mg_per_l": 1},
+ "denitrification": {"mg_per_l_per_hour": 1, "half_saturation_mg_per_l": 0.5},
+ "blower": {"kilowatts": 30, "min_run_minutes": 60, "min_rest_minutes": 60},
+ "prices_per_kwh": [0.2],
+ "dry": {"flow_m3_per_hour": [0, 20, 20, 0], "ammonia_mg_per_l": [1000]},
+ "limits_mg_per_l": {"ammonia": {"peak": 27.285}}}
+```
+
+**What it did.** With `--rounds 0` (1 s) it recommends 06:00 to 18:20, and with no options 06:00 to
+18:14. Both show an ammonia peak of 27.255 and 99.9% used, and exit with 0 and no warning. Given the
+second as `current_timetable`, with `--rounds 0`, it tells me to keep it.
+
+**The right answer** is that nothing passes, with exit code 1. Those timetables peak at 27.288 on
+every dry day, and so does nonstop air. SPEC.md and rule 1 in NOTES.md forbid recommending them. A
+separate Runge-Kutta solution, run until a day repeats to 1e-8, gives 27.28826 at two step lengths.
+The program itself gives 27.288 and `over` after either of these edits, which change no level:
+- Take out the first tank. The inflow's strength is constant, so that tank only passes it on.
+- Add a storm whose `inflow` is the same as `dry`, with `"days": 100`, and run it with
+  `--rounds 0 --grid 240`. The `dry` column says 27.255, and the storm's says 27.288.
+
+**How far it goes.** The breach is small, but the printed level is too low by more than the tolerance
+that's meant to make an answer safe. With a rate of 165, a half saturation of 0.5 and a limit of 27,
+the default search (5 minutes, with a warning that it's slow) shows 26.971 for a true 27.014. Of 234
+such plants, the worst showed 23.582 for 23.643, which is 2.5 times the tolerance. Those with inflows
+of 50 or 200 mg/L stayed within it, and some at 800 didn't.
+
+### What else was tried
+- About 1,000 short searches on lagoons, balancing tanks, ditches, chains of up to 48 tanks, almost
+  clean inflows and one batch a day, each with a current timetable. The same solution judged the 899
+  recommendations. None broke a limit, and their levels were within the tolerance. One run, of 13
+  tanks, hit my time limit, and takes 15 s alone.
+- 166 random plants with the default options, and limits set from a hand-made timetable's levels.
+  Whenever that timetable passed, the search found one too. The slowest took 15 s.
+- The three examples with minimums from 1 to 120, free, flat and negative prices, and limits that
+  can't be met. Also rain from every minute with `--rounds 0`, and a storm of 90 days.
+- Other spellings of numbers, values of the wrong type, a byte order mark, UTF-16, an escaped
+  repeated name, and bad options. Each was read correctly, or refused with exit code 2.
+
+No run panicked. Exit code 4 still wasn't reached.
+
+### For the owner to decide
+1. **A plant can be under both thresholds for the warning, and still take minutes.** The plant above
+   has two tanks and no storm. With no options it takes 160 s on four cores and prints no warning, and
+   84 s with a limit of 60. Without its first tank it takes 8 s. Should the warning go by the steps
+   and the days together?
+2. **"No timetable passed" doesn't say that more rounds might find one.** README.md suggests lowering
+   `--rounds` when there are many starts. With `--rounds 0`, examples/rainy-town.json exits with 1,
+   at its own step and at `"every_minutes": 2`, though the default search passes both.
