@@ -23,6 +23,8 @@
 8. The saving that I'm shown is my timetable's cost less the recommended one's.
 9. When I'm told to keep my timetable, the report shows exactly the minutes that I gave, with their
    own cost and levels.
+10. The levels that I'm shown are within the tolerance of the true repeating cycle's, however strong
+    the inflow and large the tanks.
 
 ## Other rules
 - The cheapest of the timetables tried will do. One huge price blunts the search: with 1000 for

@@ -3,7 +3,7 @@
 import ./arrival { arrivals }
 import ./fault { Fault }
 import ./kernel { Batch, Contents, Lane }
-import ./limits { Outflow }
+import ./limits { Outflow, tolerance }
 import ./machine { DayKind, Machine, Weather, dry }
 import ./pace { Fineness, Pace }
 import ./plant { Plant }
@@ -67,14 +67,37 @@ pub fn Leg.unload(edit self, batch: Batch, lane: Lane) -> Outflow {
 // This is negative until the storm is over.
 pub fn Leg.dry_days(self, simulator: Simulator) -> Int { @days - simulator.courses[@weather].days }
 
-fn Leg.repeats(self, pace: Pace, batch: Batch, lane: Lane) -> Bool {
+// A run may end when its levels are within this share of the tolerance of the true cycle's.
+const settling_share = 0.1
+
+// Says whether the dry day that the batch has run can stand for the daily cycle.
+fn Leg.has_settled(self, simulator: Simulator, batch: Batch, lane: Lane) -> Bool {
+  pace = simulator.pace
+  days = @dry_days(simulator) + 1
+
+  // A mean has less tolerance than its peak, and nitrate has less than total nitrogen.
+  today = batch.outflow(lane)
+  ammonia_margin = settling_share * tolerance(today.ammonia.mean)
+  nitrate_margin = settling_share * tolerance(today.nitrate.mean)
   for i, before in @tanks {
     after = batch.contents(lane, i)
     if not pace.repeats(before.ammonia, after.ammonia) { return false }
     if not pace.repeats(before.nitrate, after.nitrate) { return false }
+
+    // Ammonia may yet become nitrate.
+    (ammonia, nitrate) = drift(before, after)
+    if not pace.is_near_cycle(days, ammonia, ammonia_margin) { return false }
+    if not pace.is_near_cycle(days, ammonia + nitrate, nitrate_margin) { return false }
   }
 
   true
+}
+
+// Returns how far the ammonia and the nitrate moved. In a full tank, that may all be in the carry.
+fn drift(before: Contents, after: Contents) -> (F64, F64) {
+  ammonia = F64(after.ammonia) - before.ammonia + after.ammonia_carry - before.ammonia_carry
+  nitrate = F64(after.nitrate) - before.nitrate + after.nitrate_carry - before.nitrate_carry
+  (ammonia.abs(), nitrate.abs())
 }
 
 // One timetable's dry days from clean tanks until they repeat, and then all of its storms at once.
@@ -114,7 +137,7 @@ pub fn FullRun.collect(edit self, simulator: Simulator, batch: Batch) {
   for i in reverse 0..@legs.size {
     edit leg = @legs[i]
     lane = leg.lane else continue
-    has_settled = leg.dry_days(simulator) >= 0 and leg.repeats(simulator.pace, batch, lane)
+    has_settled = leg.dry_days(simulator) >= 0 and leg.has_settled(simulator, batch, lane)
     today = leg.unload(batch, lane)
     @outflows[leg.weather] = if leg.weather == dry {
       today

@@ -55,6 +55,13 @@ pub fn Pace.drift_allowed(self, today: F64) -> F64 {
   repeat_share * (1.0 + today) / (1.0 + @residence_days)
 }
 
+// Says whether a tank that moved by `drift` mg/L in a dry day leaves the outflow within `margin` of
+// the true cycle's. All that it has yet to gain or lose may reach the outflow, however small a
+// share of its own level that is. bounds.stet says why no more can.
+pub fn Pace.is_near_cycle(self, dry_days: Int, drift: F64, margin: F64) -> Bool {
+  drift * (1.0 + @residence_days) <= margin or @is_overdue(dry_days)
+}
+
 // After this many residence times, nothing is left of the start, and only rounding can still move.
 pub fn Pace.is_overdue(self, days: Int) -> Bool { F64(days) > 100.0 * (1.0 + @residence_days) }
 

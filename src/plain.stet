@@ -78,17 +78,24 @@ fn settle(
     before = copy tanks
     today = run_day(works, pace, timetable, dry_day, edit tanks)
     worst = worst.worst(today)
-    if is_repeat(pace, before, tanks) { return (today, worst) }
     days += 1
+    if has_settled(pace, days, before, tanks) { return (today, worst) }
   }
 
   fail Fault.never_settles
 }
 
-fn is_repeat(pace: Pace, before: [Water], after: [Water]) -> Bool {
+// How far the levels may be from the true cycle's, in mg/L. It's a hundredth of the last digit
+// that's printed, and so far less than the lanes are allowed.
+const settling_margin = 1e-5
+
+fn has_settled(pace: Pace, dry_days: Int, before: [Water], after: [Water]) -> Bool {
   for i, water in after {
     if not pace.repeats(before[i].ammonia, water.ammonia) { return false }
     if not pace.repeats(before[i].nitrate, water.nitrate) { return false }
+
+    drift = (water.ammonia - before[i].ammonia).abs() + (water.nitrate - before[i].nitrate).abs()
+    if not pace.is_near_cycle(dry_days, drift, settling_margin) { return false }
   }
 
   true
