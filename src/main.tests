@@ -472,3 +472,20 @@ test "a timetable that can't be kept gets the usual answer, and the reason" with
     }
   })
 }
+
+// The plants below are those of the ticket on missed breaches.
+test "a blank limit exits with 2, and names its pollutant" with scenarios {
+  set_time_limit(120s)
+  with_tool(() => {
+    (limits, mistake) = each(
+      (`"ammonia": { "peak": null }, "nitrate": { "mean": 14 }`, `ammonia.peak": is null`),
+      (
+        `"ammonia": { "peak": 10 }, "total_nitrogen": {}`,
+        `total_nitrogen": needs a peak or a mean`,
+      ),
+    )
+
+    expect try_storms(two_tanks, morning_and_damp, limits, grid: 720)
+      == CommandResult { exit_code: 2, stderr: "blower: \"limits_mg_per_l.{mistake}\n" }
+  })
+}
