@@ -1,3 +1,5 @@
+const town: [u8] = embed "../examples/town.json"
+
 const permit = Permit {
   ammonia: Ceilings { peak: 1.0, mean: 2.0 },
   nitrate: Ceilings { peak: 3.0, mean: 4.0 },
@@ -44,4 +46,35 @@ test "the worst of two outflows has the higher of each level" {
 
 test "a level that isn't a number never passes" {
   expect not (excess(supplied(permit), [only(each(0..6), F64.nan()), Outflow {}]) == 0.0)
+}
+
+// What an operator might write for one pollutant, with the limits that it means if it's no mistake.
+fn any_entry(pollutant: Pollutant) -> (Text, List<Limit>?) {
+  measures = Measure.all.filter(_ => each(true, false))
+  if measures.is_empty() { return (each("\{}", "null", "5", "[]"), none) }
+  var fields = List<Text>(), meant = List<Limit>(), is_sound = true
+  for measure in measures {
+    value = each("5", "null", "0", `""`, "\{}")
+    fields.push("\"{measure.name}\": {value}")
+    meant.push(Limit { pollutant, measure, mg_per_l: 5.0 })
+    is_sound = is_sound and value == "5"
+  }
+
+  ("\{{fields.join(", ")}}", if is_sound { meant } else { none })
+}
+
+test "whatever is written for a pollutant is either enforced, or refused by its name" {
+  pollutant = each(Pollutant.all)
+  (entry, meant) = any_entry(pollutant)
+
+  // With a good limit beside it, the file isn't refused just for having none.
+  other = if pollutant == :nitrate { Pollutant.ammonia } else { Pollutant.nitrate }
+  (rest, _) = town.cut_bytes(`"limits_mg_per_l"`)
+  written = "\"{pollutant.name}\": {entry}, \"{other.name}\": \{\"mean\": 9}"
+  works = plant.parse(concat([rest, "\"limits_mg_per_l\": \{{written}}}"])) catch e {
+    expect meant is none and "{e}".starts_with("\"limits_mg_per_l.{pollutant.name}")
+    return
+  }
+
+  expect meant == supplied(works.limits_mg_per_l).filter(limit => limit.pollutant == pollutant)
 }
