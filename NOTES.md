@@ -25,6 +25,7 @@
    own cost and levels.
 10. The levels that I'm shown are within the tolerance of the true repeating cycle's, however strong
     the inflow and large the tanks.
+11. A limit that I've written is either enforced or refused.
 
 ## Other rules
 - The cheapest of the timetables tried will do. One huge price blunts the search: with 1000 for

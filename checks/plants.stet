@@ -11,7 +11,7 @@ import /src/limits { Limit, Measure, Outflow, Pollutant }
 import /src/pace { Pace }
 import /src/plain
 import /src/plant {
-  Blower, Ceilings, Inflow, Permit, Plant, Reaction, Series, Storm, Tank, minutes_per_day,
+  Blower, Ceilings, Inflow, Permit, Plant, Positive, Reaction, Series, Storm, Tank, minutes_per_day,
 }
 import /src/probe { Probe }
 import /src/screen { Screen }
@@ -151,10 +151,9 @@ fn with_limits_near(works: Plant, outflows: [Outflow], edit rng: Rng) -> Plant {
       0.002 + level * (0.98 + 0.07 * rng.float())
     })
 
-    Ceilings {
-      peak: if rng.chance(0.5) { near[0] } else { none },
-      mean: if pollutant == :ammonia or rng.chance(0.5) { near[1] } else { none },
-    }
+    peak: Positive? = if rng.chance(0.5) { near[0] } else { none }
+    mean: Positive? = if pollutant == :ammonia or rng.chance(0.5) { near[1] } else { none }
+    if peak is none and mean is none { none } else { Ceilings { peak, mean } }
   })
 
   Plant {

@@ -57,11 +57,11 @@ pub fn supplied(permit: Permit) -> List<Limit> {
       :total_nitrogen => permit.total_nitrogen
     }
 
-    if ceilings.peak is some(mg_per_l) {
+    if ceilings?.peak is some(mg_per_l) {
       limits.push(Limit { pollutant, measure: :peak, mg_per_l })
     }
 
-    if ceilings.mean is some(mg_per_l) {
+    if ceilings?.mean is some(mg_per_l) {
       limits.push(Limit { pollutant, measure: :mean, mg_per_l })
     }
   }
@@ -85,9 +85,9 @@ pub fn Outflow.meets(self, permit: Permit) -> Bool {
     and @total_nitrogen.is_under(permit.total_nitrogen)
 }
 
-fn Level.is_under(self, ceilings: Ceilings) -> Bool {
-  0.0 <= @peak <= (ceilings.peak else F64.max_value())
-    and 0.0 <= @mean <= (ceilings.mean else F64.max_value())
+fn Level.is_under(self, ceilings: Ceilings?) -> Bool {
+  0.0 <= @peak <= (ceilings?.peak else F64.max_value())
+    and 0.0 <= @mean <= (ceilings?.mean else F64.max_value())
 }
 
 // How far a lane's level may be from the plain run's: 0.1%, and 0.001 mg/L more.

@@ -87,15 +87,19 @@ pub fn Storm.window(self) -> Window {
   Window { first: 0, last: if @rain is none { 0 } else { minutes_per_day - 1 }, step }
 }
 
+// A limit may be left out. One that's left blank is refused, as it would go unenforced.
 pub data Ceilings { peak: Positive?, mean: Positive? }
+  where peak is not none or mean is not none, "needs a peak or a mean"
+
+pub Ceilings is Json { null_is_none = false }
 
 pub data Permit {
-  ammonia: Ceilings = Ceilings { peak: none, mean: none },
-  nitrate: Ceilings = Ceilings { peak: none, mean: none },
-  total_nitrogen: Ceilings = Ceilings { peak: none, mean: none },
-} where ammonia.is_given() or nitrate.is_given() or total_nitrogen.is_given(), "needs a limit"
+  ammonia: Ceilings? = none,
+  nitrate: Ceilings? = none,
+  total_nitrogen: Ceilings? = none,
+} where ammonia is not none or nitrate is not none or total_nitrogen is not none, "needs a limit"
 
-fn Ceilings.is_given(self) -> Bool { @peak is not none or @mean is not none }
+pub Permit is Json { null_is_none = false }
 
 pub data Plant {
   tanks: Tanks,                       // in the order that the water passes through them

@@ -43,8 +43,9 @@ test "a misspelled limit and a day without flow are refused" {
 
 test "a plant needs a tank and a limit" {
   expect parse(`{"tanks":[]}`) fails json.Error { path: "tanks", .. }
+  expect parse(`{"limits_mg_per_l":{}}`) fails json.Error { path: "limits_mg_per_l", .. }
   expect parse(`{"limits_mg_per_l":{"ammonia":{}}}`) fails json.Error {
-    path: "limits_mg_per_l",
+    path: "limits_mg_per_l.ammonia",
     ..,
   }
 }
@@ -129,6 +130,7 @@ test current_refusal {
   `null`                                     => `"…": is null`
 }
 
-test "a limit may be null, though the current timetable can't" {
-  expect refusal(`"peak": 8`, `"peak": 8, "mean": null`) == "accepted"
+test "a limit can't be null, even beside one that's given" {
+  expect refusal(`"peak": 8`, `"peak": 8, "mean": null`)
+    == `"limits_mg_per_l.nitrate.mean": is null`
 }

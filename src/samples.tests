@@ -4,8 +4,8 @@ import ./lanes { Simulator }
 import ./limits { Limit, Measure, Pollutant }
 import ./pace { Pace }
 import ./plant {
-  Amount, Blower, Ceilings, Inflow, Minute, Minutes, Permit, Plant, Prices, Rain, Reaction, Storm,
-  Tank, minutes_per_day,
+  Amount, Blower, Ceilings, Inflow, Minute, Minutes, Permit, Plant, Positive, Prices, Rain,
+  Reaction, Storm, Tank, minutes_per_day,
 }
 import ./timetable { Run, Timetable, always_on, evenly_spaced, never_on }
 import ./window { ClockTime }
@@ -148,10 +148,9 @@ pub fn with_tight_limits(works: Plant, timetable: Timetable, seed: Int) -> Plant
       0.002 + level * (0.98 + 0.07 * rng.float())
     })
 
-    Ceilings {
-      peak: if rng.chance(0.6) { near[0] } else { none },
-      mean: if pollutant == :ammonia or rng.chance(0.6) { near[1] } else { none },
-    }
+    peak: Positive? = if rng.chance(0.6) { near[0] } else { none }
+    mean: Positive? = if pollutant == :ammonia or rng.chance(0.6) { near[1] } else { none }
+    if peak is none and mean is none { none } else { Ceilings { peak, mean } }
   })
 
   prices: List<Prices> = [[0.1, 0.3], [0.1], [0.2, -0.1, 0.3, 0], [0]]
