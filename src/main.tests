@@ -489,3 +489,52 @@ test "a blank limit exits with 2, and names its pollutant" with scenarios {
       == CommandResult { exit_code: 2, stderr: "blower: \"limits_mg_per_l.{mistake}\n" }
   })
 }
+
+fn objections(reasons: [Str]) -> Text {
+  reasons.map(reason => "blower: your current timetable can't be kept, as {reason}\n").join("")
+}
+
+test "a near miss doesn't hide a breach of a later limit" with scenarios {
+  set_time_limit(120s)
+  with_tool(() => {
+    works = running(two_tanks.replace("240", "260"), """
+      [["13:30", "15:40"], ["23:45", "01:45"], ["19:00", "21:00"],
+       ["09:30", "11:30"], ["04:30", "06:30"]]
+      """)
+
+    limits = `"ammonia": { "peak": 8.545 }, "nitrate": { "peak": 6 }`
+    expect try_storms(works, morning_and_damp, limits, grid: 120) == CommandResult {
+      exit_code: 1,
+      stdout: """
+        No timetable passed, of 187 tried. This is the outflow of the nearest miss:
+
+        mg/L            dry  cloudburst   from   damp  limit    used
+        ammonia peak  8.037       8.454  05:15  8.049  8.545   98.9%
+        nitrate peak  8.220       8.347  05:15  8.230      6  139.1%  over
+
+        """,
+      stderr: objections([
+        "its ammonia peak of 8.540 is within the tolerance of the limit of 8.545",
+        "its nitrate peak of 9.411 is over the limit of 6",
+      ]),
+    }
+  })
+}
+
+test "a broken minimum doesn't hide a breach, or change the report" with scenarios {
+  set_time_limit(120s)
+  with_tool(() => {
+    works = running(
+      two_tanks,
+      `[["01:00", "02:30"], ["09:00", "11:00"], ["14:00", "16:00"], ["20:00", "22:00"]]`,
+    )
+
+    expect try_storms(works, morning_and_damp, two_tank_limits, grid: 120) == CommandResult {
+      ..try_storms(two_tanks, morning_and_damp, two_tank_limits, grid: 120),
+      stderr: objections([
+        "a run or a rest is shorter than the blower's minimum",
+        "its ammonia peak of 13.570 is over the limit of 10",
+      ]),
+    }
+  })
+}
