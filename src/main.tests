@@ -1,5 +1,8 @@
 // These tests run the real main on a simulated machine.
 import server/scenarios { CommandResult, run_command, write_file }
+import ./limits { Measure, Pollutant, tolerance }
+import ./plain
+import ./timetable { Run, Timetable }
 
 const town: [u8] = embed "../examples/town.json"
 
@@ -536,5 +539,60 @@ test "a broken minimum doesn't hide a breach, or change the report" with scenari
         "its ammonia peak of 13.570 is over the limit of 10",
       ]),
     }
+  })
+}
+
+// Where a limit is, and how many tolerances above the current timetable's level that puts it.
+table Room  | tolerances: F64 | words: Str? {
+  not_given | 0.0             | none
+  clear     | 3.0             | none
+  narrow    | 0.5             | "within the tolerance of"
+  broken    | -3.0            | "over"
+}
+
+test "every reason is given, once and in order, whichever limits and minimums are missed" (
+  rooms: [[Room; 2]; 3],
+  is_short: Bool,
+) with scenarios {
+  set_time_limit(120s)
+
+  // Power is free, so nothing is cheaper than the current timetable.
+  free = pond.replace("0.1, 0.3, 0.3, 0.1", "0")
+  (minutes, off) = if is_short { (600, "10:00") } else { (720, "12:00") }
+  outflow = plain.run(plant.parse(free), Timetable { runs: [Run(0, minutes)] }, 4)[0]
+  var reasons = List<Text>(), entries = List<Text>()
+  if is_short {
+    reasons.push("a run or a rest is shorter than the blower's minimum")
+  }
+
+  for i, pollutant in Pollutant.all {
+    var fields = List<Text>()
+    for j, measure in Measure.all {
+      room = rooms[i][j]
+      if room == :not_given { continue }
+      level = outflow.level(pollutant, measure)
+      limit = level + room.tolerances * tolerance(level)
+      fields.push("\"{measure.name}\": {limit}")
+      how = room.words else continue
+      reasons.push(
+        "its {pollutant.title} {measure.name} of {level.to_fixed(3)} is {how} the limit of {limit}"
+      )
+    }
+
+    // The file's order isn't the report's.
+    if not fields.is_empty() {
+      entries.insert(0, "\"{pollutant.name}\": \{{fields.join(", ")}}")
+    }
+  }
+
+  if entries.is_empty() { entries.push(`"ammonia": { "peak": 100 }`) }
+  works = free
+    .replace(`"ammonia": { "peak": 20.5 }`, entries.join(", "))
+    .replace(`"dry":`, "\"current_timetable\": [[\"00:00\", \"{off}\"]], \"dry\":")
+  with_tool(() => {
+    write_file("mine.json", works)
+    result = run_command("mine.json --grid 720 --rounds 0")
+    expect result.stderr == objections(reasons.map(reason => reason[..]))
+    expect result.stdout.starts_with("Keep") == reasons.is_empty()
   })
 }
