@@ -1,13 +1,7 @@
 # Notes
 
 ## Open questions
-- **What if my current timetable breaks a limit or a minimum, and nothing cheaper passes?** The
-  ticket says to keep it, but rules 1 and 2 forbid that, and they win. I get the report and the exit
-  code that I'd get without `current_timetable`, so I may be offered a dearer timetable, or none.
-  A line on standard error says why mine can't be kept. Should that be in the report itself?
-- **Does my current timetable have to clear each limit by the tolerance?** It does, like any other,
-  since that margin is what makes rule 1 safe. So one that peaks at 4.998 isn't kept under a limit
-  of 5.
+None.
 
 ## Rules that must always hold
 1. A recommended timetable meets every limit that I supplied, on dry days and on storm days, at
@@ -26,12 +20,14 @@
 10. The levels that I'm shown are within the tolerance of the true repeating cycle's, however strong
     the inflow and large the tanks.
 11. A limit that I've written is either enforced or refused.
+12. When my timetable can't be kept, I'm told every limit that it misses.
 
 ## Other rules
 - The cheapest of the timetables tried will do. One huge price blunts the search: with 1000 for
   03:00, examples/town.json's answer costs 5% more than with 1, though neither runs then.
 - A timetable has to clear each limit by the tolerance. So a plant whose best peak is 1.000 mg/L is
-  told that nothing passes a limit of 1.001.
+  told that nothing passes a limit of 1.001. That margin is taken from the lanes' levels, for my
+  current timetable too, and they can differ a little from the printed ones.
 - One blower switches the air for every aerated tank.
 - Storms never follow each other. Each start of each storm finds the tanks in their dry cycle.
 - Rain is added to the dry inflow of each minute that it falls in, and runs on past midnight. A
@@ -62,11 +58,13 @@
 - The count of timetables tried includes any that were tried more than once, and those that were
   ruled out without a full run. If the search starts again with shorter steps, so does the count.
   My current timetable isn't counted.
-- Only the winner's steps are checked for being too long, and my current timetable's if it might be
-  kept. Another timetable may be passed over because long steps overstated its levels. If steps 64
-  times shorter won't do for either of those two, the exit code is 4.
+- Only the winner's steps are checked for being too long, and my current timetable's if nothing
+  cheaper passed. Another timetable may be passed over because long steps overstated its levels. If
+  steps 64 times shorter won't do for either of those two, the exit code is 4.
 - The command only stops for tanks that never settle if that happens in a full run, which my current
-  timetable gets if it might be kept. A timetable that's ruled out sooner isn't checked for it.
+  timetable gets if nothing cheaper passed. A timetable that's ruled out sooner isn't checked for it.
+- If my current timetable breaks a minimum, it's never the cause of exit code 4. I'm told that "its
+  levels can't be worked out" instead.
 - A plant that's beyond 32-bit floats gets exit code 4 and no timetable. A recycle of 100,000 times
   the inflow can do that, and so can tanks that hold years of it.
 - A plant that needs over 20 steps a minute, or holds over 20 days of inflow, gets a warning on

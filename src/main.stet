@@ -46,7 +46,7 @@ fn main() -> u8 {
 
   effort = Effort { grid: options.grid, rounds: options.rounds }
   finding = search.search(works, effort) catch fault { return complain(unreliable, fault.message) }
-  if report.objection(finding.comparison) is some(reason) {
+  for reason in report.objections(finding.comparison) {
     io.print_error("blower: your current timetable can't be kept, as {reason}")
   }
 

@@ -2,7 +2,7 @@
 import unicode { Align }
 import ./limits { Limit, Outflow }
 import ./plant { Minute, Plant, minutes_per_day }
-import ./search { Comparison, Finding }
+import ./search { Comparison, Finding, Miss }
 import ./timetable { Cost, Tariff, Timetable, always_on, bill }
 import ./window { ClockTime }
 
@@ -28,16 +28,23 @@ pub fn report(works: Plant, finding: Finding) -> Text {
   sections.join("\n")
 }
 
-// Says why the current timetable isn't kept, if that's not because a cheaper one passed.
-pub fn objection(comparison: Comparison?) -> Text? {
-  match try comparison {
-    :dearer(_, _) | :kept => none
-    :breaks_minimums => "a run or a rest is shorter than the blower's minimum"
-    :misses(limit, level) => {
-      how = if level > limit.mg_per_l { "over" } else { "within the tolerance of" }
-      "its {title(limit)} of {printed(level)} is {how} the limit of {ceiling(limit)}"
+// Gives every reason why the current timetable isn't kept, unless a cheaper one passed.
+pub fn objections(comparison: Comparison?) -> List<Text> {
+  match comparison else return [] {
+    :dearer(_, _) | :kept => []
+    :misses(misses) => misses.map(objection)
+    :breaks_minimums(known) => {
+      reasons: List<Text> = ["a run or a rest is shorter than the blower's minimum"]
+      misses = known else return reasons + ["its levels can't be worked out"]
+      reasons + misses.map(objection)
     }
   }
+}
+
+fn objection(miss: Miss) -> Text {
+  Miss { limit, level } = miss
+  how = if level > limit.mg_per_l { "over" } else { "within the tolerance of" }
+  "its {title(limit)} of {printed(level)} is {how} the limit of {ceiling(limit)}"
 }
 
 fn runs_table(timetable: Timetable) -> Text {

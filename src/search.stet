@@ -21,12 +21,15 @@ pub data Recommendation { timetable: Timetable, outflows: List<Outflow> }
 // The nearest miss comes without its timetable, so that nobody mistakes it for an answer.
 pub type Verdict = recommended(Recommendation) | none_passed(nearest: List<Outflow>)
 
+// A limit that isn't cleared by the tolerance, and the worst level in any weather.
+pub data Miss { limit: Limit, level: F64 }
+
 // What became of the timetable that the operator runs now.
 pub type Comparison =
   | dearer(cost: Cost, saving: Cost)
-  | kept                       // it's the one that's recommended
-  | breaks_minimums            // nothing cheaper passed, but it isn't fit to recommend
-  | misses(Limit, level: F64)  // the same
+  | kept                          // it's the one that's recommended
+  | misses(List<Miss>)            // nothing cheaper passed, but it isn't fit to recommend
+  | breaks_minimums(List<Miss>?)  // the same, with none if its levels can't be worked out
 
 pub data Finding {
   verdict: Verdict,
@@ -131,6 +134,12 @@ fn compare(works: Plant, mine: Timetable, take finding: Finding, searched_at: Fi
 
   claim if succeeds { result.compares_truly(works, mine) }
 
+  // If it's turned down, no limit that its plain run goes over is left out.
+  claim if succeeds
+      and result.comparison is some(:misses(misses) | :breaks_minimums(some(misses))) {
+    has_every_breach(misses, works, examine(works, mine, searched_at).outflows)
+  }
+
   // The search's own answer stands, unless it's replaced by one that's sound and no dearer.
   claim if succeeds {
     if result.comparison is some(:kept) {
@@ -164,30 +173,64 @@ fn compare(works: Plant, mine: Timetable, take finding: Finding, searched_at: Fi
     }
   }
 
+  // It can't be kept whatever its levels are, so a fault in them needn't stop the report.
   if not mine.keeps_minimums(works.blower) {
-    return Finding { ..finding, comparison: :breaks_minimums }
+    checkup = examine(works, mine, searched_at) catch _ {
+      return Finding { ..finding, comparison: :breaks_minimums(none) }
+    }
+
+    return Finding { ..finding, comparison: :breaks_minimums(checkup.misses) }
   }
 
-  // This begins with the search's steps, so that the search's own answer would pass again.
+  Checkup { outflows, misses, fineness } = examine(works, mine, searched_at)
+  if not misses.is_empty() { return Finding { ..finding, comparison: :misses(misses) } }
+  Finding {
+    ..finding,
+    verdict: :recommended(recommend(works, mine, outflows)),
+    comparison: :kept,
+    fineness: proof_only(fineness),
+  }
+}
+
+// A timetable's levels by the finer plain run, and the limits that it misses, in the report's
+// order.
+data Checkup { outflows: List<Outflow>, misses: List<Miss>, fineness: Fineness }
+
+// This begins with the search's steps, so that the search's own answer would pass again.
+fn examine(works: Plant, timetable: Timetable, searched_at: Fineness) -> Checkup {
+  claim if succeeds {
+    finenesses.has(result.fineness)
+      and result.outflows.size == 1 + arrivals(works).size
+      and identical(result.outflows, plain.run(works, timetable, closer_look * result.fineness))
+      and has_every_breach(result.misses, works, result.outflows)
+  }
+
   for fineness in finenesses {
     if fineness < searched_at { continue }
-    from_lane = Simulator(works, fineness).run([copy mine])[0]
-    outflows = confirm(works, mine, from_lane, fineness) else continue
+    from_lane = Simulator(works, fineness).run([copy timetable])[0]
+    outflows = confirm(works, timetable, from_lane, fineness) else continue
+    var misses = List<Miss>()
     for limit in limits.supplied(works.limits_mg_per_l) {
-      if limit.excess(limit.highest(from_lane)) > 0.0 {
-        return Finding { ..finding, comparison: :misses(limit, limit.highest(outflows)) }
+      level = limit.highest(outflows)
+      if limit.excess(limit.highest(from_lane)) > 0.0 or level > limit.mg_per_l {
+        misses.push(Miss { limit, level })
       }
     }
 
-    return Finding {
-      ..finding,
-      verdict: :recommended(recommend(works, mine, outflows)),
-      comparison: :kept,
-      fineness: proof_only(fineness),
-    }
+    return Checkup { outflows, misses, fineness }
   }
 
   fail Fault.unconfirmed
+}
+
+spec fn has_every_breach(misses: [Miss], works: Plant, outflows: [Outflow]) -> Bool {
+  every limit in limits.supplied(works.limits_mg_per_l) {
+    if limit.highest(outflows) > limit.mg_per_l {
+      any miss in misses {
+        identical(miss, Miss { limit, level: limit.highest(outflows) })
+      }
+    }
+  }
 }
 
 spec fn is_sound(works: Plant, choice: Recommendation) -> Bool {
@@ -216,8 +259,8 @@ spec fn Finding.compares_truly(self, works: Plant, mine: Timetable) -> Bool {
   match comparison {
     :dearer(_, _) => false
     :kept => @verdict is :recommended(choice) and choice.timetable == mine
-    :breaks_minimums => not mine.keeps_minimums(works.blower)
-    :misses(_, _) => true
+    :misses(misses) => mine.keeps_minimums(works.blower) and misses.size > 0
+    :breaks_minimums(_) => not mine.keeps_minimums(works.blower)
   }
 }
 

@@ -146,9 +146,9 @@ test "a timetable that breaks a limit or a minimum isn't kept, and changes nothi
     (alone, compared) = (search(works, quick), search(running(works, times), quick))
     expect compared.verdict == alone.verdict and compared.tried == alone.tried
     expect if is_over {
-      compared.comparison is some(:misses(_, _))
+      compared.comparison is some(:misses([_]))
     } else {
-      compared.comparison == :breaks_minimums
+      compared.comparison == :breaks_minimums([])
     }
   }
 
