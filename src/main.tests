@@ -596,3 +596,40 @@ test "every reason is given, once and in order, whichever limits and minimums ar
     expect result.stdout.starts_with("Keep") == reasons.is_empty()
   })
 }
+
+test "the report ends with each rain whose window has minutes that weren't tried" with scenarios {
+  set_time_limit(120s)
+  with_tool(() => {
+    storms = """
+      \{
+        "name": "thaw", "between": ["23:50", "00:10"],
+        "rain": \{ "minutes": 240, "flow_m3_per_hour": [150], "ammonia_mg_per_l": [19] }
+      },
+      \{ {cloudburst.replace("cloudburst", "burst")}, "between": ["10:00", "10:05"], "every_minutes": 1 },
+      {damp},
+      \{ {cloudburst}, "between": ["06:00", "19:00"], "every_minutes": 360 }
+      """
+
+    expect try_storms(two_tanks, storms, `"ammonia": { "peak": 11 }`, grid: 240) == CommandResult {
+      stdout: """
+        The cheapest passing timetable, of 56 tried:
+
+        on     off        run     rest
+        00:00  02:00  120 min  168 min
+        04:48  06:48  120 min  168 min
+        09:36  11:36  120 min  168 min
+        14:24  16:24  120 min  168 min
+        19:12  21:12  120 min  168 min
+
+        Each day: 600 min of air, 300.0 kWh, costing 55.44 (nonstop would cost 139.20).
+
+        mg/L            dry   thaw   from  burst   from   damp  cloudburst   from  limit   used
+        ammonia peak  8.107  8.317  23:50  9.724  10:05  8.126      10.680  18:00     11  97.1%
+
+        thaw: tried 1 of 21 possible starts. The rest may break a limit. Lower every_minutes to try more.
+        cloudburst: tried 3 of 781 possible starts. The rest may break a limit. Lower every_minutes to try more.
+
+        """,
+    }
+  })
+}
