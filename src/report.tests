@@ -1,6 +1,9 @@
 import ./limits { Level }
-import ./samples { rain_between, shower, town, village }
-import ./search { Recommendation }
+import ./arrival { arrivals }
+import ./plant { Storm }
+import ./samples { rain_between, shower, steady, town, village }
+import ./window { Window }
+import ./search { Recommendation, Verdict }
 import ./timetable { Run, never_on }
 
 fn outflow(mg_per_l: F64) -> Outflow {
@@ -66,4 +69,41 @@ test rain_cells {
   2.0004, [2.0, 2.0006, 2.0] => "2.001 00:00"
   10.0, [9.999, 9.0, 9.0]    => "9.999 -"
   9.999, [9.0, 9.0, 10.0]    => "10.000 01:00"
+}
+
+// Returns what follows the table of levels.
+fn ending(storms: [Storm], comparison: Comparison?, has_passed: Bool) -> Text {
+  works = Plant { ..village(), storms: copy storms }
+  outflows = List.filled(1 + arrivals(works).size, outflow(1.0))
+  verdict: Verdict = if has_passed {
+    :recommended(Recommendation { timetable: never_on(), outflows })
+  } else {
+    :none_passed(outflows)
+  }
+
+  whole = report(works, Finding { verdict, tried: 2, comparison })
+  whole.cut_text("%\n").1 else panic("the table has a row")
+}
+
+test "a recommendation owns up to every minute of a window that wasn't tried" (
+  windows: [Window; 2],
+) {
+  var storms: List<Storm> = [Storm { name: "damp", inflow: steady(1.0, 1.0, 0.0) }], lines = ""
+  for i, Window { first, last, step } in windows {
+    storm = Storm { ..rain_between(first, last, step, shower(60, 1.0, 0.0)), name: "rain {i}" }
+    tried = arrivals(Plant { ..village(), storms: [storm] }).size
+    storms.push(storm)
+    var possible = 1
+    while (first + possible - 1) % 1440 != last { possible += 1 }
+    if tried == possible { continue }
+    lines.add("rain {i}: tried {tried} of {possible.with_commas()} possible starts. ")
+    lines.add("The rest may break a limit. Lower every_minutes to try more.\n")
+  }
+
+  for comparison in [none, some(Comparison.kept), some(Comparison.dearer(2, 1))] {
+    expect ending(storms, comparison, has_passed: true)
+      == if lines == "" { "" } else { "\n{lines}" }
+  }
+
+  expect ending(storms, none, has_passed: false) == ""
 }
