@@ -136,6 +136,8 @@ test "a window may run through midnight, and each row names its own worst start"
         ammonia mean  10.000  12.304  23:30     15  82.0%
         nitrate peak   2.000   2.000      -      4  50.0%
 
+        flush: tried 3 of 241 possible starts. The rest may break a limit. Lower every_minutes to try more.
+
         """,
     }
   })
@@ -161,6 +163,8 @@ test "rain with no window is tried at every half hour" with scenarios {
         mg/L            dry  cloudburst   from  limit   used
         ammonia peak  6.331       9.590  12:00     10  95.9%
         nitrate mean  3.957       4.330  02:30     14  30.9%
+
+        cloudburst: tried 48 of 1,440 possible starts. The rest may break a limit. Lower every_minutes to try more.
 
         """,
     }
@@ -228,6 +232,8 @@ test "rain may last for days, and fall while no sewage flows" with scenarios {
         nitrate peak          0.000  10.778  18:00     12  89.8%
         nitrate mean          0.000   4.845  18:00      8  60.6%
         total nitrogen mean  10.400  11.424  14:00     15  76.2%
+
+        thaw: tried 4 of 721 possible starts. The rest may break a limit. Lower every_minutes to try more.
 
         """,
     }
@@ -432,6 +438,8 @@ test "a kept timetable is shown at its own worst starts" with scenarios {
         ammonia peak         6.941       8.811  12:00      9  97.9%
         total nitrogen mean  8.247       9.506  15:00     10  95.1%
 
+        cloudburst: tried 8 of 1,440 possible starts. The rest may break a limit. Lower every_minutes to try more.
+
         """,
     }
   })
@@ -451,6 +459,8 @@ test "an empty list is a blower that's off all day" with scenarios {
         ammonia peak  10.000  16.637  22:00     20  83.2%
         ammonia mean  10.000  12.304  23:30     15  82.0%
         nitrate peak   2.000   2.000      -      4  50.0%
+
+        flush: tried 3 of 241 possible starts. The rest may break a limit. Lower every_minutes to try more.
 
         """,
     }

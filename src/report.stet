@@ -1,14 +1,15 @@
 // What the operator reads.
+import printf
 import unicode { Align }
 import ./limits { Limit, Outflow }
-import ./plant { Minute, Plant, minutes_per_day }
+import ./plant { Minute, Plant, Storm, minutes_per_day }
 import ./search { Comparison, Finding, Miss }
 import ./timetable { Cost, Tariff, Timetable, always_on, bill }
 import ./window { ClockTime }
 
 pub fn report(works: Plant, finding: Finding) -> Text {
   tried = finding.tried.with_commas()
-  sections: List<Text> = match finding.verdict {
+  var sections: List<Text> = match finding.verdict {
     :recommended(choice) => [
       if finding.comparison is some(:kept) {
         "Keep your current timetable. Nothing cheaper passed, of {tried} tried:\n"
@@ -25,7 +26,22 @@ pub fn report(works: Plant, finding: Finding) -> Text {
     ]
   }
 
+  untried = works.storms.filter_map(untried_starts)
+  if finding.verdict is :recommended(_) and not untried.is_empty() {
+    sections.push(untried.join(""))
+  }
+
   sections.join("\n")
+}
+
+// Returns a line of warning, if the storm's window has a minute that isn't one of its starts.
+fn untried_starts(storm: Storm) -> Text? {
+  window = storm.window()
+  (tried, possible) = (window.starts().size, window.minutes())
+  if tried == possible { return none }
+  name = printf.replace_control_chars(storm.name)
+  "{name}: tried {tried} of {possible.with_commas()} possible starts. "
+    + "The rest may break a limit. Lower every_minutes to try more.\n"
 }
 
 // Gives every reason why the current timetable isn't kept, unless a cheaper one passed.

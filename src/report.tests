@@ -1,6 +1,5 @@
 import ./limits { Level }
 import ./arrival { arrivals }
-import ./plant { Storm }
 import ./samples { rain_between, shower, steady, town, village }
 import ./window { Window }
 import ./search { Recommendation, Verdict }
@@ -106,4 +105,9 @@ test "a recommendation owns up to every minute of a window that wasn't tried" (
   }
 
   expect ending(storms, none, has_passed: false) == ""
+}
+
+test "a storm's name can't break its line" {
+  storm = Storm { ..rain_between(0, 1, 2, shower(60, 1.0, 0.0)), name: "a\nb" }
+  expect ending([storm], none, has_passed: true).starts_with("\na\u{FFFD}b: tried 1 of 2 ")
 }

@@ -28,6 +28,9 @@ pub data Window { first: Minute, last: Minute, step: Minutes }
 // Returns how long after the window's beginning this time of day next comes.
 fn Window.wait(self, minute: Minute) -> Minute { (minute - @first).floor_mod(minutes_per_day) }
 
+// Returns how many minutes it holds, with both of its ends.
+pub fn Window.minutes(self) -> Minutes { @wait(@last) + 1 }
+
 // The time is inside the window, and a whole number of steps from its beginning.
 pub spec fn Window.has_start(self, minute: Minute) -> Bool {
   if minute >= @first {
