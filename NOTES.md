@@ -23,8 +23,9 @@ None.
 12. When my timetable can't be kept, I'm told every limit that it misses.
 
 ## Other rules
-- The cheapest of the timetables tried will do. One huge price blunts the search: with 1000 for
-  03:00, examples/town.json's answer costs 5% more than with 1, though neither runs then.
+- The cheapest of the timetables tried will do.
+- A huge price doesn't forbid its hour. If nothing that was tried passes without air then, I may be
+  given a timetable that pays it.
 - A timetable has to clear each limit by the tolerance. So a plant whose best peak is 1.000 mg/L is
   told that nothing passes a limit of 1.001. That margin is taken from the lanes' levels, for my
   current timetable too, and they can differ a little from the printed ones.

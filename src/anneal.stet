@@ -7,6 +7,7 @@ import ./judge { Judge, Standing, Trial, best_of, standing_of }
 import ./kernel { Batch }
 import ./probe
 import ./round { Scoring }
+import ./timetable { Tariff }
 
 // This is fixed, so that the search finds the same timetable on any number of cores.
 pub const chain_count = 16
@@ -40,12 +41,12 @@ pub fn anneal(judge: Judge, seeds: [Trial], rounds: Size) -> Standing {
     Chain { current: starts[i % starts.size], best: ranked[i % ranked.size] }
   })
 
-  stakes = F64(max(judge.tariff.stakes(), 1))  // If power is free, only the penalty counts.
   for first in 0..rounds by rounds_per_stage {
     invariant standing.is_sound(prices) and standing.best.is_best_of(seeds, prices)
     invariant every chain in chains { chain.best.is_priced(prices) }
 
     temperature = hottest * (coldest / hottest).pow(F64(first) / F64(rounds))
+    stakes = stakes_for(judge.tariff, standing.best)
     length = min(rounds_per_stage, rounds - first)
     begun = List.filled_by(chain_count, i => {
       Walk(judge, chains[i], length, Scoring { stakes, temperature }, first * chain_count + i)
@@ -59,6 +60,23 @@ pub fn anneal(judge: Judge, seeds: [Trial], rounds: Size) -> Standing {
   }
 
   standing
+}
+
+// No price counts for more than this many times the most that the best timetable could save in a
+// minute. With less, the chains were too cold for ordinary prices that vary a lot.
+const price_reach = 4
+
+// Returns what a stage's costs are measured against. A huge price that the best timetable already
+// avoids, or earns in full, has nothing more to give, and mustn't drown the prices that do. Until
+// one passes, any price may have to be paid.
+fn stakes_for(tariff: Tariff, best: Trial) -> F64 {
+  ceiling = if best.passes() {
+    price_reach * tariff.best_saving(best.timetable)
+  } else {
+    Int.max_value()
+  }
+
+  F64(max(tariff.stakes(ceiling), 1))  // If power is free, only the penalty counts.
 }
 
 spec fn use_prices(walks: [Walk], judge: Judge) -> Bool {

@@ -16,8 +16,9 @@ fn plain_anneal(judge: Judge, seeds: [Trial], rounds: Size) -> Standing {
   var standing = Standing { best: standing_of(seeds).best, tried: 0 }
   for first in 0..rounds by 50 {
     temperature = 2e-3 * (5e-5 / 2e-3).pow(F64(first) / F64(rounds))
+    scoring = Scoring { stakes: plain_stakes(judge, standing.best), temperature }
     stages = List.filled_by(16, i => {
-      plain_stage(judge, chains[i], min(50, rounds - first), temperature, first * 16 + i)
+      plain_stage(judge, chains[i], min(50, rounds - first), scoring, first * 16 + i)
     })
 
     standing =
@@ -29,6 +30,18 @@ fn plain_anneal(judge: Judge, seeds: [Trial], rounds: Size) -> Standing {
   standing
 }
 
+fn plain_stakes(judge: Judge, best: Trial) -> F64 {
+  prices = List.filled_by(1440, minute => judge.tariff.run_cost(Run(minute, 1)))
+  var regret = 0
+  for minute, price in prices {
+    if best.timetable.is_on(minute) == (price > 0) { regret = max(regret, price.abs()) }
+  }
+
+  counted =
+    prices.map(price => if best.passes() { min(price.abs(), 4 * regret) } else { price.abs() })
+  F64(max(counted.sum(), 1))
+}
+
 data PlainChain { current: Trial, best: Trial, penalty: F64 = 5.0 }
 
 // Returns where the chain has got to, and how many timetables it tried.
@@ -36,10 +49,10 @@ fn plain_stage(
   judge: Judge,
   take state: PlainChain,
   rounds: Size,
-  temperature: F64,
+  scoring: Scoring,
   seed: Int,
 ) -> (PlainChain, Int) {
-  stakes = F64(max(judge.tariff.stakes(), 1))
+  Scoring { stakes, temperature } = scoring
   var rng = random.new(seed), tried = 0, scratch = Scratch()
   for _ in 0..rounds {
     var batch = List<Timetable>()
@@ -81,7 +94,7 @@ fn check_walks(works: Plant, start: Timetable, rounds: Size, temperature: F64, s
     plain_begin = PlainChain { current: best, best, penalty: 0.5 }
     Chain { current, best: found, penalty } = walk.chain()
     expect (PlainChain { current: current.trial, best: found, penalty }, walk.contest.tried)
-      == plain_stage(judge, plain_begin, rounds, temperature, seed + i)
+      == plain_stage(judge, plain_begin, rounds, scoring, seed + i)
   }
 }
 
@@ -132,6 +145,21 @@ test "annealing finds the shortest run that passes, to the minute" {
   seed = Timetable { runs: [Run(0, each(940, 1000))] }  // One of these fails.
   best = anneal(judge, judge.try_batch([seed]), 10).best
   expect best.passes() and best.timetable.minutes_on() == 960
+}
+
+test "a huge price is only at stake while it's paid, or nothing passes" {
+  tariff = Tariff([0.1, 1000])
+  morning = Trial { timetable: Timetable { runs: [Run(0, 720)] }, cost: 0, excess: 0.0 }
+  whole = 720.0 * 1000.1e6
+  expect stakes_for(tariff, morning) == 720.0 * 0.5e6
+  expect stakes_for(tariff, Trial { ..morning, excess: 0.1 }) == whole
+  expect stakes_for(tariff, Trial { ..morning, timetable: Timetable { runs: [Run(0, 721)] } })
+    == whole
+
+  // A negative price is at stake until all of it is earned.
+  expect stakes_for(Tariff([0.1, -1000]), morning) == whole
+  expect stakes_for(Tariff([0.1, -1000]), Trial { ..morning, timetable: always_on() })
+    == 720.0 * 0.5e6
 }
 
 test "annealing never loses its best seed, and counts what it tries" {

@@ -160,12 +160,25 @@ pub fn Tariff.least_cost(self, least: Timetable, most: Timetable) -> Cost {
   @cost(least) + sum_over(most, @refunds) - sum_over(least, @refunds)
 }
 
-// Returns the gap between the cheapest day and the dearest that the prices allow.
-pub fn Tariff.stakes(self) -> Cost {
+// Returns the gap between the cheapest day and the dearest, if no price were further from 0 than
+// `ceiling`.
+pub fn Tariff.stakes(self, ceiling: Cost = Int.max_value()) -> Cost {
   var gap = 0
-  for minute in 0..minutes_per_day { gap += (@totals[minute + 1] - @totals[minute]).abs() }
+  for minute in 0..minutes_per_day { gap += min(@price(minute).abs(), ceiling) }
   gap
 }
+
+// Returns the most that the timetable could save by switching the blower for one minute.
+pub fn Tariff.best_saving(self, timetable: Timetable) -> Cost {
+  var most = 0
+  for minute in 0..minutes_per_day {
+    most = max(most, if timetable.is_on(minute) { @price(minute) } else { -@price(minute) })
+  }
+
+  most
+}
+
+fn Tariff.price(self, minute: Minute) -> Cost { @totals[minute + 1] - @totals[minute] }
 
 // Returns what a day costs, in the currency of the prices.
 pub fn bill(cost: Cost, blower: Blower) -> F64 { F64(cost) / 1e6 * blower.kilowatts / 60.0 }
