@@ -63,7 +63,11 @@ None.
   cheaper passed. Another timetable may be passed over because long steps overstated its levels. If
   steps 64 times shorter won't do for either of those two, the exit code is 4.
 - The command only stops for tanks that never settle if that happens in a full run, which my current
-  timetable gets if nothing cheaper passed. A timetable that's ruled out sooner isn't checked for it.
+  timetable gets if nothing cheaper passed. A timetable that's ruled out sooner isn't checked
+  for it.
+- Rounding can keep very full tanks from settling as closely as README.md says. After 100 times the
+  days that they hold, and 100 more, nothing is left of their start. It's then enough that each tank
+  repeats to a small share of its own level.
 - If my current timetable breaks a minimum, it's never the cause of exit code 4. I'm told that "its
   levels can't be worked out" instead.
 - A plant that's beyond 32-bit floats gets exit code 4 and no timetable. A recycle of 100,000 times

@@ -100,6 +100,17 @@ pub fn search(works: Plant, effort: Effort) -> Finding {
       and result.compares_truly(works, current.in_order(listed))
   }
 
+  // If it's turned down, no limit that its plain run goes over is left out.
+  claim if succeeds and works.current_timetable is some(listed) {
+    if result.comparison is some(:misses(misses) | :breaks_minimums(some(misses))) {
+      has_every_breach(
+        misses,
+        works,
+        examine(works, current.in_order(listed), result.fineness).outflows,
+      )
+    }
+  }
+
   for fineness in finenesses {
     judge = Judge(works, fineness)
     swept = sweep.sweep(judge, effort.grid, wanted: anneal.chain_count)
