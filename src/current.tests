@@ -1,8 +1,5 @@
 import ./plant { Minute }
-
-fn listed(times: [(Minute, Minute)]) -> List<OnOff> {
-  times.map(((on, off)) => [ClockTime { minute: on }, ClockTime { minute: off }])
-}
+import ./samples { listed }
 
 test "runs are put in order of their on times, and may pass midnight" {
   expect in_order(listed([(1350, 60), (360, 555)])).runs == [Run(360, 195), Run(1350, 150)]

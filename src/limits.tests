@@ -1,4 +1,4 @@
-const town: [u8] = embed "../examples/town.json"
+import ./samples { town_file }
 
 const permit = Permit {
   ammonia: Ceilings { peak: 1.0, mean: 2.0 },
@@ -69,7 +69,7 @@ test "whatever is written for a pollutant is either enforced, or refused by its 
 
   // With a good limit beside it, the file isn't refused just for having none.
   other = if pollutant == :nitrate { Pollutant.ammonia } else { Pollutant.nitrate }
-  (rest, _) = town.cut_bytes(`"limits_mg_per_l"`)
+  (rest, _) = town_file.cut_bytes(`"limits_mg_per_l"`)
   written = "\"{pollutant.name}\": {entry}, \"{other.name}\": \{\"mean\": 9}"
   works = plant.parse(concat([rest, "\"limits_mg_per_l\": \{{written}}}"])) catch e {
     expect meant is none and "{e}".starts_with("\"limits_mg_per_l.{pollutant.name}")

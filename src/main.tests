@@ -2,9 +2,8 @@
 import server/scenarios { CommandResult, run_command, write_file }
 import ./limits { Measure, Pollutant, tolerance }
 import ./plain
+import ./samples { town_file }
 import ./timetable { Run, Timetable }
-
-const town: [u8] = embed "../examples/town.json"
 
 fn with_tool(scene: fn()) { scenarios.run(main, autostart: false, scene) }
 
@@ -70,7 +69,7 @@ test "a missing file or a mistake in one exits with 2, and prints no timetable" 
   with_tool(() => {
     expect run_command("x")
       == CommandResult { exit_code: 2, stderr: "blower: \"x\": no such file or folder\n" }
-    write_file("bad.json", town.replace("1000", "0"))
+    write_file("bad.json", town_file.replace(`"volume_m3": 1000`, `"volume_m3": 0`))
     expect run_command("bad.json") == CommandResult {
       exit_code: 2,
       stderr: "blower: \"tanks[0].volume_m3\": must be from 0.000001 to 1e9\n",

@@ -1,14 +1,13 @@
 import ./arrival
-
-const town: [u8] = embed "../examples/town.json"
+import ./samples { town_file }
 
 fn refusal(from: Str, to: Str) -> Text {
-  _ = parse(town.replace(from, to)) catch e { return "{e}" }
+  _ = parse(town_file.replace(from, to)) catch e { return "{e}" }
   "accepted"
 }
 
 test "the example is read, with its defaults" {
-  plant = parse(town)
+  plant = parse(town_file)
   expect plant.tanks.map(tank => tank.aerated) == [false, true, true]
   expect arrival.arrivals(plant).map(storm => storm.days()) == [1, 2]
   expect plant.dry.nitrate_mg_per_l == [0.0]
@@ -55,7 +54,7 @@ fn storm_with(fields: Str) -> Storm {
   whole = fields
     .replace("RAIN", `"rain": {"minutes": 60, "flow_m3_per_hour": [5]}`)
     .replace("INFLOW", `"inflow": {"flow_m3_per_hour": [5], "ammonia_mg_per_l": [9]}`)
-  parse(town.replace(`"storms": [`, `"storms": [{"name": "x", ` + whole + "},")).storms[0]
+  parse(town_file.replace(`"storms": [`, `"storms": [{"name": "x", ` + whole + "},")).storms[0]
 }
 
 test "rain is clean, and starts every half hour of the day, unless the file says otherwise" {

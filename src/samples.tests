@@ -1,5 +1,6 @@
 // Plants and timetables for the other tests.
 import random
+import ./current { OnOff }
 import ./lanes { Simulator }
 import ./limits { Limit, Measure, Pollutant }
 import ./pace { Pace }
@@ -10,7 +11,7 @@ import ./plant {
 import ./timetable { Run, Timetable, always_on, evenly_spaced, never_on }
 import ./window { ClockTime }
 
-const town_file: [u8] = embed "../examples/town.json"
+pub const town_file: [u8] = embed "../examples/town.json"
 
 pub fn town() -> Plant {
   plant.parse(town_file) catch e { panic("{e}") }
@@ -27,6 +28,11 @@ pub fn shower(minutes: Int, flow: F64, ammonia: F64) -> Rain {
 pub fn rain_between(first: Minute, last: Minute, every_minutes: Minutes, take rain: Rain) -> Storm {
   between = [ClockTime { minute: first }, ClockTime { minute: last }]
   Storm { name: "rain", rain, between, every_minutes }
+}
+
+// Returns a current timetable's runs, from their on and off minutes.
+pub fn listed(times: [(Minute, Minute)]) -> List<OnOff> {
+  times.map(((on, off)) => [ClockTime { minute: on }, ClockTime { minute: off }])
 }
 
 pub fn reaction(rate: F64, half_saturation: F64) -> Reaction {

@@ -1,7 +1,6 @@
 import ./plant { Blower, Ceilings, Inflow, Minute, Permit, Rain, Storm, Tank }
-import ./samples { rain_between, reaction, shower, steady, village }
+import ./samples { listed, rain_between, reaction, shower, steady, village }
 import ./timetable { Cost, Run, Tariff, always_on, never_on }
-import ./window { ClockTime }
 
 const quick = Effort { grid: 120, rounds: 0 }
 
@@ -116,8 +115,7 @@ test "a wrong proposal is never recommended" {
 }
 
 fn running(works: Plant, times: [(Minute, Minute)]) -> Plant {
-  listed = times.map(((on, off)) => [ClockTime { minute: on }, ClockTime { minute: off }])
-  Plant { ..works, current_timetable: listed }
+  Plant { ..works, current_timetable: listed(times) }
 }
 
 test "the smallest saving counts, and so does one on a cost that's negative" {
