@@ -104,6 +104,34 @@ test "a lone run with equal times costs what nonstop does" with scenarios {
   })
 }
 
+test "a saving is shown between two costs that are negative" with scenarios {
+  set_time_limit(120s)
+  with_tool(() => {
+    works = PlantFile {
+      ..two_tanks,
+      prices_per_kwh: [0.03, -0.21, -0.17, 0.05, 0.11, -0.02, 0.09, 0.04],
+      limits_mg_per_l: permit(`"ammonia": { "peak": 22 }`),
+      current_timetable: [("02:00", "08:00"), ("14:00", "19:00")],
+    }
+
+    expect run_on(works, grid: 120) == CommandResult {
+      stdout: """
+        The cheapest passing timetable, of 187 tried:
+
+        on     off        run     rest
+        02:00  10:00  480 min  960 min
+
+        Each day: 480 min of air, 240.0 kWh, costing -31.80 (nonstop would cost -7.20).
+        Your current timetable costs -24.00, so this saves 7.80 a day.
+
+        mg/L             dry  limit   used
+        ammonia peak  19.970     22  90.8%
+
+        """,
+    }
+  })
+}
+
 // The current timetable is kept.
 
 test "a cheaper current timetable is kept, with its runs in order" with scenarios {
@@ -201,6 +229,34 @@ test "a kept timetable is shown at its own worst starts" with scenarios {
         total nitrogen mean  8.247       9.506  15:00     10  95.1%
 
         cloudburst: tried 8 of 1,440 possible starts. The rest may break a limit. Lower every_minutes to try more.
+
+        """,
+    }
+  })
+}
+
+test "a current timetable that passes is kept when none that was tried does" with scenarios {
+  with_tool(() => {
+    works = PlantFile {
+      ..pond,
+      blower: blower(10.0, min_run: 721, min_rest: 1),
+      prices_per_kwh: [0.1, 0.3],
+      limits_mg_per_l: permit(`"ammonia": { "mean": 6.5 }, "nitrate": { "mean": 16 }`),
+      current_timetable: [("03:10", "20:20")],
+    }
+
+    expect run_on(works, grid: 1440) == CommandResult {
+      stdout: """
+        Keep your current timetable. Nothing cheaper passed, of 3 tried:
+
+        on     off         run     rest
+        03:10  20:20  1030 min  410 min
+
+        Each day: 1030 min of air, 171.7 kWh, costing 33.83 (nonstop would cost 48.00).
+
+        mg/L             dry  limit   used
+        ammonia mean   4.840    6.5  74.5%
+        nitrate mean  13.934     16  87.1%
 
         """,
     }

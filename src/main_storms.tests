@@ -81,6 +81,45 @@ test "equal times give one start, and a storm with an inflow has no from" with s
   })
 }
 
+test "each storm has its own levels and starts, with an inflow between two rains" with scenarios {
+  set_time_limit(120s)
+  with_tool(() => {
+    inflow = InflowEntry {
+      flow_m3_per_hour: [190, 230],
+      ammonia_mg_per_l: [30],
+      nitrate_mg_per_l: [9],
+    }
+
+    works = PlantFile {
+      ..two_tanks,
+      recycle_m3_per_hour: 220,
+      storms: [
+        StormEntry { ..cloudburst, name: "dawn", between: ("04:00", "08:00"), every_minutes: 240 },
+        StormEntry { name: "wet spell", days: 3, inflow },
+        StormEntry { ..cloudburst, name: "dusk", between: ("17:00", "17:01"), every_minutes: 1 },
+      ],
+      limits_mg_per_l: permit(`"ammonia": { "peak": 4.5, "mean": 2.5 }`),
+    }
+
+    expect run_on(works, grid: 240) == CommandResult {
+      stdout: """
+        The cheapest passing timetable, of 56 tried:
+
+        Run the blower all day.
+
+        Each day: 1440 min of air, 720.0 kWh, costing 139.20 (nonstop would cost 139.20).
+
+        mg/L            dry   dawn   from  wet spell   dusk   from  limit   used
+        ammonia peak  1.186  3.299  08:00      2.031  3.207  17:01    4.5  73.3%
+        ammonia mean  0.615  1.276  08:00      1.688  1.273  17:00    2.5  67.5%
+
+        dawn: tried 2 of 241 possible starts. The rest may break a limit. Lower every_minutes to try more.
+
+        """,
+    }
+  })
+}
+
 test "rain may last for days, and fall while no sewage flows" with scenarios {
   with_tool(() => {
     thaw = StormEntry {
@@ -184,6 +223,21 @@ test "the report ends with each rain whose window has minutes that weren't tried
         cloudburst: tried 3 of 781 possible starts. The rest may break a limit. Lower every_minutes to try more.
 
         """,
+    }
+  })
+}
+
+test "a storm with both rain and an inflow exits with 2" with scenarios {
+  with_tool(() => {
+    works = PlantFile {
+      ..two_tanks,
+      storms: [StormEntry { ..cloudburst, inflow: damp.inflow }],
+      limits_mg_per_l: permit(`"ammonia": { "peak": 10 }`),
+    }
+
+    expect run_on(works, grid: 10) == CommandResult {
+      exit_code: 2,
+      stderr: "blower: \"storms[0]\": can't have both rain and inflow\n",
     }
   })
 }
