@@ -10,7 +10,7 @@ import ./limits { Limit, Outflow }
 import ./pace { Fineness }
 import ./plain
 import ./plant { Minute, Minutes, Plant }
-import ./sweep { Misses, is_among }
+import ./sweep { FailedBlocks, is_among }
 import ./timetable { Cost, Tariff, Timetable, always_on, is_orderly, never_on, true_cost }
 
 pub data Effort { grid: Minutes, rounds: Size }
@@ -36,7 +36,7 @@ pub data Finding {
   tried: Int,
   comparison: Comparison? = none,
   fineness: ProofOnly<Fineness> = proof_only(1),  // of the lanes that found it
-  misses: Misses = proof_only([]),
+  failed_blocks: FailedBlocks = proof_only([]),
   trials: ProofOnly<List<Trial>> = proof_only([]),  // the seeds, and then each of the variations
 }
 
@@ -73,7 +73,7 @@ pub fn search(works: Plant, effort: Effort) -> Finding {
   claim if succeeds {
     every timetable: Timetable {
       if is_on_grid(timetable, works.blower, effort.grid) {
-        is_among(result.misses, timetable) or result.verdict.rules_out(timetable, works)
+        is_among(result.failed_blocks, timetable) or result.verdict.rules_out(timetable, works)
       }
     }
   }
@@ -126,7 +126,7 @@ pub fn search(works: Plant, effort: Effort) -> Finding {
       },
       tried: swept.tried + standing.tried,
       fineness: proof_only(fineness),
-      misses: swept.misses,
+      failed_blocks: swept.failed_blocks,
       trials: proof_only(swept.seeds + standing.trials),
     }
 
@@ -171,7 +171,7 @@ fn compare(works: Plant, mine: Timetable, take finding: Finding, searched_at: Fi
 
   claim if succeeds {
     result.tried == finding.tried
-      and identical(result.misses, finding.misses)
+      and identical(result.failed_blocks, finding.failed_blocks)
       and identical(result.trials, finding.trials)
   }
 

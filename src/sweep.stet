@@ -17,19 +17,19 @@ pub data Sweep {
   // left out if it fails, and at least the `wanted` number of others come nearer to passing.
   seeds: List<Trial>,
   tried: Int,
-  misses: Misses = proof_only([]),
+  failed_blocks: FailedBlocks = proof_only([]),
 }
 
 // The blocks that a lane has found to be over a limit. Only proofs keep this list.
-pub type Misses = ProofOnly<List<Block>>
+pub type FailedBlocks = ProofOnly<List<Block>>
 
-pub spec fn is_among(misses: [Block], timetable: Timetable) -> Bool {
-  any miss in misses { miss.holds(timetable) }
+pub spec fn is_among(blocks: [Block], timetable: Timetable) -> Bool {
+  any block in blocks { block.holds(timetable) }
 }
 
 // The timetable misses a limit, or it's no cheaper than a seed that passes.
 pub spec fn Sweep.accounts_for(self, timetable: Timetable, prices: Prices) -> Bool {
-  is_among(@misses, timetable) or any seed in @seeds { seed.rules_out(timetable, prices) }
+  is_among(@failed_blocks, timetable) or any seed in @seeds { seed.rules_out(timetable, prices) }
 }
 
 // It has tried both extremes, and accounted for each timetable with more than `left` runs a day.
@@ -84,7 +84,7 @@ pub fn sweep(judge: Judge, grid: Minutes, wanted: Size) -> Sweep {
 }
 
 // A block's best timetable, unless its excess is above the cutoff.
-data Found { best: Trial?, misses: Misses }
+data Found { best: Trial?, failed_blocks: FailedBlocks }
 
 fn Sweep.add(edit self, found: Found, tried: Int) {
   require @seeds.size >= 2
@@ -93,7 +93,7 @@ fn Sweep.add(edit self, found: Found, tried: Int) {
 
   if found.best is some(seed) { @seeds.insert(2, seed) }
   @tried += tried
-  @misses = proof_only(@misses + found.misses)
+  @failed_blocks = proof_only(@failed_blocks + found.failed_blocks)
 }
 
 // Searches the timetables that have `count` runs a day. Also returns how many were tried.
@@ -163,7 +163,7 @@ data Hunt {
   loaded: List<Lead> = [],  // the leads that have lanes today
   best: Lead? = none,
   likely: List<Threat>,
-  misses: Misses = proof_only([]),
+  failed_blocks: FailedBlocks = proof_only([]),
 }
 
 fn best_in(judge: Judge, whole: Block, cutoff: Excess, take likely: List<Threat>) -> Found {
@@ -185,7 +185,7 @@ fn best_in(judge: Judge, whole: Block, cutoff: Excess, take likely: List<Threat>
     }
 
     if hunt.loaded.is_empty() {
-      return Found { best: hunt.best?.probe.trial, misses: hunt.misses }
+      return Found { best: hunt.best?.probe.trial, failed_blocks: hunt.failed_blocks }
     }
 
     batch.run_day(judge.simulator.machine)
@@ -194,7 +194,7 @@ fn best_in(judge: Judge, whole: Block, cutoff: Excess, take likely: List<Threat>
 }
 
 fn Hunt.add(edit self, judge: Judge, take lead: Lead) {
-  proved require @is_fair(judge) and lead.is_fair(judge, @misses)
+  proved require @is_fair(judge) and lead.is_fair(judge, @failed_blocks)
   claim @is_fair(judge) and @covers(lead.block, judge) and @keeps_up(old self, judge)
   claim identical(self, Hunt { ..old self, leads: @leads })
 
@@ -203,7 +203,7 @@ fn Hunt.add(edit self, judge: Judge, take lead: Lead) {
 
 fn Hunt.next_lead(edit self, judge: Judge) -> Lead {
   proved require @is_fair(judge)
-  claim @is_fair(judge) and result.is_fair(judge, @misses)
+  claim @is_fair(judge) and result.is_fair(judge, @failed_blocks)
   claim every timetable: Timetable {
     if (old self).has(timetable, judge) { @has(timetable, judge) or result.block.holds(timetable) }
   }
@@ -213,7 +213,7 @@ fn Hunt.next_lead(edit self, judge: Judge) -> Lead {
 
 // Drops the lead, takes it as the best, cuts it smaller or gives it lanes.
 fn Hunt.follow(edit self, judge: Judge, take lead: Lead, cutoff: Excess, edit batch: Batch) {
-  proved require @is_fair(judge) and lead.is_fair(judge, @misses)
+  proved require @is_fair(judge) and lead.is_fair(judge, @failed_blocks)
   claim @is_fair(judge) and @covers(lead.block, judge) and @keeps_up(old self, judge)
 
   if lead.rank().0 > cutoff { return }
@@ -231,7 +231,7 @@ fn Hunt.follow(edit self, judge: Judge, take lead: Lead, cutoff: Excess, edit ba
 }
 
 fn Hunt.split(edit self, judge: Judge, lead: Lead) {
-  proved require @is_fair(judge) and lead.is_fair(judge, @misses)
+  proved require @is_fair(judge) and lead.is_fair(judge, @failed_blocks)
   claim @is_fair(judge) and @covers(lead.block, judge) and @keeps_up(old self, judge)
 
   urgency = if @leads.size > most_leads { lead.urgency + 1 } else { 0 }
@@ -244,7 +244,7 @@ fn Hunt.split(edit self, judge: Judge, lead: Lead) {
   }
 }
 
-// Takes in the day that the batch has run. Nothing else can make a block a miss.
+// Takes in the day that the batch has run. Nothing else can make a block a failed one.
 fn Hunt.collect(edit self, judge: Judge, batch: Batch) {
   proved require @is_fair(judge)
   claim if succeeds {
@@ -257,7 +257,9 @@ fn Hunt.collect(edit self, judge: Judge, batch: Batch) {
     var lead = @loaded.remove(@loaded.size - 1)
     lead.probe.collect(judge, @likely, batch)
     if lead.probe.is_known() and lead.probe.trial.excess < lead.excess { fail Fault.wrong_bound }
-    @misses = proof_only(if lead.probe.trial.passes() { @misses } else { @misses + [lead.block] })
+    @failed_blocks = proof_only(
+      if lead.probe.trial.passes() { @failed_blocks } else { @failed_blocks + [lead.block] }
+    )
     @add(judge, lead)
   }
 }

@@ -2,7 +2,7 @@
 part of sweep
 
 spec fn Found.accounts_for(self, timetable: Timetable, prices: Prices) -> Bool {
-  is_among(@misses, timetable) or (@best is some(best) and best.rules_out(timetable, prices))
+  is_among(@failed_blocks, timetable) or (@best is some(best) and best.rules_out(timetable, prices))
 }
 
 spec fn Found.is_best_in(self, whole: Block, prices: Prices) -> Bool {
@@ -21,7 +21,7 @@ spec fn Found.is_best_with(self, count: Int, judge: Judge, grid: Minutes) -> Boo
 
 spec fn is_added(before: Sweep, found: Found, after: Sweep) -> Bool {
   before.seeds.size >= 2
-    and after.misses == before.misses + found.misses
+    and after.failed_blocks == before.failed_blocks + found.failed_blocks
     and identical(
       after.seeds,
       if found.best is some(best) {
@@ -57,15 +57,15 @@ spec fn is_floor(probe: Probe, block: Block, prices: Prices) -> Bool {
 spec fn Lead.may_pass(self) -> Bool { @excess == 0.0 and @probe.trial.passes() }
 
 // Its rank doesn't overstate its cost, and only has an excess if a lane has found one.
-spec fn Lead.is_fair(self, judge: Judge, misses: [Block]) -> Bool {
+spec fn Lead.is_fair(self, judge: Judge, failed_blocks: [Block]) -> Bool {
   is_floor(@probe, @block, judge.tariff.prices) and every timetable: Timetable {
-    if @block.holds(timetable) { @may_pass() or is_among(misses, timetable) }
+    if @block.holds(timetable) { @may_pass() or is_among(failed_blocks, timetable) }
   }
 }
 
 spec fn Hunt.is_fair(self, judge: Judge) -> Bool {
-  (every lead in @leads.items() { lead.is_fair(judge, @misses) })
-    and (every lead in @loaded { lead.is_fair(judge, @misses) })
+  (every lead in @leads.items() { lead.is_fair(judge, @failed_blocks) })
+    and (every lead in @loaded { lead.is_fair(judge, @failed_blocks) })
     and (every lead in @loaded { lead.block.is_single() or not lead.probe.is_screened() })
     and if @best is some(best) { best.probe.trial.is_priced(judge.tariff.prices) }
 }
@@ -74,7 +74,7 @@ spec fn Hunt.is_fair(self, judge: Judge) -> Bool {
 spec fn Hunt.has(self, timetable: Timetable, judge: Judge) -> Bool {
   (any lead in @leads.items() { lead.block.holds(timetable) })
     or (any lead in @loaded { lead.block.holds(timetable) })
-    or is_among(@misses, timetable)
+    or is_among(@failed_blocks, timetable)
     or (@best is some(best)
       and best.may_pass()
       and best.probe.trial.rules_out(timetable, judge.tariff.prices))
