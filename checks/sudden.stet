@@ -6,9 +6,10 @@ import parallel
 import random { Rng }
 import ./model
 import ./rains { any_rain_storm }
+import /src/confirmation { Recommendation }
 import /src/limits { Limit, Measure, Outflow, Pollutant, tolerance }
 import /src/plant { Blower, Ceilings, Inflow, Permit, Plant, Reaction, Series, Storm, Tank }
-import /src/search { Effort, Recommendation }
+import /src/search { Effort }
 import /src/timetable { Run, Timetable, evenly_spaced }
 import /src/window { ClockTime }
 

@@ -2,7 +2,7 @@ import ./limits { Level }
 import ./arrival { arrivals }
 import ./samples { rain_between, shower, steady, town, village }
 import ./window { Window }
-import ./search { Recommendation, Verdict }
+import ./confirmation { Recommendation, Verdict }
 import ./timetable { Run, never_on }
 
 fn outflow(mg_per_l: F64) -> Outflow {

@@ -52,6 +52,27 @@ pub fn village() -> Plant {
   }
 }
 
+// The village, with just this limit.
+pub fn with_ammonia_peak(peak: F64) -> Plant {
+  Plant { ..village(), limits_mg_per_l: Permit { ammonia: Ceilings { peak, mean: none } } }
+}
+
+// Five minutes of strong inflow, into a tank that holds 6.3 minutes of it. Without air, the ammonia
+// peaks at 100 (1 - e^(-5 / 6.3)) = 54.781, and air takes about 0.17 off that.
+pub fn with_slug(peak: F64) -> Plant {
+  Plant {
+    ..with_ammonia_peak(peak),
+    tanks: [Tank { volume_m3: 10.5, aerated: true }],
+    nitrification: reaction(4.0, 10.0),
+    denitrification: reaction(0.0, 1.0),
+    blower: Blower { kilowatts: 10.0, min_run_minutes: 1440, min_rest_minutes: 1440 },
+    dry: Inflow {
+      flow_m3_per_hour: [100.0],
+      ammonia_mg_per_l: List.filled_by(288, i => if i == 0 { 100.0 } else { 0.0 }),
+    },
+  }
+}
+
 // Its tank takes years to fill. With `hasty` as its pace, it's overdue long before that.
 pub fn lagoon() -> Plant {
   Plant {

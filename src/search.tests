@@ -1,15 +1,11 @@
-import ./plant { Blower, Ceilings, Inflow, Minute, Permit, Rain, Storm, Tank }
-import ./samples { listed, rain_between, reaction, shower, steady, village }
+import ./plant { Blower, Ceilings, Minute, Permit, Rain, Storm }
+import ./samples { listed, rain_between, shower, steady, village, with_ammonia_peak, with_slug }
 import ./timetable { Cost, Run, Tariff, always_on, never_on }
 
 const quick = Effort { grid: 120, rounds: 0 }
 
 fn recommended(works: Plant) -> Timetable? {
   if search(works, quick).verdict is :recommended(choice) { choice.timetable } else { none }
-}
-
-fn with_ammonia_peak(peak: F64) -> Plant {
-  Plant { ..village(), limits_mg_per_l: Permit { ammonia: Ceilings { peak, mean: none } } }
 }
 
 test "the blower runs just as much as the limit calls for" {
@@ -70,48 +66,12 @@ test "when nothing passes, the nearest miss is given" {
     and nearest[0].ammonia.peak.is_near(1.0, 0.001)
 }
 
-// Five minutes of strong inflow, into a tank that holds 6.3 minutes of it. Without air, the ammonia
-// peaks at 100 (1 - e^(-5 / 6.3)) = 54.781, and air takes about 0.17 off that.
-fn with_slug(peak: F64) -> Plant {
-  Plant {
-    ..with_ammonia_peak(peak),
-    tanks: [Tank { volume_m3: 10.5, aerated: true }],
-    nitrification: reaction(4.0, 10.0),
-    denitrification: reaction(0.0, 1.0),
-    blower: Blower { kilowatts: 10.0, min_run_minutes: 1440, min_rest_minutes: 1440 },
-    dry: Inflow {
-      flow_m3_per_hour: [100.0],
-      ammonia_mg_per_l: List.filled_by(288, i => if i == 0 { 100.0 } else { 0.0 }),
-    },
-  }
-}
-
 test "a peak that comes and goes in minutes is held to its limit" {
   expect recommended(with_slug(54.7)) == always_on()
   expect recommended(with_slug(54.6)) is none
   expect search(with_slug(55.0), quick).verdict is :recommended(choice)
     and choice.timetable == never_on()
     and choice.outflows[0].ammonia.peak.is_near(54.781, 0.005)
-}
-
-fn is_confirmed(works: Plant, fineness: Fineness) -> Bool {
-  from_lane = Judge(works, fineness).simulator.run([always_on()])[0]
-  confirm(works, always_on(), from_lane, fineness) is not none
-}
-
-test "the steps are only made shorter for a plant that needs it" {
-  expect is_confirmed(village(), 1)
-  expect not is_confirmed(with_slug(55.0), 1)
-  expect is_confirmed(with_slug(55.0), 4)
-}
-
-test "a wrong proposal is never recommended" {
-  clean = plain.run(village(), always_on())
-  dirty = plain.run(village(), never_on())
-  blip = Timetable { runs: [Run { start: 0, minutes: 5 }] }
-  expect confirm(village(), never_on(), clean, 1) fails :unconfirmed
-  expect recommend(village(), never_on(), dirty) fails :unconfirmed
-  expect recommend(village(), blip, clean) fails :unconfirmed
 }
 
 fn running(works: Plant, times: [(Minute, Minute)]) -> Plant {
