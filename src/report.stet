@@ -1,9 +1,10 @@
 // What the operator reads.
 import printf
 import unicode { Align }
+import ./comparison { Comparison, Objection }
 import ./limits { Limit, Outflow }
 import ./plant { Minute, Plant, Storm, minutes_per_day }
-import ./search { Comparison, Finding, Miss }
+import ./search { Finding }
 import ./timetable { Cost, Tariff, Timetable, always_on, bill }
 import ./window { ClockTime }
 
@@ -46,21 +47,19 @@ fn untried_starts(storm: Storm) -> Text? {
 
 // Gives every reason why the current timetable isn't kept, unless a cheaper one passed.
 pub fn objections(comparison: Comparison?) -> List<Text> {
-  match comparison else return [] {
-    :dearer(_, _) | :kept => []
-    :misses(misses) => misses.map(objection)
-    :breaks_minimums(known) => {
-      reasons: List<Text> = ["a run or a rest is shorter than the blower's minimum"]
-      misses = known else return reasons + ["its levels can't be worked out"]
-      reasons + misses.map(objection)
-    }
-  }
+  some(:turned_down(reasons)) = comparison else return []
+  reasons.map(in_words)
 }
 
-fn objection(miss: Miss) -> Text {
-  Miss { limit, level } = miss
-  how = if level > limit.mg_per_l { "over" } else { "within the tolerance of" }
-  "its {title(limit)} of {printed(level)} is {how} the limit of {ceiling(limit)}"
+fn in_words(objection: Objection) -> Text {
+  match objection {
+    :breaks_minimum => "a run or a rest is shorter than the blower's minimum"
+    :levels_unknown => "its levels can't be worked out"
+    :misses_limit(limit, level) => {
+      how = if level > limit.mg_per_l { "over" } else { "within the tolerance of" }
+      "its {title(limit)} of {printed(level)} is {how} the limit of {ceiling(limit)}"
+    }
+  }
 }
 
 fn runs_table(timetable: Timetable) -> Text {
