@@ -1,8 +1,10 @@
 // Solves README.md's equations by Runge-Kutta, in short steps and until nothing moves. The lanes
 // and the plain run share a method, so they can agree and both be wrong.
 import /src/limits { Level, Outflow }
-import /src/plant { Amount, Inflow, Plant, Reaction, Storm, minutes_per_day }
+import /src/plant { Amount, Inflow, Plant, Rain, Reaction, minutes_per_day }
+import /src/storm { Storm }
 import /src/timetable { Timetable }
+import /src/window { Window }
 
 // Each tank's ammonia, and then its nitrate.
 type State = List<F64>
@@ -38,12 +40,16 @@ pub fn solve(works: Plant, timetable: Timetable) -> List<Outflow> {
 
 // Returns the loads of some whole days, for each way that the storm can come.
 fn spells(works: Plant, storm: Storm) -> List<List<Load>> {
-  if storm.inflow is some(inflow) { return [days_of(inflow, storm.days else 1)] }
-  rain = storm.rain else panic("a storm has rain or an inflow")
-  (first, last) = if storm.between is some([a, b]) { (a.minute, b.minute) } else { (0, 1439) }
+  match storm.kind {
+    :inflow(inflow, days) => [days_of(inflow, days)]
+    :rain(rain, window) => rainy_spells(works, rain, window)
+  }
+}
+
+fn rainy_spells(works: Plant, rain: Rain, window: Window) -> List<List<Load>> {
+  Window { first, last, step: spacing } = window
   var found = List<List<Load>>()
-  for time in first..=(if last < first { last + 1440 } else { last }) by (storm.every_minutes
-      else 30) {
+  for time in first..=(if last < first { last + 1440 } else { last }) by spacing {
     var loads = List<Load>()
     for fallen in 0..rain.minutes {
       now = time % 1440 + fallen

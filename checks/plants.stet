@@ -11,10 +11,11 @@ import /src/limits { Limit, Measure, Outflow, Pollutant }
 import /src/pace { Pace }
 import /src/plain
 import /src/plant {
-  Blower, Ceilings, Inflow, Permit, Plant, Positive, Reaction, Series, Storm, Tank, minutes_per_day,
+  Blower, Ceilings, Inflow, Permit, Plant, Positive, Reaction, Series, Tank, minutes_per_day,
 }
 import /src/probe { Probe }
 import /src/screen { Screen }
+import /src/storm { Storm }
 import /src/sweep
 import /src/threats { Threat }
 import /src/timetable { Run, Timetable, always_on, evenly_spaced, never_on }
@@ -71,14 +72,15 @@ fn any_plant_however_slow(edit rng: Rng) -> Plant {
     blower: Blower { kilowatts: 1.0, min_run_minutes: 1, min_rest_minutes: 1 },
     prices_per_kwh: [0.1],
     dry: any_inflow(flow, mg_per_l, edit rng),
-    storms: List.filled_by(rng.below(5), _ => Storm {
-      name: "storm",
-      days: rng.between(1, 5),
-      inflow: any_inflow(
+    storms: List.filled_by(rng.below(5), _ => {
+      days = rng.between(1, 5)
+      inflow = any_inflow(
         flow * scale(0.3, 8.0, edit rng),
         mg_per_l * scale(0.1, 10.0, edit rng),
         edit rng,
-      ),
+      )
+
+      Storm { name: "storm", kind: :inflow(inflow, days) }
     }),
     limits_mg_per_l: Permit { ammonia: Ceilings { peak: 1.0, mean: none } },
   }

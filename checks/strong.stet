@@ -8,7 +8,8 @@ import ./model
 import /src/lanes { Simulator }
 import /src/limits { Outflow }
 import /src/plain
-import /src/plant { Blower, Ceilings, Inflow, Permit, Plant, Reaction, Series, Storm, Tank }
+import /src/plant { Blower, Ceilings, Inflow, Permit, Plant, Reaction, Series, Tank }
+import /src/storm { Storm }
 import /src/timetable { Run, Timetable, never_on }
 
 // Every order of magnitude is as likely as any other.
@@ -56,9 +57,9 @@ fn any_case(edit rng: Rng) -> (Plant, Timetable) {
     blower: Blower { kilowatts: 1.0, min_run_minutes: 1, min_rest_minutes: 1 },
     prices_per_kwh: [0.1],
     dry,
-    storms: List.filled_by(rng.below(2), _ => Storm {
-      name: "storm",
-      inflow: Inflow { ..dry, ammonia_mg_per_l: [strength * scale(0.9, 1.1, edit rng)] },
+    storms: List.filled_by(rng.below(2), _ => {
+      inflow = Inflow { ..dry, ammonia_mg_per_l: [strength * scale(0.9, 1.1, edit rng)] }
+      Storm { name: "storm", kind: :inflow(inflow, days: 1) }
     }),
     limits_mg_per_l: Permit { ammonia: Ceilings { peak: 1.0, mean: none } },
   }

@@ -8,8 +8,9 @@ import ./model
 import ./rains { any_rain_storm }
 import /src/confirmation { Recommendation }
 import /src/limits { Limit, Measure, Outflow, Pollutant, tolerance }
-import /src/plant { Blower, Ceilings, Inflow, Permit, Plant, Reaction, Series, Storm, Tank }
+import /src/plant { Blower, Ceilings, Inflow, Permit, Plant, Reaction, Series, Tank }
 import /src/search { Effort }
+import /src/storm { Storm }
 import /src/timetable { Run, Timetable, evenly_spaced }
 import /src/window { ClockTime }
 
@@ -51,7 +52,8 @@ fn any_plant(edit rng: Rng) -> Plant {
     prices_per_kwh: [0.1, 0.3, 0.2],
     dry: any_inflow(flow, edit rng),
     storms: List.filled_by(rng.below(2), _ => {
-      Storm { name: "storm", inflow: any_inflow(flow * scale(1.0, 3.0, edit rng), edit rng) }
+      inflow = any_inflow(flow * scale(1.0, 3.0, edit rng), edit rng)
+      Storm { name: "storm", kind: :inflow(inflow, days: 1) }
     }),
     limits_mg_per_l: Permit { ammonia: Ceilings { peak: 1.0, mean: none } },
   }

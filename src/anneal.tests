@@ -1,8 +1,8 @@
 import random
 import ./lanes { Simulator }
-import ./plant { Blower, Ceilings, Inflow, Permit, Plant, Storm, Tank }
+import ./plant { Blower, Ceilings, Inflow, Permit, Plant, Tank }
 import ./round { variations_per_round }
-import ./samples { Recipe, rain_between, shower, town, village, with_tight_limits }
+import ./samples { Recipe, rain_between, shower, town, village, wet_days, with_tight_limits }
 import ./timetable { Run, Timetable, always_on, evenly_spaced, never_on }
 import ./vary { Scratch, vary }
 
@@ -189,7 +189,7 @@ test "a storm's aftermath is followed for as long as it could decide a limit" {
     tanks: List.filled(4, Tank { volume_m3: 150.0, aerated: true }),
     nitrification: samples.reaction(0.5, 1.0),
     dry: samples.steady(10.0, 21.0, 0.0),
-    storms: [Storm { name: "slug", inflow: slug }],
+    storms: [wet_days(1, slug)],
   }
 
   start = evenly_spaced(2, Run { start: 100, minutes: 400 })

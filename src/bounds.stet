@@ -10,8 +10,8 @@
 import ./kernel { Batch, Contents, Lane, steps_per_sum }
 import ./limits { Level, Outflow }
 import ./machine { Kinetics, Machine, dry }
-import ./pace { Pace, highest }
-import ./plant { Inflow, Plant, minutes_per_day }
+import ./pace { Pace }
+import ./plant { Plant, minutes_per_day }
 import ./timetable { never_on }
 
 // The most by which the water in any tank exceeds some other water, in mg/L.
@@ -40,32 +40,21 @@ fn Gap.times(self, factor: F64) -> Gap {
 pub type Bounds {
   pace: Pace,
   lingering: F64,  // the shares of a dye that are left after each dry day, added up
-  strongest: F64,  // the most nitrogen in any inflow, which no tank can exceed
+  strongest: F64,  // the most nitrogen in any inflow, which no mix of them can exceed
   rounding: F64,   // how far 32 bits may stray, as a share of 1 mg/L more than the level
 }
 
 pub fn Bounds.new(works: Plant, pace: Pace, lanes: Machine) -> Bounds {
   flows = works.dry.flow_m3_per_hour
   passes = 1.0 + works.recycle_m3_per_hour * F64(flows.size) / flows.sum()
-  var strongest = strength(works.dry)
-  for storm in works.storms {
-    if storm.inflow is some(inflow) { strongest = max(strongest, strength(inflow)) }
-
-    // A mix is no stronger than the stronger of its parts.
-    if storm.rain is some(rain) {
-      strongest = max(strongest, highest(rain.ammonia_mg_per_l) + highest(rain.nitrate_mg_per_l))
-    }
-  }
+  var strongest = works.dry.strength()
+  for storm in works.storms { strongest = max(strongest, storm.strength()) }
 
   // Each term of a mean's sums can leave two runs a rounding further apart. Water also meets a
   // couple each time that it passes through a tank.
   terms = minutes_per_day + min(pace.steps_per_minute, steps_per_sum)
   rounding = F64(F32.epsilon()) * (F64(terms) + 2.0 * passes * F64(works.tanks.size))
   Bounds { pace, lingering: lingering(lanes, pace), strongest, rounding }
-}
-
-fn strength(inflow: Inflow) -> F64 {
-  highest(inflow.ammonia_mg_per_l) + highest(inflow.nitrate_mg_per_l)
 }
 
 // Washes a dye out until little is left. What's left then fades in the same way, over and over.

@@ -1,6 +1,6 @@
 // With one tank and no reactions, the expected bounds can be worked out by hand.
-import ./plant { Storm }
-import ./samples { rain_between, reaction, shower, steady, village }
+import ./samples { rain_between, reaction, shower, steady, village, wet_days }
+import ./storm { Storm }
 
 // The tank holds a day's inflow, so a dry day leaves 1/e of any difference.
 fn day_tank() -> Plant {
@@ -9,7 +9,7 @@ fn day_tank() -> Plant {
     nitrification: reaction(0.0, 1.0),
     denitrification: reaction(0.0, 1.0),
     dry: steady(400.0 / 24.0, 20.0, 0.0),
-    storms: [Storm { name: "slug", inflow: steady(10.0, 90.0, 10.0) }],
+    storms: [wet_days(1, steady(10.0, 90.0, 10.0))],
   }
 }
 

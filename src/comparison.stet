@@ -1,5 +1,4 @@
 // Judges the timetable that the operator runs now against the search's answer.
-import ./arrival { arrivals }
 import ./confirmation {
   Checkup, Verdict, closer_look, examine, finenesses, is_sound, recommend, until_confirmed,
 }
@@ -8,6 +7,7 @@ import ./limits { Limit, Outflow }
 import ./pace { Fineness }
 import ./plain
 import ./plant { Plant }
+import ./storm { arrivals }
 import ./timetable { Cost, Tariff, Timetable, is_orderly, true_cost }
 
 // What became of the operator's timetable.

@@ -1,6 +1,7 @@
-import ./plant { Blower, Ceilings, Minute, Permit, Storm }
-import ./samples { listed, steady, village, with_ammonia_peak }
+import ./plant { Blower, Ceilings, Minute, Permit }
+import ./samples { listed, steady, village, wet_days, with_ammonia_peak }
 import ./search { Effort, quick, search }
+import ./storm { Storm }
 import ./timetable { Run }
 
 fn running(works: Plant, times: [(Minute, Minute)]) -> Plant {
@@ -20,7 +21,7 @@ fn is_kept(works: Plant, times: [(Minute, Minute)]) -> Bool {
 
 test "a timetable that breaks a limit or a minimum isn't kept, and changes nothing else" {
   // Only the storm takes the first over its limit. The last rests too little across midnight.
-  storms: List<Storm> = [Storm { name: "flush", inflow: steady(100.0, 30.0, 0.0) }]
+  storms: List<Storm> = [wet_days(1, steady(100.0, 30.0, 0.0))]
   free = Plant { ..with_ammonia_peak(22.0), prices_per_kwh: [0] }
   cases: List<(Plant, List<(Minute, Minute)>, Bool)> = [
     (Plant { ..free, storms }, [], true),

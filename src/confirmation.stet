@@ -1,11 +1,11 @@
 // The lanes only propose a timetable. Plain runs confirm its levels before it's recommended.
-import ./arrival { arrivals }
 import ./fault { Fault }
 import ./lanes { Simulator }
 import ./limits { Outflow }
 import ./pace { Fineness }
 import ./plain
 import ./plant { Plant }
+import ./storm { arrivals }
 import ./timetable { Timetable, true_cost }
 
 // Each of these is tried in turn, for as long as the steps prove too long.

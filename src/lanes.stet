@@ -1,12 +1,12 @@
 // The fast run: a timetable in each SIMD lane, in 32-bit floats. It follows plain.stet's model. A
 // run takes a lane for a day at a time, so no lane waits for a timetable that's slower to settle.
-import ./arrival { arrivals }
 import ./fault { Fault }
 import ./kernel { Batch, Contents, Lane }
 import ./limits { Outflow, tolerance }
 import ./machine { DayKind, Machine, Weather, dry }
 import ./pace { Fineness, Pace }
 import ./plant { Plant }
+import ./storm { arrivals }
 import ./timetable { Timetable }
 
 // The days that a weather has before the dry ones come. Their kinds go up from `first`, and start

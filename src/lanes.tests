@@ -1,7 +1,9 @@
 import ./kernel { lane_count }
 import ./plain
-import ./plant { Minute, Storm, minutes_per_day }
-import ./samples { Recipe, hasty, lagoon, rain_between, reaction, shower, steady, town, village }
+import ./plant { Minute, minutes_per_day }
+import ./samples {
+  Recipe, hasty, lagoon, rain_between, reaction, shower, steady, town, village, wet_days,
+}
 import ./timetable { Run, always_on, evenly_spaced, never_on }
 
 // Returns a different timetable for each lane.
@@ -59,7 +61,7 @@ test "a lane's result doesn't depend on the other lanes" {
 
 test "a run whose tanks never settle fails, on dry days or after a storm" {
   set_time_limit(120s)
-  slug = Storm { name: "slug", inflow: steady(100.0, 21.0, 0.0) }
+  slug = wet_days(1, steady(100.0, 21.0, 0.0))
   clean = Plant { ..lagoon(), dry: steady(0.02, 0.0, 0.0) }
   expect Simulator { ..Simulator(clean), pace: hasty }.run([never_on()]) succeeds
 

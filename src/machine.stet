@@ -1,8 +1,8 @@
 // A plant in 32-bit floats, with everything worked out that doesn't depend on the timetable.
-import ./arrival { arrivals }
 import ./feed { Day, Feed, day_of }
 import ./pace { Pace }
 import ./plant { Plant, Reaction, minutes_per_day }
+import ./storm { arrivals }
 
 // Says which inflow a day has: the dry one, and then each arrival's own.
 pub type DayKind = Size

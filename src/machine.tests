@@ -1,5 +1,5 @@
-import ./plant { Amount, Inflow, Positive, Storm, Tank }
-import ./samples { rain_between, shower, steady, village }
+import ./plant { Amount, Inflow, Positive, Tank }
+import ./samples { rain_between, shower, steady, village, wet_days }
 
 // A Machine's types check that its steps are gentle, so this would panic if one weren't.
 fn check_machine(
@@ -15,7 +15,7 @@ fn check_machine(
     nitrification: reactions[0],
     denitrification: reactions[1],
     dry: steady(flows[0], 1e9, 0.0),
-    storms: [Storm { name: "storm", inflow: steady(flows[1], 1e-6, 1e9) }],
+    storms: [wet_days(1, steady(flows[1], 1e-6, 1e9))],
   }
 
   rainy = Plant { ..works, storms: [rain_between(0, 0, 1, shower(720, flows[1], 1e9))] }
@@ -50,7 +50,7 @@ test "a period is as long as it can be, with no change of inflow inside it" {
 
   dry = Inflow { flow_m3_per_hour: [1.0, 1.0, 2.0, 2.0], ammonia_mg_per_l: [5.0] }
   inflow = Inflow { ..steady(1.0, 5.0, 0.0), nitrate_mg_per_l: [0.0, 0.0, 1.0] }
-  works = Plant { ..village(), dry, storms: [Storm { name: "storm", inflow }] }
+  works = Plant { ..village(), dry, storms: [wet_days(1, inflow)] }
   expect Machine(works, Pace(works)).periods == 6
 }
 

@@ -1,5 +1,5 @@
 // How finely a plant has to be integrated, and for how long.
-import ./plant { Amount, Plant, Reaction }
+import ./plant { Plant, Reaction, highest }
 
 pub data Pace {
   steps_per_minute: Int,
@@ -12,10 +12,7 @@ pub type Fineness = Int where 1 <= it <= 256
 pub fn Pace.new(works: Plant, fineness: Fineness = 1) -> Pace {
   sewage = highest(works.dry.flow_m3_per_hour)
   var flow = sewage
-  for storm in works.storms {
-    if storm.inflow is some(inflow) { flow = max(flow, highest(inflow.flow_m3_per_hour)) }
-    if storm.rain is some(rain) { flow = max(flow, sewage + highest(rain.flow_m3_per_hour)) }
-  }
+  for storm in works.storms { flow = max(flow, storm.highest_flow(sewage)) }
 
   smallest = works.tanks.map(tank => tank.volume_m3).min() else panic("a plant has a tank")
 
@@ -33,8 +30,6 @@ pub fn Pace.new(works: Plant, fineness: Fineness = 1) -> Pace {
     residence_days: works.tanks.sum(tank => tank.volume_m3) / m3_per_day,
   }
 }
-
-pub fn highest(series: [Amount]) -> F64 { series.max() else panic("a series isn't empty") }
 
 fn steepest(reaction: Reaction) -> F64 {
   reaction.mg_per_l_per_hour / reaction.half_saturation_mg_per_l

@@ -1,11 +1,11 @@
 // The plain run: one timetable at a time, in 64-bit floats. It defines the model, and it confirms
 // every recommendation, so it shares none of the lanes' arithmetic.
-import ./arrival { Arrival, arrivals }
 import ./fault { Fault }
 import ./feed { Day, Feed, day_of }
 import ./limits { Level, Outflow }
 import ./pace { Fineness, Pace }
 import ./plant { Plant, Reaction }
+import ./storm { Arrival, arrivals }
 import ./timetable { Timetable }
 
 type Concentration = F64 where it >= 0.0

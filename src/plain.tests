@@ -1,6 +1,7 @@
 // The expected levels here come from solving the equations by hand.
-import ./plant { Inflow, Storm, Tank }
-import ./samples { rain_between, reaction, shower, steady, village }
+import ./plant { Inflow, Tank }
+import ./samples { rain_between, reaction, shower, steady, village, wet_days }
+import ./storm { Storm }
 import ./timetable { Run, always_on, never_on }
 
 fn is_close(level: F64, exact: F64) -> Bool { level.is_near(exact, 2e-4 * (1.0 + exact)) }
@@ -56,10 +57,7 @@ test "ammonia builds up during a rest that crosses midnight" {
 
 test "each storm starts from the dry cycle, and lasts for its days" {
   slow = steady(10.0, 121.0, 0.0)  // A day is 0.6 residence times.
-  storms: List<Storm> = [
-    Storm { name: "a", days: 2, inflow: slow },
-    Storm { name: "b", inflow: slow },
-  ]
+  storms: List<Storm> = [wet_days(2, slow), wet_days(1, slow)]
   outflows = run(Plant { ..without_reactions(), storms }, never_on())
   expect is_close(outflows[0].ammonia.peak, 21.0)
   expect is_close(outflows[1].ammonia.peak, 121.0 - 100.0 * (-1.2).exp())
@@ -74,7 +72,7 @@ test "a storm is charged with what leaves on the day after it" {
   works = Plant {
     ..without_reactions(),
     dry: steady(100.0, 0.0, 0.0),
-    storms: [Storm { name: "slug", inflow }],
+    storms: [wet_days(1, inflow)],
   }
 
   exact = 100.0 * (1.0 - (-0.25).exp()) * (1.0 - (-6.0).exp()) / 6.0

@@ -1,7 +1,7 @@
 // The operator's description of a plant. Every range is checked here, as the file is read.
 import json { Json }
 import ./current { Listing }
-import ./window { ClockTime, Window }
+import ./storm { Storm }
 
 pub const minutes_per_day = 1440
 
@@ -29,6 +29,8 @@ pub fn at_minute<T: Copy>(series: [T], minute: Minute) -> T {
   series[minute * series.size / minutes_per_day]
 }
 
+pub fn highest(series: [Amount]) -> F64 { series.max() else panic("a series isn't empty") }
+
 pub data Tank { volume_m3: Positive, aerated: Bool }
 pub type Tanks = List<Tank> where it.size > 0, "needs at least one tank"
 
@@ -42,6 +44,9 @@ pub data Inflow {
   ammonia_mg_per_l: Series,
   nitrate_mg_per_l: Series = [0.0],
 } where flow_m3_per_hour.any(flow => flow > 0.0), "needs some flow during the day"
+
+// Returns a level of total nitrogen that it never exceeds.
+pub fn Inflow.strength(self) -> F64 { highest(@ammonia_mg_per_l) + highest(@nitrate_mg_per_l) }
 
 pub type RainMinutes = Int where 1 <= it <= 10080
 
@@ -57,35 +62,6 @@ pub data Rain {
     divides(ammonia_mg_per_l.size, minutes), "ammonia_mg_per_l needs a count that divides minutes",
     divides(nitrate_mg_per_l.size, minutes), "nitrate_mg_per_l needs a count that divides minutes",
     flow_m3_per_hour.any(flow => flow > 0.0), "flow_m3_per_hour needs a value above 0"
-
-pub type Days = Int where it >= 1
-
-// An `inflow` takes the place of the dry one for whole days, and `rain` is added to it.
-pub data Storm {
-  name: Text,
-  inflow: Inflow? = none,
-  days: Days? = none,
-  rain: Rain? = none,
-  between: [ClockTime; 2]? = none,
-  every_minutes: Minutes? = none,
-}
-  where inflow is not none or rain is not none, "needs either rain or inflow",
-    inflow is none or rain is none, "can't have both rain and inflow",
-    days is none or rain is none, "can't have days with rain",
-    between is none or inflow is none, "can't have between with inflow",
-    every_minutes is none or inflow is none, "can't have every_minutes with inflow"
-
-pub Storm is Json { null_is_none = false }
-
-// A storm with an inflow only starts at midnight.
-pub fn Storm.window(self) -> Window {
-  step = @every_minutes else 30
-  if @between is some([first, last]) {
-    return Window { first: first.minute, last: last.minute, step }
-  }
-
-  Window { first: 0, last: if @rain is none { 0 } else { minutes_per_day - 1 }, step }
-}
 
 // A limit may be left out. One that's left blank is refused, as it would go unenforced.
 pub data Ceilings { peak: Positive?, mean: Positive? }

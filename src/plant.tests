@@ -1,5 +1,6 @@
-import ./arrival
 import ./samples { town_file }
+import ./storm { arrivals }
+import ./window { Window }
 
 fn refusal(from: Str, to: Str) -> Text {
   _ = parse(town_file.replace(from, to)) catch e { return "{e}" }
@@ -9,7 +10,7 @@ fn refusal(from: Str, to: Str) -> Text {
 test "the example is read, with its defaults" {
   plant = parse(town_file)
   expect plant.tanks.map(tank => tank.aerated) == [false, true, true]
-  expect arrival.arrivals(plant).map(storm => storm.days()) == [1, 2]
+  expect arrivals(plant).map(arrival => arrival.days()) == [1, 2]
   expect plant.dry.nitrate_mg_per_l == [0.0]
   expect plant.limits_mg_per_l.nitrate == Ceilings { peak: 8.0, mean: none }
 }
@@ -59,13 +60,18 @@ fn storm_with(fields: Str) -> Storm {
 
 test "rain is clean, and starts every half hour of the day, unless the file says otherwise" {
   storm = storm_with("RAIN")
-  expect storm.rain is some(rain)
+  expect storm.kind is :rain(rain, _)
     and rain.ammonia_mg_per_l == [0.0]
     and rain.nitrate_mg_per_l == [0.0]
   expect storm.window() == Window { first: 0, last: 1439, step: 30 }
   expect storm_with(`RAIN, "between": ["22:00", "02:05"], "every_minutes": 7`).window()
     == Window { first: 1320, last: 125, step: 7 }
   expect storm_with("INFLOW").window().starts() == [0]
+}
+
+test "a storm's fields read back as the same storm" {
+  storm = storm_with(each(`INFLOW, "days": 3`, "RAIN", `RAIN, "between": ["22:00", "02:05"]`))
+  expect Storm.from_stand_in(storm.stand_in()) == storm
 }
 
 fn storm_refusal(fields: Str) -> Text {

@@ -3,8 +3,9 @@ import printf
 import unicode { Align }
 import ./comparison { Comparison, Objection }
 import ./limits { Limit, Outflow }
-import ./plant { Minute, Plant, Storm, minutes_per_day }
+import ./plant { Minute, Plant, minutes_per_day }
 import ./search { Finding }
+import ./storm { Storm }
 import ./timetable { Cost, Tariff, Timetable, always_on, bill }
 import ./window { ClockTime }
 
@@ -101,7 +102,7 @@ fn limits_table(works: Plant, outflows: [Outflow]) -> Text {
   var heading: List<Text> = ["mg/L", "dry"]
   for storm in works.storms {
     heading.push(storm.name)
-    if storm.rain is not none { heading.push("from") }
+    if storm.has_window() { heading.push("from") }
   }
 
   heading += ["limit", "used"]
@@ -120,7 +121,7 @@ fn limit_row(works: Plant, limit: Limit, outflows: [Outflow]) -> List<Text> {
     next += starts.size
     worst = own.max() else panic("a storm has a start")
     row.push(printed(worst))
-    if storm.rain is not none {
+    if storm.has_window() {
       row.push(start_that_gives(worst, starts, own, dry: levels[0]))
     }
   }

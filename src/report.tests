@@ -1,9 +1,9 @@
-import ./limits { Level }
-import ./arrival { arrivals }
-import ./samples { rain_between, shower, steady, town, village }
-import ./window { Window }
 import ./confirmation { Recommendation, Verdict }
+import ./limits { Level }
+import ./samples { rain_between, shower, steady, town, village, wet_days }
+import ./storm { arrivals }
 import ./timetable { Run, never_on }
+import ./window { Window }
 
 fn outflow(mg_per_l: F64) -> Outflow {
   Outflow {
@@ -87,7 +87,7 @@ fn ending(storms: [Storm], comparison: Comparison?, has_passed: Bool) -> Text {
 test "a recommendation owns up to every minute of a window that wasn't tried" (
   windows: [Window; 2],
 ) {
-  var storms: List<Storm> = [Storm { name: "damp", inflow: steady(1.0, 1.0, 0.0) }], lines = ""
+  var storms: List<Storm> = [wet_days(1, steady(1.0, 1.0, 0.0))], lines = ""
   for i, Window { first, last, step } in windows {
     storm = Storm { ..rain_between(first, last, step, shower(60, 1.0, 0.0)), name: "rain {i}" }
     tried = arrivals(Plant { ..village(), storms: [storm] }).size

@@ -6,10 +6,11 @@ import ./limits { Limit, Measure, Pollutant }
 import ./pace { Pace }
 import ./plant {
   Amount, Blower, Ceilings, Inflow, Minute, Minutes, Permit, Plant, Positive, Prices, Rain,
-  Reaction, Storm, Tank, minutes_per_day,
+  Reaction, Tank, minutes_per_day,
 }
+import ./storm { Storm }
 import ./timetable { Run, Timetable, always_on, evenly_spaced, never_on }
-import ./window { ClockTime }
+import ./window { ClockTime, Window }
 
 pub const town_file: [u8] = embed "../examples/town.json"
 
@@ -26,8 +27,11 @@ pub fn shower(minutes: Int, flow: F64, ammonia: F64) -> Rain {
 }
 
 pub fn rain_between(first: Minute, last: Minute, every_minutes: Minutes, take rain: Rain) -> Storm {
-  between = [ClockTime { minute: first }, ClockTime { minute: last }]
-  Storm { name: "rain", rain, between, every_minutes }
+  Storm { name: "rain", kind: :rain(rain, Window { first, last, step: every_minutes }) }
+}
+
+pub fn wet_days(days: Int, take inflow: Inflow) -> Storm {
+  Storm { name: "wet", kind: :inflow(inflow, days) }
 }
 
 // Returns a current timetable's runs, from their on and off minutes.
@@ -128,11 +132,7 @@ pub fn Recipe.plant(self) -> Plant {
     nitrification: reaction(12.0 * @nitrification.times, if @is_steep { 0.5 } else { 2.0 }),
     denitrification: reaction(6.0 * @denitrification.times, if @is_steep { 0.3 } else { 1.0 }),
     dry: @dry.inflow(),
-    storms: if @storm is some(storm) {
-      [Storm { name: "storm", days: 2, inflow: storm.inflow() }]
-    } else {
-      []
-    },
+    storms: if @storm is some(storm) { [wet_days(2, storm.inflow())] } else { [] },
   }
 }
 

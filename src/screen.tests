@@ -1,7 +1,7 @@
 import random { Rng }
 import ./limits { Limit, Measure, Pollutant }
-import ./plant { Inflow, Plant, Storm, Tank }
-import ./samples { Recipe, any_timetable, reaction, steady, town, village }
+import ./plant { Inflow, Plant, Tank }
+import ./samples { Recipe, any_timetable, reaction, steady, town, village, wet_days }
 import ./timetable { Run, always_on, evenly_spaced, never_on }
 
 // Where a screen starts, and which storm days it tries.
@@ -79,7 +79,7 @@ test "nor in a plant that holds its water for days, with nothing to damp a diffe
       nitrification: reaction(each(0.0, 0.3), 1.0),
       denitrification: reaction(0.0, 1.0),
       dry: steady(10.0, 21.0, 2.0),
-      storms: [Storm { name: "slug", inflow: slug }],
+      storms: [wet_days(1, slug)],
     },
     7,
   )

@@ -1,6 +1,5 @@
 // The whole search: a sweep, annealing from its best, and a plain run of the winner.
 import ./anneal
-import ./arrival { arrivals, may_start }
 import ./block { is_on_grid }
 import ./comparison { Comparison, compare, examine_mine, has_every_breach }
 import ./confirmation { Verdict, closer_look, examine, is_sound, recommend, until_confirmed }
@@ -9,6 +8,7 @@ import ./judge { Judge, Trial }
 import ./pace { Fineness }
 import ./plain
 import ./plant { Minute, Minutes, Plant }
+import ./storm { arrivals }
 import ./sweep { FailedBlocks, is_among }
 import ./timetable { Timetable, always_on, never_on }
 
@@ -33,7 +33,7 @@ pub fn search(works: Plant, effort: Effort) -> Finding {
   claim if succeeds and result.verdict is :recommended(choice) {
     every storm in works.storms {
       every start: Minute {
-        if may_start(storm, start) {
+        if storm.has_start(start) {
           any i, arrival in arrivals(works) {
             identical(arrival.storm, storm)
               and arrival.start == start

@@ -1,7 +1,8 @@
-import ./plant { Blower, Ceilings, Minute, Permit, Rain, Storm }
-import ./samples { rain_between, shower, steady, village, with_ammonia_peak, with_slug }
-import ./timetable { Cost, Run, Tariff, always_on, never_on }
 import ./limits
+import ./plant { Blower, Ceilings, Minute, Permit, Rain }
+import ./samples { rain_between, shower, steady, village, wet_days, with_ammonia_peak, with_slug }
+import ./storm { Storm }
+import ./timetable { Cost, Run, Tariff, always_on, never_on }
 
 pub const quick = Effort { grid: 120, rounds: 0 }
 
@@ -16,7 +17,7 @@ test "the blower runs just as much as the limit calls for" {
 }
 
 test "a storm can rule out a timetable that passes on dry days" {
-  storms: List<Storm> = [Storm { name: "flush", inflow: steady(100.0, 30.0, 0.0) }]
+  storms: List<Storm> = [wet_days(1, steady(100.0, 30.0, 0.0))]
   expect recommended(Plant { ..with_ammonia_peak(22.0), storms }) is some(timetable)
     and timetable != never_on()
   expect recommended(Plant { ..with_ammonia_peak(1.1), storms }) is none
