@@ -1,7 +1,8 @@
 // Solves README.md's equations by Runge-Kutta, in short steps and until nothing moves. The lanes
 // and the plain run share a method, so they can agree and both be wrong.
+import /src/forecast { AtStart, Forecast }
 import /src/limits { Level, Outflow }
-import /src/plant { Amount, Inflow, Plant, Rain, Reaction, minutes_per_day }
+import /src/plant { Amount, Inflow, Minute, Plant, Rain, Reaction, minutes_per_day }
 import /src/storm { Storm }
 import /src/timetable { Timetable }
 import /src/window { Window }
@@ -18,37 +19,33 @@ fn Load.add(edit self, flow: F64, ammonia: F64, nitrate: F64) {
   @nitrate += flow * nitrate
 }
 
-// Returns the outflow on a dry day, and then at each start of each storm.
-pub fn solve(works: Plant, timetable: Timetable) -> List<Outflow> {
+pub fn solve(works: Plant, timetable: Timetable) -> Forecast {
   var cycle = List.filled(2 * works.tanks.size, 0.0)
   dry_days = settle(works, timetable, edit cycle)
-  var outflows: List<Outflow> = [dry_days[dry_days.size - 1]]
-  for storm in works.storms {
-    for loads in spells(works, storm) {
-      var state = copy cycle, worst = Outflow {}
-      for today in loads.chunks(minutes_per_day) {
-        worst = worst.worst(day(works, timetable, today, edit state))
-      }
-
-      for later in settle(works, timetable, edit state) { worst = worst.worst(later) }
-      outflows.push(worst)
+  storms = works.storms.map(storm => spells(works, storm).map(((start, loads)) => {
+    var state = copy cycle, worst = Outflow {}
+    for today in loads.chunks(minutes_per_day) {
+      worst = worst.worst(day(works, timetable, today, edit state))
     }
-  }
 
-  outflows
+    for later in settle(works, timetable, edit state) { worst = worst.worst(later) }
+    AtStart { start, outflow: worst }
+  }))
+
+  Forecast { dry: dry_days[dry_days.size - 1], storms }
 }
 
-// Returns the loads of some whole days, for each way that the storm can come.
-fn spells(works: Plant, storm: Storm) -> List<List<Load>> {
+// Returns each start that the storm can have, with the loads of some whole days.
+fn spells(works: Plant, storm: Storm) -> List<(Minute, List<Load>)> {
   match storm.kind {
-    :inflow(inflow, days) => [days_of(inflow, days)]
+    :inflow(inflow, days) => [(0, days_of(inflow, days))]
     :rain(rain, window) => rainy_spells(works, rain, window)
   }
 }
 
-fn rainy_spells(works: Plant, rain: Rain, window: Window) -> List<List<Load>> {
+fn rainy_spells(works: Plant, rain: Rain, window: Window) -> List<(Minute, List<Load>)> {
   Window { first, last, step: spacing } = window
-  var found = List<List<Load>>()
+  var found = List<(Minute, List<Load>)>()
   for time in first..=(if last < first { last + 1440 } else { last }) by spacing {
     var loads = List<Load>()
     for fallen in 0..rain.minutes {
@@ -61,7 +58,7 @@ fn rainy_spells(works: Plant, rain: Rain, window: Window) -> List<List<Load>> {
       )
     }
 
-    found.push(loads)
+    found.push((time % 1440, loads))
   }
 
   found

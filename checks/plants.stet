@@ -5,6 +5,7 @@
 import parallel
 import random { Rng }
 import ./rains { any_rain_storm }
+import /src/forecast { Forecast }
 import /src/judge { Judge }
 import /src/kernel { Batch, Contents }
 import /src/limits { Limit, Measure, Outflow, Pollutant }
@@ -88,11 +89,10 @@ fn any_plant_however_slow(edit rng: Rng) -> Plant {
 
 data Flaw { what: Text }
 
-fn check_lane(works: Plant, timetable: Timetable, outflows: [Outflow]) {
-  for i, expected in plain.run(works, timetable) {
-    if not outflows[i].agrees_with(expected) {
-      fail Flaw { what: "a lane gave {outflows[i]}, and the plain run {expected}" }
-    }
+fn check_lane(works: Plant, timetable: Timetable, from_lane: Forecast) {
+  expected = plain.run(works, timetable)
+  if not from_lane.agrees_with(expected) {
+    fail Flaw { what: "a lane gave {from_lane}, and the plain run {expected}" }
   }
 }
 
@@ -133,23 +133,25 @@ fn starts_near(cycle: [Contents], edit rng: Rng) -> List<List<Contents>> {
   })
 }
 
-fn check_floors(screens: [Outflow], full_run: [Outflow]) {
-  for pollutant in Pollutant.all {
-    for measure in Measure.all {
-      limit = Limit { pollutant, measure, mg_per_l: 1.0 }
-      (floor, level) = (limit.highest(screens), limit.highest(full_run))
-      if not (floor <= level) {
-        fail Flaw { what: "a screen put the {pollutant} {measure} at {floor}, but it's {level}" }
+fn check_floors(screens: [Outflow], full_run: Forecast) {
+  worst = full_run.worst()
+  for screen in screens {
+    for pollutant in Pollutant.all {
+      for measure in Measure.all {
+        (floor, level) = (screen.level(pollutant, measure), worst.level(pollutant, measure))
+        if not (floor <= level) {
+          fail Flaw { what: "a screen put the {pollutant} {measure} at {floor}, but it's {level}" }
+        }
       }
     }
   }
 }
 
 // Returns the plant with some limits that are close to these levels, and other prices.
-fn with_limits_near(works: Plant, outflows: [Outflow], edit rng: Rng) -> Plant {
+fn with_limits_near(works: Plant, forecast: Forecast, edit rng: Rng) -> Plant {
   ceilings = Pollutant.all.map(pollutant => {
     near = Measure.all.map(measure => {
-      level = Limit { pollutant, measure, mg_per_l: 1.0 }.highest(outflows)
+      level = forecast.worst().level(pollutant, measure)
       0.002 + level * (0.98 + 0.07 * rng.float())
     })
 
@@ -274,7 +276,7 @@ fn check_stiff_plant() {
   full_run = judge.simulator.run([never_on()])[0]
   starts: List<List<Contents>> = [[Contents { ammonia: 16.0084 }]]
   check_floors(screened(judge, never_on(), none, starts, edit rng), full_run)
-  mean = full_run[0].ammonia.mean
+  mean = full_run.dry.ammonia.mean
   if not mean.is_near(level, 5e-5 * level) { fail Flaw { what: "the mean of {level} is {mean}" } }
 }
 

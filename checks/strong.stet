@@ -5,8 +5,8 @@
 import parallel
 import random { Rng }
 import ./model
+import /src/forecast { Forecast }
 import /src/lanes { Simulator }
-import /src/limits { Outflow }
 import /src/plain
 import /src/plant { Blower, Ceilings, Inflow, Permit, Plant, Reaction, Series, Tank }
 import /src/storm { Storm }
@@ -71,11 +71,9 @@ fn any_case(edit rng: Rng) -> (Plant, Timetable) {
 data Flaw { what: Text }
 
 // Short steps may use half of the tolerance, so settling has to leave them that.
-fn check_levels(name: Str, outflows: [Outflow], solved: [Outflow]) {
-  for i, outflow in solved {
-    if not outflows[i].agrees_with(outflow, share: 0.25) {
-      fail Flaw { what: "{name} gave {outflows[i]}, but it's {outflow}" }
-    }
+fn check_levels(name: Str, found: Forecast, solved: Forecast) {
+  if not found.agrees_with(solved, share: 0.25) {
+    fail Flaw { what: "{name} gave {found}, but it's {solved}" }
   }
 }
 

@@ -7,7 +7,8 @@ import random { Rng }
 import ./model
 import ./rains { any_rain_storm }
 import /src/confirmation { Recommendation }
-import /src/limits { Limit, Measure, Outflow, Pollutant, tolerance }
+import /src/forecast { Forecast }
+import /src/limits { Measure, Outflow, Pollutant, tolerance }
 import /src/plant { Blower, Ceilings, Inflow, Permit, Plant, Reaction, Series, Tank }
 import /src/search { Effort }
 import /src/storm { Storm }
@@ -59,14 +60,12 @@ fn any_plant(edit rng: Rng) -> Plant {
   }
 }
 
-// Returns limits that these outflows clear with some room, so that the search has a timetable to
+// Returns limits that these levels clear with some room, so that the search has a timetable to
 // find and can then press it against them.
-fn permit_above(outflows: [Outflow]) -> Permit {
+fn permit_above(forecast: Forecast) -> Permit {
+  worst = forecast.worst()
   ceilings = Pollutant.all.map(pollutant => {
-    above = Measure.all.map(measure => {
-      0.01 + 1.02 * Limit { pollutant, measure, mg_per_l: 1.0 }.highest(outflows)
-    })
-
+    above = Measure.all.map(measure => 0.01 + 1.02 * worst.level(pollutant, measure))
     Ceilings { peak: above[0], mean: above[1] }
   })
 
@@ -96,18 +95,24 @@ fn check(seed: Int, has_rain: Bool) {
 
 fn check_levels(works: Plant, choice: Recommendation) {
   solved = model.solve(works, choice.timetable)
-  if solved.size != choice.outflows.size { fail Flaw { what: "the wrong starts were tried" } }
-  for i, outflow in solved {
-    for limit in limits.supplied(works.limits_mg_per_l) {
-      (level, printed) = (limit.level(outflow), limit.level(choice.outflows[i]))
-      name = "the {limit.pollutant} {limit.measure}"
-      if not (level <= limit.mg_per_l) {
-        fail Flaw { what: "{name} is {level}, which is over its limit of {limit.mg_per_l}" }
-      }
+  shown = choice.forecast
+  if solved.starts() != shown.starts() { fail Flaw { what: "the wrong starts were tried" } }
+  check_outflow(works, solved.dry, shown.dry)
+  for i, starts in solved.storms {
+    for j, at in starts { check_outflow(works, at.outflow, shown.storms[i][j].outflow) }
+  }
+}
 
-      if not printed.is_near(level, tolerance(level) / 2.0) {
-        fail Flaw { what: "{name} is {level}, but it's printed as {printed}" }
-      }
+fn check_outflow(works: Plant, solved: Outflow, shown: Outflow) {
+  for limit in limits.supplied(works.limits_mg_per_l) {
+    (level, printed) = (limit.level(solved), limit.level(shown))
+    name = "the {limit.pollutant} {limit.measure}"
+    if not (level <= limit.mg_per_l) {
+      fail Flaw { what: "{name} is {level}, which is over its limit of {limit.mg_per_l}" }
+    }
+
+    if not printed.is_near(level, tolerance(level) / 2.0) {
+      fail Flaw { what: "{name} is {level}, but it's printed as {printed}" }
     }
   }
 }
@@ -140,9 +145,9 @@ fn check_current(seed: Int) {
 }
 
 fn is_well_under(works: Plant, timetable: Timetable) -> Bool {
-  solved = model.solve(works, timetable)
+  worst = model.solve(works, timetable).worst()
   limits.supplied(works.limits_mg_per_l).all(limit => {
-    level = limit.highest(solved)
+    level = limit.level(worst)
     level + 2.0 * tolerance(level) <= limit.mg_per_l
   })
 }

@@ -2,12 +2,12 @@
 import ./confirmation {
   Checkup, Verdict, closer_look, examine, finenesses, is_sound, recommend, until_confirmed,
 }
+import ./forecast { Forecast }
 import ./lanes { Simulator }
-import ./limits { Limit, Outflow }
+import ./limits { Limit }
 import ./pace { Fineness }
 import ./plain
 import ./plant { Plant }
-import ./storm { arrivals }
 import ./timetable { Cost, Tariff, Timetable, is_orderly, true_cost }
 
 // What became of the operator's timetable.
@@ -37,7 +37,7 @@ pub fn compare(
 
   // If it's turned down, no limit that its plain run goes over is left out.
   claim if succeeds and result is :turned_down(objections) and not objections.has(:levels_unknown) {
-    has_every_breach(objections, works, examine_mine(works, mine, searched_at).outflows)
+    has_every_breach(objections, works, examine_mine(works, mine, searched_at).forecast)
   }
 
   // The search's own answer stands, unless it's replaced by one that's sound and no dearer.
@@ -47,7 +47,7 @@ pub fn compare(
         and is_sound(works, choice)
         and finenesses.has(choice.fineness)
         and identical(
-          choice.outflows,
+          choice.forecast,
           plain.run(works, choice.timetable, closer_look * choice.fineness),
         )
         and if old verdict is :recommended(found) { verdict.rules_out(found.timetable, works) }
@@ -84,8 +84,8 @@ pub fn examine_mine(works: Plant, mine: Timetable, searched_at: Fineness) -> Che
   claim if succeeds {
     result.timetable == mine
       and finenesses.has(result.fineness)
-      and result.outflows.size == 1 + arrivals(works).size
-      and identical(result.outflows, plain.run(works, mine, closer_look * result.fineness))
+      and result.forecast.covers(works)
+      and identical(result.forecast, plain.run(works, mine, closer_look * result.fineness))
   }
 
   until_confirmed(searched_at, fineness => {
@@ -95,13 +95,14 @@ pub fn examine_mine(works: Plant, mine: Timetable, searched_at: Fineness) -> Che
 
 // Returns them in the report's order.
 fn missed_limits(works: Plant, checkup: Checkup) -> List<Objection> {
-  claim has_every_breach(result, works, checkup.outflows)
+  claim has_every_breach(result, works, checkup.forecast)
   claim every objection in result { objection is :misses_limit(_, _) }
 
+  (worst, worst_in_lane) = (checkup.forecast.worst(), checkup.from_lane.worst())
   var objections = List<Objection>()
   for limit in limits.supplied(works.limits_mg_per_l) {
-    level = limit.highest(checkup.outflows)
-    if limit.excess(limit.highest(checkup.from_lane)) > 0.0 or level > limit.mg_per_l {
+    level = limit.level(worst)
+    if limit.excess(limit.level(worst_in_lane)) > 0.0 or level > limit.mg_per_l {
       objections.push(:misses_limit(limit, level))
     }
   }
@@ -109,11 +110,11 @@ fn missed_limits(works: Plant, checkup: Checkup) -> List<Objection> {
   objections
 }
 
-pub spec fn has_every_breach(objections: [Objection], works: Plant, outflows: [Outflow]) -> Bool {
+pub spec fn has_every_breach(objections: [Objection], works: Plant, forecast: Forecast) -> Bool {
   every limit in limits.supplied(works.limits_mg_per_l) {
-    if limit.highest(outflows) > limit.mg_per_l {
+    if limit.level(forecast.worst()) > limit.mg_per_l {
       any objection in objections {
-        identical(objection, :misses_limit(limit, limit.highest(outflows)))
+        identical(objection, :misses_limit(limit, limit.level(forecast.worst())))
       }
     }
   }

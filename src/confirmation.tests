@@ -22,8 +22,8 @@ test "the steps are halved until they're short enough, but only so far" {
   expect first_enough(1, 65) fails :unconfirmed
 }
 
-fn checkup_of(timetable: Timetable, outflows: List<Outflow>) -> Checkup {
-  Checkup { timetable, fineness: 1, from_lane: outflows, outflows }
+fn checkup_of(timetable: Timetable, forecast: Forecast) -> Checkup {
+  Checkup { timetable, fineness: 1, from_lane: forecast, forecast }
 }
 
 test "a wrong proposal is never recommended" {

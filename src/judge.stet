@@ -114,10 +114,10 @@ pub fn Judge.try_batch(self, timetables: [Timetable]) -> List<Trial> {
 
   prove every timetable in timetables { is_orderly(timetable) }
 
-  outflows = @simulator.run(timetables)
+  forecasts = @simulator.run(timetables)
   List.filled_by(timetables.size, k => Trial {
     timetable: timetables[k],
     cost: @tariff.cost(timetables[k]),
-    excess: limits.excess(@limits, outflows[k]),
+    excess: limits.excess(@limits, [forecasts[k].worst()]),
   })
 }

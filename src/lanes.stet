@@ -1,12 +1,13 @@
 // The fast run: a timetable in each SIMD lane, in 32-bit floats. It follows plain.stet's model. A
 // run takes a lane for a day at a time, so no lane waits for a timetable that's slower to settle.
 import ./fault { Fault }
+import ./forecast { AtStart, Forecast }
 import ./kernel { Batch, Contents, Lane }
 import ./limits { Outflow, tolerance }
 import ./machine { DayKind, Machine, Weather, dry }
 import ./pace { Fineness, Pace }
-import ./plant { Plant }
-import ./storm { arrivals }
+import ./plant { Minute, Plant }
+import ./storm
 import ./timetable { Timetable }
 
 // The days that a weather has before the dry ones come. Their kinds go up from `first`, and start
@@ -17,25 +18,37 @@ fn Course.kind_on(self, day: Int) -> DayKind {
   if day < @days { @first + day % @kinds } else { dry }
 }
 
-pub data Simulator { pace: Pace, machine: Machine, courses: List<Course> }  // one for each weather
+pub data Simulator {
+  pace: Pace,
+  machine: Machine,
+  courses: List<Course>,                  // for each weather
+  storms: List<List<(Minute, Weather)>>,  // each storm's starts, and which weather each one is
+}
 
 pub fn Simulator.new(works: Plant, fineness: Fineness = 1) -> Simulator {
   pace = Pace(works, fineness)
   var courses: List<Course> = [Course { days: 0, first: dry, kinds: 1 }]
-  for arrival in arrivals(works) {
-    Course { first, kinds, .. } = courses[courses.size - 1]
-    courses.push(Course { days: arrival.days(), first: first + kinds, kinds: arrival.kinds() })
+  var storms = List<List<(Minute, Weather)>>()
+  for storm in works.storms {
+    var starts = List<(Minute, Weather)>()
+    for arrival in storm.arrivals() {
+      starts.push((arrival.start, courses.size))
+      Course { first, kinds, .. } = courses[courses.size - 1]
+      courses.push(Course { days: arrival.days(), first: first + kinds, kinds: arrival.kinds() })
+    }
+
+    storms.push(starts)
   }
 
-  Simulator { pace, machine: Machine(works, pace), courses }
+  Simulator { pace, machine: Machine(works, pace), courses, storms }
 }
 
 pub fn Simulator.clean_tanks(self) -> List<Contents> {
   List.filled(@machine.vessels.size, Contents {})
 }
 
-// Returns each timetable's outflow on a dry day, and then for each of the storms' arrivals.
-pub fn Simulator.run(self, timetables: [Timetable]) -> List<List<Outflow>> {
+// Gives each timetable a full run.
+pub fn Simulator.run(self, timetables: [Timetable]) -> List<Forecast> {
   var runs = List.filled(timetables.size, FullRun(self)), batch = Batch(@machine)
   while not runs.all(run => run.is_done()) {
     batch.clear()
@@ -44,7 +57,15 @@ pub fn Simulator.run(self, timetables: [Timetable]) -> List<List<Outflow>> {
     for edit run in runs { run.collect(self, batch) }
   }
 
-  runs.map(run => run.outflows)
+  runs.map(run => @forecast(run))
+}
+
+fn Simulator.forecast(self, run: FullRun) -> Forecast {
+  storms = @storms.map(starts => {
+    starts.map(((start, weather)) => AtStart { start, outflow: run.outflows[weather] })
+  })
+
+  Forecast { dry: run.outflows[dry], storms }
 }
 
 // A row of days under one timetable: a storm, if its weather has one, and then dry days.
@@ -103,7 +124,7 @@ fn drift(before: Contents, after: Contents) -> (F64, F64) {
 // One timetable's dry days from clean tanks until they repeat, and then all of its storms at once.
 pub type FullRun {
   pub readonly legs: List<Leg>,
-  pub readonly outflows: List<Outflow>,  // the latest dry day's, and each arrival's worst so far
+  pub readonly outflows: List<Outflow>,  // by weather: the latest dry day's, or the worst so far
 }
 
 pub fn FullRun.new(simulator: Simulator) -> FullRun {

@@ -14,19 +14,15 @@ fn assortment(shift: Minute) -> List<Timetable> {
   })
 }
 
-fn agrees(works: Plant, timetable: Timetable, outflows: [Outflow]) -> Bool {
-  expected = plain.run(works, timetable)
-  outflows.size == expected.size
-    and List
-      .filled_by(outflows.size, i => outflows[i].agrees_with(expected[i]))
-      .all(is_near => is_near)
+fn agrees(works: Plant, timetable: Timetable, from_lane: Forecast) -> Bool {
+  from_lane.agrees_with(plain.run(works, timetable))
 }
 
 test "every lane agrees with a plain run of the example" {
   set_time_limit(120s)
   timetables = assortment(500)
-  for k, outflows in Simulator(town()).run(timetables) {
-    expect agrees(town(), timetables[k], outflows)
+  for k, forecast in Simulator(town()).run(timetables) {
+    expect agrees(town(), timetables[k], forecast)
   }
 }
 
@@ -41,8 +37,9 @@ test "a lane agrees at each start, when there are more starts than lanes" {
   var works = town()
   works.storms.insert(1, rain_between(1200, 600, 47, shower(1500, 500.0, 30.0)))
   timetable = assortment(500)[9]
-  outflows = Simulator(works).run([timetable])[0]
-  expect outflows.size == 21 and agrees(works, timetable, outflows)
+  forecast = Simulator(works).run([timetable])[0]
+  expect forecast.storms.map(starts => starts.size) == [1, 18, 1]
+    and agrees(works, timetable, forecast)
 }
 
 test "a lane agrees when its steps are too small for 32 bits to add up plainly" {

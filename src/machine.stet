@@ -2,12 +2,13 @@
 import ./feed { Day, Feed, day_of }
 import ./pace { Pace }
 import ./plant { Plant, Reaction, minutes_per_day }
-import ./storm { arrivals }
+import ./storm
 
 // Says which inflow a day has: the dry one, and then each arrival's own.
 pub type DayKind = Size
 
-// Says which of a run's outflows is meant: a dry day's, and then each arrival's.
+// The lanes' number for a weather: dry days, and then each arrival. `Simulator.run` gives its
+// results by storm and start, so that nothing outside the lanes depends on this order.
 pub type Weather = Size
 
 // This is the first of both.
@@ -67,8 +68,10 @@ pub fn Machine.new(works: Plant, pace: Pace) -> Machine {
 fn each_kind_of_day(works: Plant, visit: fn(Day)) {
   dry_day = day_of(works.dry)
   visit(dry_day)
-  for arrival in arrivals(works) {
-    for day in 0..arrival.kinds() { visit(arrival.day(dry_day, day)) }
+  for storm in works.storms {
+    for arrival in storm.arrivals() {
+      for day in 0..arrival.kinds() { visit(arrival.day(dry_day, day)) }
+    }
   }
 }
 

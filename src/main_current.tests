@@ -378,7 +378,7 @@ test "every reason is given, once and in order, whichever limits and minimums ar
   free = PlantFile { ..pond, prices_per_kwh: [0.0] }
   (minutes, off) = if is_short { (600, "10:00") } else { (720, "12:00") }
   mine = Timetable { runs: [Run(0, minutes)] }
-  outflow = plain.run(plant.parse(json.encode(free)), mine, 4)[0]
+  outflow = plain.run(plant.parse(json.encode(free)), mine, 4).dry
   var reasons = List<Text>(), entries = List<Text>()
   if is_short {
     reasons.push("a run or a rest is shorter than the blower's minimum")

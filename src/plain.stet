@@ -2,10 +2,11 @@
 // every recommendation, so it shares none of the lanes' arithmetic.
 import ./fault { Fault }
 import ./feed { Day, Feed, day_of }
+import ./forecast { AtStart, Forecast }
 import ./limits { Level, Outflow }
 import ./pace { Fineness, Pace }
 import ./plant { Plant, Reaction }
-import ./storm { Arrival, arrivals }
+import ./storm { Arrival }
 import ./timetable { Timetable }
 
 type Concentration = F64 where it >= 0.0
@@ -15,29 +16,35 @@ data Water { ammonia: Concentration = 0.0, nitrate: Concentration = 0.0 }
 // What the plant is given during one minute.
 data Conditions { flow: F64, inflow: Water, has_air: Bool }
 
-// Returns the outflow on a dry day, and then for each of the storms' arrivals.
-pub fn run(works: Plant, timetable: Timetable, fineness: Fineness = 1) -> List<Outflow> {
-  claim if succeeds { result.size == 1 + arrivals(works).size }
+pub fn run(works: Plant, timetable: Timetable, fineness: Fineness = 1) -> Forecast {
+  claim if succeeds { result.covers(works) }
 
   // Each arrival has a run of its own, from the dry cycle.
   claim if succeeds {
-    every i, arrival in arrivals(works) {
-      identical(
-        result[1 + i],
-        run_storm(
-          works,
-          Pace(works, fineness),
-          timetable,
-          arrival,
-          dry_cycle(works, Pace(works, fineness), timetable).1,
-        ),
-      )
+    every i, storm in works.storms {
+      every j, arrival in storm.arrivals() {
+        identical(
+          result.storms[i][j].outflow,
+          run_storm(
+            works,
+            Pace(works, fineness),
+            timetable,
+            arrival,
+            dry_cycle(works, Pace(works, fineness), timetable).1,
+          ),
+        )
+      }
     }
   }
 
   pace = Pace(works, fineness)
-  (dry_day, tanks) = dry_cycle(works, pace, timetable)
-  [dry_day] + arrivals(works).map(arrival => run_storm(works, pace, timetable, arrival, copy tanks))
+  (dry, tanks) = dry_cycle(works, pace, timetable)
+  storms = works.storms.map(storm => storm.arrivals().map(arrival => AtStart {
+    start: arrival.start,
+    outflow: run_storm(works, pace, timetable, arrival, copy tanks),
+  }))
+
+  Forecast { dry, storms }
 }
 
 // Returns a settled dry day's outflow, and what it leaves in the tanks.

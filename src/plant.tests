@@ -1,5 +1,5 @@
 import ./samples { town_file }
-import ./storm { arrivals }
+import ./storm
 import ./window { Window }
 
 fn refusal(from: Str, to: Str) -> Text {
@@ -10,7 +10,7 @@ fn refusal(from: Str, to: Str) -> Text {
 test "the example is read, with its defaults" {
   plant = parse(town_file)
   expect plant.tanks.map(tank => tank.aerated) == [false, true, true]
-  expect arrivals(plant).map(arrival => arrival.days()) == [1, 2]
+  expect plant.storms.flat_map(storm => storm.arrivals().map(arrival => arrival.days())) == [1, 2]
   expect plant.dry.nitrate_mg_per_l == [0.0]
   expect plant.limits_mg_per_l.nitrate == Ceilings { peak: 8.0, mean: none }
 }

@@ -2,8 +2,9 @@
 import printf
 import unicode { Align }
 import ./comparison { Comparison, Objection }
-import ./limits { Limit, Outflow }
-import ./plant { Minute, Plant, minutes_per_day }
+import ./forecast { AtStart, Forecast }
+import ./limits { Limit }
+import ./plant { Plant, minutes_per_day }
 import ./search { Finding }
 import ./storm { Storm }
 import ./timetable { Cost, Tariff, Timetable, always_on, bill }
@@ -20,7 +21,7 @@ pub fn report(works: Plant, finding: Finding) -> Text {
       },
       runs_table(choice.timetable),
       summary(works, choice.timetable) + saving_line(works, finding.comparison),
-      limits_table(works, choice.outflows),
+      limits_table(works, choice.forecast),
     ]
     :none_passed(nearest) => [
       "No timetable passed, of {tried} tried. This is the outflow of the nearest miss:\n",
@@ -98,7 +99,7 @@ fn saving_line(works: Plant, comparison: Comparison?) -> Text {
 
 fn money(works: Plant, cost: Cost) -> Text { bill(cost, works.blower).to_fixed(2) }
 
-fn limits_table(works: Plant, outflows: [Outflow]) -> Text {
+fn limits_table(works: Plant, forecast: Forecast) -> Text {
   var heading: List<Text> = ["mg/L", "dry"]
   for storm in works.storms {
     heading.push(storm.name)
@@ -107,26 +108,20 @@ fn limits_table(works: Plant, outflows: [Outflow]) -> Text {
 
   heading += ["limit", "used"]
   rows = [heading]
-    + limits.supplied(works.limits_mg_per_l).map(limit => limit_row(works, limit, outflows))
+    + limits.supplied(works.limits_mg_per_l).map(limit => limit_row(works, limit, forecast))
   unicode.format_table(rows, [Align.left] + List.filled(heading.size - 1, Align.right))
 }
 
-fn limit_row(works: Plant, limit: Limit, outflows: [Outflow]) -> List<Text> {
-  levels = outflows.map(outflow => limit.level(outflow))
-  var row: List<Text> = [title(limit), printed(levels[0])]
-  var next = 1
-  for storm in works.storms {
-    starts = storm.window().starts()
-    own = levels[next..next + starts.size]
-    next += starts.size
-    worst = own.max() else panic("a storm has a start")
+fn limit_row(works: Plant, limit: Limit, forecast: Forecast) -> List<Text> {
+  dry = limit.level(forecast.dry)
+  var row: List<Text> = [title(limit), printed(dry)]
+  for i, starts in forecast.storms {
+    worst = starts.map(at => limit.level(at.outflow)).max() else panic("a storm has a start")
     row.push(printed(worst))
-    if storm.has_window() {
-      row.push(start_that_gives(worst, starts, own, dry: levels[0]))
-    }
+    if works.storms[i].has_window() { row.push(start_that_gives(worst, limit, starts, dry)) }
   }
 
-  highest = limit.highest(outflows)
+  highest = limit.level(forecast.worst())
   row += [ceiling(limit), "{(100.0 * highest / limit.mg_per_l).to_fixed(1)}%"]
   if highest > limit.mg_per_l { row.push("over") }
   row
@@ -137,8 +132,8 @@ fn ceiling(limit: Limit) -> Text { limit.mg_per_l.without_exponent() }
 fn printed(level: F64) -> Text { level.to_fixed(3) }
 
 // This goes by what's printed, so that digits that the operator can't see don't choose the start.
-fn start_that_gives(worst: F64, starts: [Minute], levels: [F64], dry: F64) -> Text {
+fn start_that_gives(worst: F64, limit: Limit, starts: [AtStart], dry: F64) -> Text {
   if worst <= dry or printed(worst) == printed(dry) { return "-" }
-  first = levels.find_where(level => printed(level) == printed(worst))
-  clock(starts[first else panic("the worst is one of the levels")])
+  first = starts.first_where(at => printed(limit.level(at.outflow)) == printed(worst))
+  clock(first?.start else panic("the worst is one of the levels"))
 }

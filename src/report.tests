@@ -1,7 +1,8 @@
 import ./confirmation { Recommendation, Verdict }
-import ./limits { Level }
+import ./limits { Level, Outflow }
+import ./plant { Minute }
 import ./samples { rain_between, shower, steady, town, village, wet_days }
-import ./storm { arrivals }
+import ./storm
 import ./timetable { Run, never_on }
 import ./window { Window }
 
@@ -13,12 +14,16 @@ fn outflow(mg_per_l: F64) -> Outflow {
   }
 }
 
+fn at(start: Minute, mg_per_l: F64) -> AtStart { AtStart { start, outflow: outflow(mg_per_l) } }
+
 test "a recommendation shows its runs, its cost and how close each limit is" {
   timetable = Timetable {
     runs: [Run { start: 425, minutes: 55 }, Run { start: 1380, minutes: 125 }],
   }
 
-  choice = Recommendation { timetable, outflows: [outflow(2.0), outflow(4.0), outflow(3.0)] }
+  forecast = Forecast { dry: outflow(2.0), storms: [[at(0, 4.0)], [at(0, 3.0)]] }
+
+  choice = Recommendation { timetable, forecast }
   expect report(town(), Finding { verdict: :recommended(choice), tried: 1234 }) == """
     The cheapest passing timetable, of 1,234 tried:
 
@@ -38,7 +43,8 @@ test "a recommendation shows its runs, its cost and how close each limit is" {
 }
 
 test "a miss shows which limit is broken, and no timetable" {
-  expect report(village(), Finding { verdict: :none_passed([outflow(25.0)]), tried: 2 }) == """
+  nearest = Forecast { dry: outflow(25.0) }
+  expect report(village(), Finding { verdict: :none_passed(nearest), tried: 2 }) == """
     No timetable passed, of 2 tried. This is the outflow of the nearest miss:
 
     mg/L             dry  limit    used
@@ -56,8 +62,12 @@ test runs_table {
 fn rain_cells(dry: F64, levels: [F64; 3]) -> Text {
   storm = rain_between(1380, 60, 60, shower(60, 1.0, 0.0))
   limit = Limit { pollutant: :ammonia, measure: :peak, mg_per_l: 50.0 }
-  outflows = [outflow(dry)] + levels.map(level => outflow(level))
-  limit_row(Plant { ..village(), storms: [storm] }, limit, outflows)[2..4].join(" ")
+  forecast = Forecast {
+    dry: outflow(dry),
+    storms: [[at(1380, levels[0]), at(0, levels[1]), at(60, levels[2])]],
+  }
+
+  limit_row(Plant { ..village(), storms: [storm] }, limit, forecast)[2..4].join(" ")
 }
 
 test rain_cells {
@@ -73,11 +83,15 @@ test rain_cells {
 // Returns what follows the table of levels.
 fn ending(storms: [Storm], comparison: Comparison?, has_passed: Bool) -> Text {
   works = Plant { ..village(), storms: copy storms }
-  outflows = List.filled(1 + arrivals(works).size, outflow(1.0))
+  forecast = Forecast {
+    dry: outflow(1.0),
+    storms: storms.map(storm => storm.arrivals().map(arrival => at(arrival.start, 1.0))),
+  }
+
   verdict: Verdict = if has_passed {
-    :recommended(Recommendation { timetable: never_on(), outflows })
+    :recommended(Recommendation { timetable: never_on(), forecast })
   } else {
-    :none_passed(outflows)
+    :none_passed(forecast)
   }
 
   whole = report(works, Finding { verdict, tried: 2, comparison })
@@ -90,7 +104,7 @@ test "a recommendation owns up to every minute of a window that wasn't tried" (
   var storms: List<Storm> = [wet_days(1, steady(1.0, 1.0, 0.0))], lines = ""
   for i, Window { first, last, step } in windows {
     storm = Storm { ..rain_between(first, last, step, shower(60, 1.0, 0.0)), name: "rain {i}" }
-    tried = arrivals(Plant { ..village(), storms: [storm] }).size
+    tried = storm.arrivals().size
     storms.push(storm)
     var possible = 1
     while (first + possible - 1) % 1440 != last { possible += 1 }

@@ -2,7 +2,7 @@
 import random
 import ./current { OnOff }
 import ./lanes { Simulator }
-import ./limits { Limit, Measure, Pollutant }
+import ./limits { Measure, Pollutant }
 import ./pace { Pace }
 import ./plant {
   Amount, Blower, Ceilings, Inflow, Minute, Minutes, Permit, Plant, Positive, Prices, Rain,
@@ -168,10 +168,10 @@ pub fn any_timetable(edit rng: random.Rng) -> Timetable {
 // Returns the plant with some limits that are close to the timetable's levels, and other prices.
 pub fn with_tight_limits(works: Plant, timetable: Timetable, seed: Int) -> Plant {
   var rng = random.new(seed)
-  outflows = Simulator(works).run([timetable])[0] catch _ { panic("a sample settles") }
+  forecast = Simulator(works).run([timetable])[0] catch _ { panic("a sample settles") }
   ceilings = Pollutant.all.map(pollutant => {
     near = Measure.all.map(measure => {
-      level = Limit { pollutant, measure, mg_per_l: 1.0 }.highest(outflows)
+      level = forecast.worst().level(pollutant, measure)
       0.002 + level * (0.98 + 0.07 * rng.float())
     })
 

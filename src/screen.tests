@@ -1,4 +1,5 @@
 import random { Rng }
+import ./forecast { Forecast }
 import ./limits { Limit, Measure, Pollutant }
 import ./plant { Inflow, Plant, Tank }
 import ./samples { Recipe, any_timetable, reaction, steady, town, village, wet_days }
@@ -33,9 +34,8 @@ fn sure_threat(weather: Int, days: Int) -> Threat {
 }
 
 // Returns how far each of a screen's levels is below the full run's.
-fn shortfalls(screen: Screen, outflows: [Outflow]) -> List<F64> {
-  var highest = Outflow {}
-  for outflow in outflows { highest = highest.worst(outflow) }
+fn shortfalls(screen: Screen, full_run: Forecast) -> List<F64> {
+  highest = full_run.worst()
   Pollutant.all.flat_map(pollutant => Measure.all.map(measure => {
     highest.level(pollutant, measure) - screen.levels.level(pollutant, measure)
   }))
@@ -58,9 +58,9 @@ fn any_hints(works: Plant, edit rng: Rng) -> Hints {
 fn check_floors(works: Plant, seed: Int) {
   var rng = random.new(seed)
   jobs = List.filled_by(16, _ => (any_timetable(edit rng), any_hints(works, edit rng)))
-  outflows = Simulator(works).run(jobs.map(((timetable, _)) => timetable))
+  full_runs = Simulator(works).run(jobs.map(((timetable, _)) => timetable))
   for k, screen in screened(works, jobs) {
-    expect shortfalls(screen, outflows[k]).all(shortfall => shortfall >= 0.0)
+    expect shortfalls(screen, full_runs[k]).all(shortfall => shortfall >= 0.0)
   }
 }
 
@@ -103,8 +103,8 @@ test "a range's screen is never above the full run of a timetable within it" (
   })
 
   screen = screened(works, [(least, any_hints(works, edit rng))], most)[0]
-  for outflows in Simulator(works).run(between) {
-    expect shortfalls(screen, outflows).all(shortfall => shortfall >= 0.0)
+  for full_run in Simulator(works).run(between) {
+    expect shortfalls(screen, full_run).all(shortfall => shortfall >= 0.0)
   }
 }
 
@@ -125,6 +125,6 @@ test "from a similar timetable's tanks, a screen comes close to the full run" {
   }
 
   screen = screened(town(), [(second, Hints { ..hints, tanks })])[0]
-  outflows = Simulator(town()).run([second])[0]
-  expect shortfalls(screen, outflows).all(shortfall => 0.0 <= shortfall < 0.02)
+  full_run = Simulator(town()).run([second])[0]
+  expect shortfalls(screen, full_run).all(shortfall => 0.0 <= shortfall < 0.02)
 }

@@ -8,7 +8,7 @@ import ./judge { Judge, Trial }
 import ./pace { Fineness }
 import ./plain
 import ./plant { Minute, Minutes, Plant }
-import ./storm { arrivals }
+import ./storm
 import ./sweep { FailedBlocks, is_among }
 import ./timetable { Timetable, always_on, never_on }
 
@@ -26,18 +26,16 @@ pub data Finding {
 pub fn search(works: Plant, effort: Effort) -> Finding {
   claim if succeeds and result.verdict is :recommended(choice) { is_sound(works, choice) }
   claim if succeeds and result.verdict is :recommended(choice) {
-    identical(choice.outflows, plain.run(works, choice.timetable, closer_look * choice.fineness))
+    identical(choice.forecast, plain.run(works, choice.timetable, closer_look * choice.fineness))
   }
 
   // Whichever of the operator's start times a storm has, the outflow meets every limit.
   claim if succeeds and result.verdict is :recommended(choice) {
-    every storm in works.storms {
+    every i, storm in works.storms {
       every start: Minute {
         if storm.has_start(start) {
-          any i, arrival in arrivals(works) {
-            identical(arrival.storm, storm)
-              and arrival.start == start
-              and choice.outflows[1 + i].meets(works.limits_mg_per_l)
+          any at in choice.forecast.storms[i] {
+            at.start == start and at.outflow.meets(works.limits_mg_per_l)
           }
         }
       }
@@ -83,7 +81,7 @@ pub fn search(works: Plant, effort: Effort) -> Finding {
       has_every_breach(
         objections,
         works,
-        examine_mine(works, current.in_order(listed), result.fineness).outflows,
+        examine_mine(works, current.in_order(listed), result.fineness).forecast,
       )
     }
   }
@@ -107,7 +105,7 @@ fn search_at(works: Plant, effort: Effort, fineness: Fineness) -> Finding? {
     verdict: if standing.best.passes() {
       :recommended(recommend(works, checkup))
     } else {
-      :none_passed(checkup.outflows)
+      :none_passed(checkup.forecast)
     },
     tried: swept.tried + standing.tried,
     fineness,

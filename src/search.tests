@@ -32,7 +32,8 @@ fn cheapest_at_each(works: Plant, rain: Rain, starts: [Minute]) -> Cost? {
 
   passing = timetables.filter(timetable => starts.all(start => {
     single = Plant { ..works, storms: [rain_between(start, start, 1, rain)] }
-    limits.excess(limits.supplied(works.limits_mg_per_l), plain.run(single, timetable)) == 0.0
+    worst = plain.run(single, timetable).worst()
+    limits.excess(limits.supplied(works.limits_mg_per_l), [worst]) == 0.0
   }))
 
   passing.map(timetable => Tariff(works.prices_per_kwh).cost(timetable)).min()
@@ -65,7 +66,7 @@ test "the blower runs when it's paid to" {
 
 test "when nothing passes, the nearest miss is given" {
   expect search(with_ammonia_peak(0.9), quick).verdict is :none_passed(nearest)
-    and nearest[0].ammonia.peak.is_near(1.0, 0.001)
+    and nearest.dry.ammonia.peak.is_near(1.0, 0.001)
 }
 
 test "a peak that comes and goes in minutes is held to its limit" {
@@ -73,5 +74,5 @@ test "a peak that comes and goes in minutes is held to its limit" {
   expect recommended(with_slug(54.6)) is none
   expect search(with_slug(55.0), quick).verdict is :recommended(choice)
     and choice.timetable == never_on()
-    and choice.outflows[0].ammonia.peak.is_near(54.781, 0.005)
+    and choice.forecast.dry.ammonia.peak.is_near(54.781, 0.005)
 }

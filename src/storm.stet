@@ -1,7 +1,7 @@
 // The two kinds of storm, and all that depends on which kind one is.
 import json { Json }
 import ./feed { Day, day_of, days_of_rain, rainy_day }
-import ./plant { Inflow, Minute, Minutes, Plant, Rain, highest, minutes_per_day }
+import ./plant { Inflow, Minute, Minutes, Rain, highest, minutes_per_day }
 import ./window { ClockTime, Window }
 
 pub type Days = Int where it >= 1
@@ -49,28 +49,18 @@ pub fn Storm.strength(self) -> F64 {
 // begins at the midnight before that start.
 pub data Arrival { storm: read Storm, start: Minute }
 
-// Returns each storm's in turn, from the beginning of its window.
-pub fn arrivals(works: Plant) -> List<Arrival> {
+// Returns them from the beginning of its window.
+pub fn Storm.arrivals(self) -> List<Arrival> {
   // Every start that the operator asked for is there, and no other.
-  claim every storm in works.storms {
-    every minute: Minute {
-      if storm.has_start(minute) {
-        any arrival in result { identical(arrival.storm, storm) and arrival.start == minute }
-      }
+  claim every minute: Minute {
+    if @has_start(minute) {
+      any arrival in result { arrival.start == minute }
     }
   }
 
-  claim every arrival in result {
-    arrival.storm.has_start(arrival.start)
-      and any storm in works.storms { identical(arrival.storm, storm) }
-  }
+  claim every arrival in result { @has_start(arrival.start) and identical(arrival.storm, self) }
 
-  var found = List<Arrival>()
-  for storm in works.storms {
-    for start in storm.window().starts() { found.push(Arrival { storm, start }) }
-  }
-
-  found
+  @window().starts().map(start => Arrival { storm: self, start })
 }
 
 // Returns how many days come before the dry ones.

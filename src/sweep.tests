@@ -81,7 +81,7 @@ fn cheapest_by_hand(works: Plant, count: Int, grid: Int) -> Int? {
         runs: List.filled_by(count, i => Run(start + 1440 / count * i, minutes)),
       }
 
-      if plain.run(works, timetable)[0].ammonia.mean > 10.0 - 0.011 { continue }
+      if plain.run(works, timetable).dry.ammonia.mean > 10.0 - 0.011 { continue }
       var cost = 0
       for minute in 0..1440 {
         if timetable.is_on(minute) {
