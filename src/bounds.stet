@@ -12,6 +12,7 @@ import ./limits { Level, Outflow }
 import ./machine { Kinetics, Machine, dry }
 import ./pace { Pace }
 import ./plant { Plant, minutes_per_day }
+import ./settling { has_washed_out, most_drift }
 import ./timetable { never_on }
 
 // The most by which the water in any tank exceeds some other water, in mg/L.
@@ -65,7 +66,7 @@ fn lingering(lanes: Machine, pace: Pace) -> F64 {
 
   var batch = Batch(rinse), sum = 0.0, days = 0
   lane = batch.load(never_on(), dry, List.filled(rinse.vessels.size, Contents { ammonia: 1.0 }))
-  while not pace.is_overdue(days) {
+  while not has_washed_out(pace, days) {
     batch.run_day(rinse)
     var left = 0.0
     for i in 0..rinse.vessels.size { left = max(left, batch.contents(lane, i).ammonia) }
@@ -101,9 +102,9 @@ pub fn Bounds.floor(self, before: [Contents], batch: Batch, lane: Lane, has_doub
   }
 }
 
-// Returns the most that a tank's ammonia and nitrate can move in a day that counts as a repeat.
+// Returns the most that a tank's ammonia and nitrate can move on the day when it settles.
 fn Bounds.last_drift(self, total_nitrogen: F64) -> F64 {
-  @pace.drift_allowed(total_nitrogen) + @pace.drift_allowed(0.0)
+  most_drift(@pace, total_nitrogen) + most_drift(@pace, 0.0)
 }
 
 // Returns how far a storm's aftermath might still have risen, when a full run takes it as over.

@@ -1,12 +1,12 @@
 // The fast run: a timetable in each SIMD lane, in 32-bit floats. It follows plain.stet's model. A
 // run takes a lane for a day at a time, so no lane waits for a timetable that's slower to settle.
-import ./fault { Fault }
 import ./forecast { AtStart, Forecast }
 import ./kernel { Batch, Contents, Lane }
-import ./limits { Outflow, tolerance }
+import ./limits { Outflow }
 import ./machine { DayKind, Machine, Weather, dry }
 import ./pace { Fineness, Pace }
 import ./plant { Minute, Plant }
+import ./settling { Settling, lane_margin }
 import ./storm
 import ./timetable { Timetable }
 
@@ -88,30 +88,25 @@ pub fn Leg.unload(edit self, batch: Batch, lane: Lane) -> Outflow {
 // This is negative until the storm is over.
 pub fn Leg.dry_days(self, simulator: Simulator) -> Int { @days - simulator.courses[@weather].days }
 
-// A run may end when its levels are within this share of the tolerance of the true cycle's.
-const settling_share = 0.1
-
 // Says whether the dry day that the batch has run can stand for the daily cycle.
 fn Leg.has_settled(self, simulator: Simulator, batch: Batch, lane: Lane) -> Bool {
-  pace = simulator.pace
-  days = @dry_days(simulator) + 1
-
   // A mean has less tolerance than its peak, and nitrate has less than total nitrogen.
   today = batch.outflow(lane)
-  ammonia_margin = settling_share * tolerance(today.ammonia.mean)
-  nitrate_margin = settling_share * tolerance(today.nitrate.mean)
+  ammonia_margin = lane_margin(today.ammonia.mean)
+  nitrate_margin = lane_margin(today.nitrate.mean)
+  var settling = Settling(simulator.pace)
   for i, before in @tanks {
     after = batch.contents(lane, i)
-    if not pace.repeats(before.ammonia, after.ammonia) { return false }
-    if not pace.repeats(before.nitrate, after.nitrate) { return false }
+    settling.note_level(before.ammonia, after.ammonia)
+    settling.note_level(before.nitrate, after.nitrate)
 
     // Ammonia may yet become nitrate.
     (ammonia, nitrate) = drift(before, after)
-    if not pace.is_near_cycle(days, ammonia, ammonia_margin) { return false }
-    if not pace.is_near_cycle(days, ammonia + nitrate, nitrate_margin) { return false }
+    settling.note_drift(ammonia, ammonia_margin)
+    settling.note_drift(ammonia + nitrate, nitrate_margin)
   }
 
-  true
+  settling.is_done(@dry_days(simulator) + 1)
 }
 
 // Returns how far the ammonia and the nitrate moved. In a full tank, that may all be in the carry.
@@ -121,7 +116,7 @@ fn drift(before: Contents, after: Contents) -> (F64, F64) {
   (ammonia.abs(), nitrate.abs())
 }
 
-// One timetable's dry days from clean tanks until they repeat, and then all of its storms at once.
+// One timetable's dry days from clean tanks until they settle, and then all of its storms at once.
 pub type FullRun {
   pub readonly legs: List<Leg>,
   pub readonly outflows: List<Outflow>,  // by weather: the latest dry day's, or the worst so far
@@ -171,8 +166,6 @@ pub fn FullRun.collect(edit self, simulator: Simulator, batch: Batch) {
       if ended.weather == dry {
         for weather in 1..@outflows.size { @legs.push(Leg { weather, tanks: ended.tanks }) }
       }
-    } else if simulator.pace.is_overdue(leg.dry_days(simulator)) {
-      fail Fault.never_settles
     }
   }
 }

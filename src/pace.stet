@@ -1,4 +1,4 @@
-// How finely a plant has to be integrated, and for how long.
+// How finely a plant has to be integrated, and how long it holds its water.
 import ./plant { Plant, Reaction, highest }
 
 pub data Pace {
@@ -36,29 +36,6 @@ fn steepest(reaction: Reaction) -> F64 {
 }
 
 pub fn Pace.step_hours(self) -> F64 { 1.0 / 60.0 / F64(@steps_per_minute) }
-
-const repeat_share = 1e-4
-
-// Says whether a concentration is where it was a day ago. A plant that holds its water for longer
-// has more days of drift ahead of it, so it has to be moving more slowly.
-pub fn Pace.repeats(self, yesterday: F64, today: F64) -> Bool {
-  (today - yesterday).abs() * (1.0 + @residence_days) <= repeat_share * (1.0 + today)
-}
-
-// Returns the most that `repeats` lets a concentration move in a day.
-pub fn Pace.drift_allowed(self, today: F64) -> F64 {
-  repeat_share * (1.0 + today) / (1.0 + @residence_days)
-}
-
-// Says whether a tank that moved by `drift` mg/L in a dry day leaves the outflow within `margin` of
-// the true cycle's. All that it has yet to gain or lose may reach the outflow, however small a
-// share of its own level that is. bounds.stet says why no more can.
-pub fn Pace.is_near_cycle(self, dry_days: Int, drift: F64, margin: F64) -> Bool {
-  drift * (1.0 + @residence_days) <= margin or @is_overdue(dry_days)
-}
-
-// After this many residence times, nothing is left of the start, and only rounding can still move.
-pub fn Pace.is_overdue(self, days: Int) -> Bool { F64(days) > 100.0 * (1.0 + @residence_days) }
 
 // Says why the search will be slow, if it will. That often means a number is in the wrong unit.
 pub fn Pace.warning(self) -> Text? {

@@ -1,11 +1,11 @@
 // The plain run: one timetable at a time, in 64-bit floats. It defines the model, and it confirms
 // every recommendation, so it shares none of the lanes' arithmetic.
-import ./fault { Fault }
 import ./feed { Day, Feed, day_of }
 import ./forecast { AtStart, Forecast }
 import ./limits { Level, Outflow }
 import ./pace { Fineness, Pace }
 import ./plant { Plant, Reaction }
+import ./settling { Settling, plain_margin }
 import ./storm { Arrival }
 import ./timetable { Timetable }
 
@@ -72,7 +72,7 @@ fn run_storm(
   worst.worst(aftermath)
 }
 
-// Runs dry days until one repeats, and returns that day's outflow and the worst of all of them.
+// Runs dry days until they settle, and returns the last one's outflow and the worst of all of them.
 fn settle(
   works: Plant,
   pace: Pace,
@@ -81,31 +81,26 @@ fn settle(
 ) -> (Outflow, Outflow) {
   dry_day = day_of(works.dry)
   var worst = Outflow {}, days = 0
-  while not pace.is_overdue(days) {
+  loop {
     before = copy tanks
     today = run_day(works, pace, timetable, dry_day, edit tanks)
     worst = worst.worst(today)
     days += 1
     if has_settled(pace, days, before, tanks) { return (today, worst) }
   }
-
-  fail Fault.never_settles
 }
 
-// How far the levels may be from the true cycle's, in mg/L. It's a hundredth of the last digit
-// that's printed, and so far less than the lanes are allowed.
-const settling_margin = 1e-5
-
 fn has_settled(pace: Pace, dry_days: Int, before: [Water], after: [Water]) -> Bool {
+  var settling = Settling(pace)
   for i, water in after {
-    if not pace.repeats(before[i].ammonia, water.ammonia) { return false }
-    if not pace.repeats(before[i].nitrate, water.nitrate) { return false }
+    settling.note_level(before[i].ammonia, water.ammonia)
+    settling.note_level(before[i].nitrate, water.nitrate)
 
     drift = (water.ammonia - before[i].ammonia).abs() + (water.nitrate - before[i].nitrate).abs()
-    if not pace.is_near_cycle(dry_days, drift, settling_margin) { return false }
+    settling.note_drift(drift, plain_margin)
   }
 
-  true
+  settling.is_done(dry_days)
 }
 
 fn run_day(

@@ -117,7 +117,7 @@ test "nitrate that dies away to nothing stays at zero or above" {
   expect run(works, never_on()).dry.nitrate.mean >= 0.0
 }
 
-test "tanks that are still drifting when they're overdue never settle" {
+test "tanks that are still drifting when their start should have washed out never settle" {
   set_time_limit(120s)
   var tanks: List<Water> = [Water {}]
   expect settle(samples.lagoon(), samples.hasty, never_on(), edit tanks) fails :never_settles

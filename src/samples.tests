@@ -77,7 +77,7 @@ pub fn with_slug(peak: F64) -> Plant {
   }
 }
 
-// Its tank takes years to fill. With `hasty` as its pace, it's overdue long before that.
+// Its tank takes years to fill. With `hasty` as its pace, a run gives up long before that.
 pub fn lagoon() -> Plant {
   Plant {
     ..village(),
