@@ -2,9 +2,9 @@
 // They have up to 14 tanks and 4 storms, and hold from half an hour to over a month of inflow.
 // test/plants.sh runs the first 400, and every eighth again with rain. To try others, build it and
 // give it a first seed and a count.
-import parallel
 import random { Rng }
-import ./rains { any_rain_storm }
+import ./draw { any_permit_near, any_rain_storm, scale }
+import ./harness { Flaw, try_seeds }
 import /src/forecast { Forecast }
 import /src/judge { Judge }
 import /src/kernel { Batch, Contents }
@@ -12,7 +12,7 @@ import /src/limits { Limit, Measure, Outflow, Pollutant }
 import /src/pace { Pace }
 import /src/plain
 import /src/plant {
-  Blower, Ceilings, Inflow, Permit, Plant, Positive, Reaction, Series, Tank, minutes_per_day,
+  Blower, Ceilings, Inflow, Permit, Plant, Reaction, Series, Tank, minutes_per_day,
 }
 import /src/probe { Probe }
 import /src/screen { Screen }
@@ -20,9 +20,6 @@ import /src/storm { Storm }
 import /src/sweep
 import /src/threats { Threat }
 import /src/timetable { Run, Timetable, always_on, evenly_spaced, never_on }
-
-// Every order of magnitude is as likely as any other.
-fn scale(low: F64, high: F64, edit rng: Rng) -> F64 { low * (high / low).pow(rng.float()) }
 
 // Returns a steady, an uneven or a patchy series. Its first value is never 0.
 fn any_series(usual: F64, edit rng: Rng) -> Series {
@@ -87,8 +84,6 @@ fn any_plant_however_slow(edit rng: Rng) -> Plant {
   }
 }
 
-data Flaw { what: Text }
-
 fn check_lane(works: Plant, timetable: Timetable, from_lane: Forecast) {
   expected = plain.run(works, timetable)
   if not from_lane.agrees_with(expected) {
@@ -144,30 +139,6 @@ fn check_floors(screens: [Outflow], full_run: Forecast) {
         }
       }
     }
-  }
-}
-
-// Returns the plant with some limits that are close to these levels, and other prices.
-fn with_limits_near(works: Plant, forecast: Forecast, edit rng: Rng) -> Plant {
-  ceilings = Pollutant.all.map(pollutant => {
-    near = Measure.all.map(measure => {
-      level = forecast.worst().level(pollutant, measure)
-      0.002 + level * (0.98 + 0.07 * rng.float())
-    })
-
-    peak: Positive? = if rng.chance(0.5) { near[0] } else { none }
-    mean: Positive? = if pollutant == :ammonia or rng.chance(0.5) { near[1] } else { none }
-    if peak is none and mean is none { none } else { Ceilings { peak, mean } }
-  })
-
-  Plant {
-    ..works,
-    prices_per_kwh: if rng.chance(0.5) { [0.1, 0.3, 0.2] } else { [0.2, -0.1, 0.3, 0] },
-    limits_mg_per_l: Permit {
-      ammonia: ceilings[0],
-      nitrate: ceilings[1],
-      total_nitrogen: ceilings[2],
-    },
   }
 }
 
@@ -246,7 +217,9 @@ fn check(seed: Int, has_rain: Bool) {
   full_runs = judge.simulator.run(timetables)
   check_lane(works, least, full_runs[0])
 
-  tight = with_limits_near(works, full_runs[0], edit rng)
+  var tight = copy works
+  tight.limits_mg_per_l = any_permit_near(full_runs[0].worst(), chance: 0.5, edit rng)
+  tight.prices_per_kwh = if rng.chance(0.5) { [0.1, 0.3, 0.2] } else { [0.2, -0.1, 0.3, 0] }
   similar = probe.studied(Judge(tight), [least])[0]
   starts = starts_near(similar.tanks, edit rng)
   check_floors(screened(judge, least, none, starts, edit rng), full_runs[0])
@@ -288,11 +261,7 @@ fn flaw_in(seed: Int) -> Text? {
 }
 
 fn main() -> u8 {
-  args = Env.args().map(arg => arg.to_int() else panic("an argument is a number"))
-  (first, count) = (args.get(0) else 0, args.get(1) else 400)
-  flaws = parallel.filled_by(count, i => flaw_in(first + i)).filter_map(flaw => flaw)
-  for flaw in flaws { Console.print(flaw) }
-  Console.print("{flaws.size} of {count} plants showed a flaw")
+  exit_code = try_seeds(400, flaw_in)
   check_stiff_plant()
-  u8(not flaws.is_empty())
+  exit_code
 }

@@ -2,8 +2,9 @@
 // A drift that's nothing to the first tank is then a lot to the last. model.stet says where the
 // levels end up. test/strong.sh runs the first 16. To try others, build it and give it a first seed
 // and a count.
-import parallel
 import random { Rng }
+import ./draw { scale }
+import ./harness { Flaw, try_seeds }
 import ./model
 import /src/forecast { Forecast }
 import /src/lanes { Simulator }
@@ -11,9 +12,6 @@ import /src/plain
 import /src/plant { Blower, Ceilings, Inflow, Permit, Plant, Reaction, Series, Tank }
 import /src/storm { Storm }
 import /src/timetable { Run, Timetable, never_on }
-
-// Every order of magnitude is as likely as any other.
-fn scale(low: F64, high: F64, edit rng: Rng) -> F64 { low * (high / low).pow(rng.float()) }
 
 // Returns a steady or an uneven series with this mean.
 fn any_series(mean: F64, edit rng: Rng) -> Series {
@@ -68,8 +66,6 @@ fn any_case(edit rng: Rng) -> (Plant, Timetable) {
   (works, Timetable { runs: [Run(rng.below(360), rng.between(1080, 1440))] })
 }
 
-data Flaw { what: Text }
-
 // Short steps may use half of the tolerance, so settling has to leave them that.
 fn check_levels(name: Str, found: Forecast, solved: Forecast) {
   if not found.agrees_with(solved, share: 0.25) {
@@ -91,11 +87,4 @@ fn flaw_in(seed: Int) -> Text? {
   none
 }
 
-fn main() -> u8 {
-  args = Env.args().map(arg => arg.to_int() else panic("an argument is a number"))
-  (first, count) = (args.get(0) else 0, args.get(1) else 16)
-  flaws = parallel.filled_by(count, i => flaw_in(first + i)).filter_map(flaw => flaw)
-  for flaw in flaws { Console.print(flaw) }
-  Console.print("{flaws.size} of {count} plants showed a flaw")
-  u8(not flaws.is_empty())
-}
+fn main() -> u8 { try_seeds(16, flaw_in) }

@@ -2,10 +2,10 @@
 // largest: pumped inflows, slugs of strong water, small tanks and short runs. model.stet judges
 // each answer. test/sudden.sh runs the first 200, each without rain, with it, and with a current
 // timetable. To try others, build it and give it a first seed and a count.
-import parallel
 import random { Rng }
+import ./draw { any_rain_storm, scale }
+import ./harness { Flaw, try_seeds }
 import ./model
-import ./rains { any_rain_storm }
 import /src/confirmation { Recommendation }
 import /src/forecast { Forecast }
 import /src/limits { Measure, Outflow, Pollutant, tolerance }
@@ -14,9 +14,6 @@ import /src/search { Effort }
 import /src/storm { Storm }
 import /src/timetable { Run, Timetable, evenly_spaced }
 import /src/window { ClockTime }
-
-// Every order of magnitude is as likely as any other.
-fn scale(low: F64, high: F64, edit rng: Rng) -> F64 { low * (high / low).pow(rng.float()) }
 
 // Returns a series that's at `high` for some spells of 1 to 15 minutes, and far lower in between.
 fn any_bursts(high: F64, edit rng: Rng) -> Series {
@@ -71,8 +68,6 @@ fn permit_above(forecast: Forecast) -> Permit {
 
   Permit { ammonia: ceilings[0], nitrate: ceilings[1], total_nitrogen: ceilings[2] }
 }
-
-data Flaw { what: Text }
 
 // The recommended timetable really meets every limit, and the levels that are printed are its own.
 fn check(seed: Int, has_rain: Bool) {
@@ -159,11 +154,4 @@ fn flaw_in(seed: Int) -> Text? {
   none
 }
 
-fn main() -> u8 {
-  args = Env.args().map(arg => arg.to_int() else panic("an argument is a number"))
-  (first, count) = (args.get(0) else 0, args.get(1) else 200)
-  flaws = parallel.filled_by(count, i => flaw_in(first + i)).filter_map(flaw => flaw)
-  for flaw in flaws { Console.print(flaw) }
-  Console.print("{flaws.size} of {count} plants showed a flaw")
-  u8(not flaws.is_empty())
-}
+fn main() -> u8 { try_seeds(200, flaw_in) }

@@ -2,15 +2,15 @@
 import random
 import ./current { OnOff }
 import ./lanes { Simulator }
-import ./limits { Measure, Pollutant }
 import ./pace { Pace }
 import ./plant {
-  Amount, Blower, Ceilings, Inflow, Minute, Minutes, Permit, Plant, Positive, Prices, Rain,
-  Reaction, Tank, minutes_per_day,
+  Blower, Ceilings, Inflow, Minute, Minutes, Permit, Plant, Prices, Rain, Reaction, Tank,
+  minutes_per_day,
 }
 import ./storm { Storm }
 import ./timetable { Run, Timetable, always_on, evenly_spaced, never_on }
 import ./window { ClockTime, Window }
+import /checks/draw { Spread, any_parts, any_permit_near }
 
 pub const town_file: [u8] = embed "../examples/town.json"
 
@@ -139,18 +139,13 @@ pub fn Recipe.plant(self) -> Plant {
 // Returns rain of up to `most` minutes, whose lists have any counts that fit, and some gaps.
 pub fn any_rain(most: Int, edit rng: random.Rng) -> Rain {
   minutes = rng.between(1, most)
+  spread = Spread { gaps: 0.2, least: 0.01, width: 1.0 }
   Rain {
     minutes,
-    flow_m3_per_hour: any_parts(minutes, 300.0, edit rng),
-    ammonia_mg_per_l: any_parts(minutes, 60.0, edit rng),
-    nitrate_mg_per_l: any_parts(minutes, 20.0, edit rng),
+    flow_m3_per_hour: any_parts(minutes, 300.0, spread, edit rng),
+    ammonia_mg_per_l: any_parts(minutes, 60.0, spread, edit rng),
+    nitrate_mg_per_l: any_parts(minutes, 20.0, spread, edit rng),
   }
-}
-
-fn any_parts(minutes: Int, most: F64, edit rng: random.Rng) -> List<Amount> {
-  List.filled_by(minutes.gcd(rng.between(1, minutes)), i => {
-    if i > 0 and rng.chance(0.2) { 0.0 } else { most * (0.01 + rng.float()) }
-  })
 }
 
 pub fn any_timetable(edit rng: random.Rng) -> Timetable {
@@ -169,25 +164,7 @@ pub fn any_timetable(edit rng: random.Rng) -> Timetable {
 pub fn with_tight_limits(works: Plant, timetable: Timetable, seed: Int) -> Plant {
   var rng = random.new(seed)
   forecast = Simulator(works).run([timetable])[0] catch _ { panic("a sample settles") }
-  ceilings = Pollutant.all.map(pollutant => {
-    near = Measure.all.map(measure => {
-      level = forecast.worst().level(pollutant, measure)
-      0.002 + level * (0.98 + 0.07 * rng.float())
-    })
-
-    peak: Positive? = if rng.chance(0.6) { near[0] } else { none }
-    mean: Positive? = if pollutant == :ammonia or rng.chance(0.6) { near[1] } else { none }
-    if peak is none and mean is none { none } else { Ceilings { peak, mean } }
-  })
-
+  limits_mg_per_l = any_permit_near(forecast.worst(), chance: 0.6, edit rng)
   prices: List<Prices> = [[0.1, 0.3], [0.1], [0.2, -0.1, 0.3, 0], [0]]
-  Plant {
-    ..works,
-    prices_per_kwh: prices[rng.below(prices.size)],
-    limits_mg_per_l: Permit {
-      ammonia: ceilings[0],
-      nitrate: ceilings[1],
-      total_nitrogen: ceilings[2],
-    },
-  }
+  Plant { ..works, prices_per_kwh: prices[rng.below(prices.size)], limits_mg_per_l }
 }
