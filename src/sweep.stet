@@ -96,7 +96,7 @@ fn Sweep.add(edit self, found: Found, tried: Int) {
   @failed_blocks = proof_only(@failed_blocks + found.failed_blocks)
 }
 
-// Searches the timetables that have `count` runs a day. Also returns how many were tried.
+// Searches the timetables that have `count` runs a day. Also returns how many count as tried.
 fn sweep_count(
   judge: Judge,
   count: Minutes,
@@ -108,7 +108,10 @@ fn sweep_count(
 
   whole = Block.whole(judge.blower, count, grid)
   found = best_in(judge, whole, cutoff, copy likely)
-  if found.best is some(best) and best.passes() { return (found, tried_until(judge, whole, best)) }
+  if found.best is some(best) and best.passes() {
+    return (found, counted_as_tried(judge, whole, best))
+  }
+
   (found, whole.size())
 }
 
@@ -119,10 +122,14 @@ fn middling(blower: Blower, most_runs: Minutes) -> Timetable {
   evenly_spaced(count, Run(0, blower.min_run_minutes + spare / 2))
 }
 
-// The timetables count as tried from the cheapest up, this many at a time, until one has passed.
-const wave_size = 256
+// The printed count is that of a plain search, which goes through the timetables from the cheapest
+// up, this many at a time, until one has passed. Nothing is run that way. This only keeps the count
+// as operators have always seen it, however much the bounds rule out, so it mustn't change.
+const counted_at_once = 256
 
-fn tried_until(judge: Judge, whole: Block, best: Trial) -> Int {
+// Returns how many of the block's timetables count as tried, if `best` is its cheapest that passes.
+// It's only for the report, and has no effect on what's run or chosen.
+fn counted_as_tried(judge: Judge, whole: Block, best: Trial) -> Int {
   Block { count, grid, starts, lengths } = whole
   first = best.timetable.runs[0]
   offsets = evenly_spaced(count, Run { start: 0, minutes: 1 }).runs.map(run => run.start)
@@ -134,7 +141,7 @@ fn tried_until(judge: Judge, whole: Block, best: Trial) -> Int {
     }
   }
 
-  min((earlier + 1).round_up(wave_size), whole.size())
+  min((earlier + 1).round_up(counted_at_once), whole.size())
 }
 
 // Timetables are ranked by excess, then cost, then the length of their runs, and then their start.

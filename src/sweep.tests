@@ -105,13 +105,13 @@ test "the sweep finds the cheapest passing timetable for each number of runs" {
   }
 }
 
-test "the sweep goes on past a wave that fails, and stops after one that passes" {
+test "the count goes on past a plain search's wave that fails, and stops after one that passes" {
   set_time_limit(120s)
   judge = Judge(village())
   standing = plain_sweep_count(judge, 1, 15)
   all = first_runs_by_cost(judge, 1, 15)
   expect agrees(village(), 1, 15)
-  expect standing.best.passes() and wave_size < standing.tried < all.size
+  expect standing.best.passes() and counted_at_once < standing.tried < all.size
 }
 
 test "minimums that don't fit in a day leave only never and always" {
