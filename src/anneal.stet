@@ -5,9 +5,11 @@ import ./chain { Chain, Walk }
 import ./fault { outcome_of }
 import ./judge { Judge, Standing, Trial, best_of, standing_of }
 import ./kernel { Batch }
+import ./plant { minutes_per_day }
 import ./probe
 import ./round { Scoring }
-import ./timetable { Tariff }
+import ./tariff { Cost, Tariff }
+import ./timetable { Timetable }
 
 // This is fixed, so that the search finds the same timetable on any number of cores.
 pub const chain_count = 16
@@ -71,12 +73,31 @@ const price_reach = 4
 // one passes, any price may have to be paid.
 fn stakes_for(tariff: Tariff, best: Trial) -> F64 {
   ceiling = if best.passes() {
-    price_reach * tariff.best_saving(best.timetable)
+    price_reach * best_saving(tariff, best.timetable)
   } else {
     Int.max_value()
   }
 
-  F64(max(tariff.stakes(ceiling), 1))  // If power is free, only the penalty counts.
+  F64(max(cost_range(tariff, ceiling), 1))  // If power is free, only the penalty counts.
+}
+
+// Returns the gap between the cheapest day and the dearest, if no price were further from 0 than
+// `ceiling`.
+fn cost_range(tariff: Tariff, ceiling: Cost) -> Cost {
+  var gap = 0
+  for minute in 0..minutes_per_day { gap += min(tariff.price(minute).abs(), ceiling) }
+  gap
+}
+
+// Returns the most that the timetable could save by switching the blower for one minute.
+fn best_saving(tariff: Tariff, timetable: Timetable) -> Cost {
+  var most = 0
+  for minute in 0..minutes_per_day {
+    price = tariff.price(minute)
+    most = max(most, if timetable.is_on(minute) { price } else { -price })
+  }
+
+  most
 }
 
 spec fn use_prices(walks: [Walk], judge: Judge) -> Bool {

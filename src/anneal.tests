@@ -87,7 +87,8 @@ fn plain_stage(
 fn check_walks(works: Plant, start: Timetable, rounds: Size, temperature: F64, seed: Int) {
   judge = Judge(works)
   best = judge.try_batch([start])[0]
-  scoring = Scoring { stakes: F64(max(judge.tariff.stakes(), 1)), temperature }
+  stakes = F64(max(cost_range(judge.tariff, Int.max_value()), 1))
+  scoring = Scoring { stakes, temperature }
   begin = Chain { current: probe.studied(judge, [start])[0], best, penalty: 0.5 }
   walks = finish(judge, List.filled_by(2, i => Walk(judge, begin, rounds, scoring, seed + i)))
   for i, walk in walks {
@@ -145,6 +146,10 @@ test "annealing finds the shortest run that passes, to the minute" {
   seed = Timetable { runs: [Run(0, each(940, 1000))] }  // One of these fails.
   best = anneal(judge, judge.try_batch([seed]), 10).best
   expect best.passes() and best.timetable.minutes_on() == 960
+}
+
+test "a negative price adds to what's at stake" {
+  expect cost_range(Tariff([0.10, -0.30]), Int.max_value()) == 720 * 400_000
 }
 
 test "a huge price is only at stake while it's paid, or nothing passes" {

@@ -1,4 +1,5 @@
-import ./timetable { Tariff, evenly_spaced }
+import ./tariff { Tariff }
+import ./timetable { evenly_spaced }
 
 // Cuts a block down to single timetables, and checks each against every block that it's in.
 fn singles(block: Block, tariff: Tariff) -> List<Run> {

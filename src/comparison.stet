@@ -8,7 +8,8 @@ import ./limits { Limit }
 import ./pace { Fineness }
 import ./plain
 import ./plant { Plant }
-import ./timetable { Cost, Tariff, Timetable, is_orderly, true_cost }
+import ./tariff { Cost, Tariff, true_cost }
+import ./timetable { Timetable, is_orderly }
 
 // What became of the operator's timetable.
 pub type Comparison =

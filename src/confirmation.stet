@@ -5,7 +5,8 @@ import ./lanes { Simulator }
 import ./pace { Fineness }
 import ./plain
 import ./plant { Plant }
-import ./timetable { Timetable, true_cost }
+import ./tariff { true_cost }
+import ./timetable { Timetable }
 
 // Each of these is tried in turn, for as long as the steps prove too long.
 pub const finenesses: List<Fineness> = [1, 2, 4, 8, 16, 32, 64]

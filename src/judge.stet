@@ -4,7 +4,8 @@ import ./lanes { Simulator }
 import ./limits { Limit }
 import ./pace { Fineness }
 import ./plant { Blower, Plant, Prices }
-import ./timetable { Cost, Tariff, Timetable, is_orderly, true_cost }
+import ./tariff { Cost, Tariff, true_cost }
+import ./timetable { Timetable, is_orderly }
 
 // How far a timetable is over the limits, as `limits.excess` measures it.
 pub type Excess = F64 where it >= 0.0

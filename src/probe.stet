@@ -8,8 +8,9 @@ import ./lanes { FullRun }
 import ./limits { Limit, Outflow }
 import ./machine { dry }
 import ./screen { Screen }
+import ./tariff { true_cost }
 import ./threats { Threat }
-import ./timetable { Timetable, is_orderly, is_within, true_cost }
+import ./timetable { Timetable, is_orderly, is_within }
 
 // `rise` is how far the tanks rose on the full run's latest dry day.
 type Stage = waiting | screening(Screen) | screened | running(FullRun, rise: Gap) | known

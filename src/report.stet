@@ -7,7 +7,8 @@ import ./limits { Limit }
 import ./plant { Plant, minutes_per_day }
 import ./search { Finding }
 import ./storm { Storm }
-import ./timetable { Cost, Tariff, Timetable, always_on, bill }
+import ./tariff { Cost, Tariff, bill }
+import ./timetable { Timetable, always_on }
 import ./window { ClockTime }
 
 pub fn report(works: Plant, finding: Finding) -> Text {

@@ -2,7 +2,8 @@ import ./limits
 import ./plant { Blower, Ceilings, Minute, Permit, Rain }
 import ./samples { rain_between, shower, steady, village, wet_days, with_ammonia_peak, with_slug }
 import ./storm { Storm }
-import ./timetable { Cost, Run, Tariff, always_on, never_on }
+import ./tariff { Cost, Tariff }
+import ./timetable { Run, always_on, never_on }
 
 pub const quick = Effort { grid: 120, rounds: 0 }
 

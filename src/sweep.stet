@@ -9,8 +9,9 @@ import ./judge { Excess, Judge, Trial }
 import ./kernel { Batch, Contents }
 import ./plant { Blower, Minutes, Prices, minutes_per_day }
 import ./probe { Probe }
+import ./tariff { Cost, true_cost }
 import ./threats { Threat }
-import ./timetable { Cost, Run, Timetable, always_on, evenly_spaced, never_on, true_cost }
+import ./timetable { Run, Timetable, always_on, evenly_spaced, never_on }
 
 pub data Sweep {
   // The blower never on and always on, and then the best for each number of runs a day. One may be

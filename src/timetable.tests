@@ -1,5 +1,3 @@
-import ./plant { Price }
-
 const blower = Blower { kilowatts: 120.0, min_run_minutes: 30, min_rest_minutes: 20 }
 
 fn of(runs: [(Minute, Minutes)]) -> Timetable {
@@ -32,27 +30,4 @@ test "a run goes on past midnight" {
 test "evenly spaced runs start on whole minutes" {
   expect evenly_spaced(7, Run { start: 205, minutes: 60 }).runs.map(run => run.start)
     == [205, 410, 616, 822, 1027, 1233, 1439]
-}
-
-test "an hour at 0.10 and half an hour at 0.30 cost 30 with 120 kW" {
-  cost = Tariff([0.10, 0.30]).cost(of([(1410, 90)]))
-  expect bill(cost, blower) == 30.0
-}
-
-test "a negative price adds to what's at stake" {
-  expect Tariff([0.10, -0.30]).stakes() == 720 * 400_000
-}
-
-test "a cost is the sum of each running minute's price" (
-  prices: [Price; 6],
-  start: Minute,
-  length: Minute,
-) {
-  timetable = evenly_spaced(3, Run(start % 480, length % 480 + 1))
-  var expected = 0
-  for minute in 0..1440 {
-    if timetable.is_on(minute) { expected += prices[minute / 240].units }
-  }
-
-  expect Tariff(copy prices[..]).cost(timetable) == expected
 }

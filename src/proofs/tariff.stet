@@ -1,5 +1,5 @@
 // Why a subtraction for each run gives the sum of the minutes' prices.
-part of timetable
+part of tariff
 
 spec fn by_minute(prices: Prices) -> [Int] {
   opaque
