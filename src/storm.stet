@@ -121,12 +121,20 @@ fn StormFields.window(self) -> Window {
 
 pub Storm is StandIn {
   fn from_stand_in(take fields: StormFields) -> Storm? {
-    // The storm has the starts that the operator asked for, and no others, and the same rain.
+    // The storm has the starts that the operator asked for, and no others.
     claim result is some(storm)
       and every minute: Minute { storm.has_start(minute) == may_start(old fields, minute) }
 
+    // Its water is just what the file says.
     claim if (old fields).rain is some(written) {
       result is some(storm) and storm.kind is :rain(rain, _) and identical(rain, written)
+    }
+
+    claim if (old fields).inflow is some(written) {
+      result is some(storm)
+        and storm.kind is :inflow(inflow, days)
+        and identical(inflow, written)
+        and days == ((old fields).days else 1)
     }
 
     kind: StormKind = if fields.rain is some(rain) {
