@@ -41,7 +41,7 @@ fn Gap.times(self, factor: F64) -> Gap {
 pub type Bounds {
   pace: Pace,
   lingering: F64,  // the shares of a dye that are left after each dry day, added up
-  strongest: F64,  // the most nitrogen in any inflow, which no mix of them can exceed
+  strongest: F64,  // the most nitrogen in any inflow or rain, which no tank can exceed
   rounding: F64,   // how far 32 bits may stray, as a share of 1 mg/L more than the level
 }
 

@@ -7,7 +7,6 @@ import ./machine { DayKind, Machine, Weather, dry }
 import ./pace { Fineness, Pace }
 import ./plant { Minute, Plant }
 import ./settling { Settling, lane_margin }
-import ./storm
 import ./timetable { Timetable }
 
 // The days that a weather has before the dry ones come. Their kinds go up from `first`, and start

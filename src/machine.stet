@@ -2,7 +2,6 @@
 import ./feed { Day, Feed, day_of }
 import ./pace { Pace }
 import ./plant { Plant, Reaction, minutes_per_day }
-import ./storm
 
 // Says which inflow a day has: the dry one, and then each arrival's own.
 pub type DayKind = Size

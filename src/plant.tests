@@ -1,5 +1,4 @@
 import ./samples { town_file }
-import ./storm
 import ./window { Window }
 
 fn refusal(from: Str, to: Str) -> Text {

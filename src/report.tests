@@ -2,7 +2,6 @@ import ./confirmation { Recommendation, Verdict }
 import ./limits { Level, Outflow }
 import ./plant { Minute }
 import ./samples { rain_between, shower, steady, town, village, wet_days }
-import ./storm
 import ./timetable { Run, never_on }
 import ./window { Window }
 

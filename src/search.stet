@@ -8,7 +8,6 @@ import ./judge { Judge, Trial }
 import ./pace { Fineness }
 import ./plain
 import ./plant { Minute, Minutes, Plant }
-import ./storm
 import ./sweep { FailedBlocks, is_among }
 import ./timetable { Timetable, always_on, never_on }
 
